@@ -1,0 +1,25 @@
+# Notes
+
+## Open questions
+- **What if a change can't be saved?** SPEC.md has no reply for a full or failing disk. If nothing
+  was saved, the reply is `ERR UNAVAILABLE`. If the server can't tell, it closes the connection
+  with no reply, since an `ERR` promises that nothing changed.
+- **Should a connection that begins as HTTP, TLS or STUN get `ERR UNKNOWN_COMMAND`?** SPEC.md says
+  so, but there is no login, and a web page could then post a `DROP` to the port. The listener's
+  default is kept, which closes such a connection.
+- **May the libraries use the clock and randomness?** SPEC.md says that the server uses neither. No
+  rule does, but the listener times out silent clients, and the store uses both for its own files.
+
+## Rules that must always hold
+1. No crane is sent for a box, or to a slot, while an earlier move in its way is unfinished.
+2. Two cranes on one ship never work closer together than the gap.
+3. The ship stays within its limits, however the moves under way finish.
+4. A crane is never kept waiting while a move in its range could go.
+5. The history shows the work in the order it really happened, with the right moments at each step.
+6. No move is held by two cranes, no crane holds two moves, and no ticket is issued twice.
+7. What the server has acknowledged survives a crash, and a refused request changes nothing.
+
+## Other rules
+- A CR before the LF counts toward a line's 2,097,152 bytes.
+- A connection is closed after an hour of silence between requests, or a minute of silence within
+  one. The crane keeps its move.
