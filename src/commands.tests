@@ -1,0 +1,91 @@
+import ./protocol
+
+// Handles a request as talk.stet does, but without a disk. A refused request's draft is discarded.
+fn send(edit state: State, line: [u8]) -> Text {
+  var draft = copy state
+  reply = run(edit draft, protocol.parse(line)) catch refusal { return refusal.reply() }
+  state = draft
+  reply
+}
+
+// Sends each request to a new server, and expects the reply that's beside it.
+fn expect_replies(dialog: [(Str, Str)]) {
+  var state = State.new()
+  for (request, reply) in dialog {
+    expect (request, send(edit state, request)) == (request, reply)
+  }
+}
+
+test "a line's form is checked in the spec's order" {
+  expect_replies([
+    ("", "ERR UNKNOWN_COMMAND"),
+    ("plan v 0 0 0 1 - -", "ERR UNKNOWN_COMMAND"),
+    (" PLAN v 0 0 0 1 - -", "ERR UNKNOWN_COMMAND"),
+    ("PLAN", "ERR MISSING"),
+    ("PLAN é 0 0 0 1 -", "ERR MISSING"),
+    ("PLAN v 0 0 0 1 - - ", "ERR MALFORMED"),
+    ("PLAN v 0 0 0 1  -", "ERR MALFORMED"),
+    ("PLAN é 0 0 0 1 - -", "ERR MALFORMED"),
+    ("PLAN seventeen-letters 0 0 0 1 - -", "ERR MALFORMED"),
+    ("PLAN Sixteen-letters0 0 0 1000000000000 101 - -", "OK 0 0 0 0"),
+  ])
+
+  var state = State.new()
+  expect send(edit state, concat(["PLAN", [0xff], " v"])) == "ERR UNKNOWN_COMMAND"
+  expect send(edit state, concat(["PLAN ", [0xff]])) == "ERR MISSING"
+  expect send(edit state, concat(["PLAN ", [0xff], " 0 0 0 1 - -"])) == "ERR MALFORMED"
+}
+
+test "an integer has one form, and a range" {
+  limit = each("", "-", "+1", "01", "00", "-0", "-1", "1x", "1000000000001", "99999999999999999999")
+  expect_replies([("PLAN v {limit} 0 0 1 - -", "ERR MALFORMED")])
+}
+
+test "a stow entry has five parts, each in its range" {
+  entry = each(
+    "A:1:0:0",
+    "A:1:0:0:1:1",
+    "A:1:0:0:1,",
+    ":1:0:0:1",
+    "A:0:0:0:1",
+    "A:100001:0:0:1",
+    "A:1:51:0:1",
+    "A:1:-51:0:1",
+    "A:1:0:16:1",
+    "A:1:0:-16:1",
+    "A:1:0:0:0",
+    "A:1:0:0:31",
+    "A:1:-01:0:1",
+    "-,-",
+  )
+  expect_replies([("PLAN v 99 99 99 1 {entry} -", "ERR MALFORMED")])
+}
+
+test "the first bad stow entry is named, with the first reason that applies" {
+  expect_replies([
+    ("PLAN v 0 0 0 1 A:1:0:0:1,A:1:0:0:1 -", "ERR BAD_STOW 2 DUPLICATE"),
+    ("PLAN v 0 0 0 1 A:1:0:0:1,B:1:0:0:1,A:1:1:0:1 -", "ERR BAD_STOW 2 OCCUPIED"),
+    ("PLAN v 0 0 0 1 A:1:0:0:1,B:1:0:0:3 -", "ERR BAD_STOW 2 FLOATING"),
+    ("PLAN v 0 0 0 1 A:1:0:0:2,A:1:0:0:1 -", "ERR BAD_STOW 2 DUPLICATE"),
+    ("PLAN v 0 0 3 1 B:1:0:0:2,A:1:0:0:1 -", "OK 0 0 0 3"),
+  ])
+}
+
+test "a ship has to start within its limits" {
+  expect_replies([
+    ("PLAN v 19 29 9 1 A:10:-3:-2:1 -", "ERR UNSTABLE HEEL"),
+    ("PLAN v 20 29 9 1 A:10:-3:-2:1 -", "ERR UNSTABLE TRIM"),
+    ("PLAN v 20 30 9 1 A:10:-3:-2:1 -", "ERR UNSTABLE HEIGHT"),
+    ("PLAN v 20 30 10 1 A:10:-3:-2:1 -", "OK 0 -20 -30 10"),
+  ])
+}
+
+test "a name that's held comes before a full server, and both before a bad stow" {
+  var state = State.new()
+  for n in 0..32 {
+    expect send(edit state, "PLAN v{n} 0 0 0 1 - -") == "OK 0 0 0 0"
+  }
+
+  expect send(edit state, "PLAN v0 0 0 0 1 A:1:0:0:2 -") == "ERR EXISTS"
+  expect send(edit state, "PLAN w 0 0 0 1 A:1:0:0:2 -") == "ERR FULL"
+}

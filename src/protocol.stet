@@ -1,0 +1,87 @@
+// Parses a line into a request. It makes checks 2 to 5 of SPEC.md's Failures, in that order.
+import ./plans { Proposal, StowEntry }
+import ./refusal { Refusal }
+import ./stability { Limits }
+import ./values { Bay, Gap, Limit, Name, Row, Slot, Stack, Tier, Weight }
+
+pub type Command = plan(ship: Name, proposal: Proposal)
+
+pub fn parse(line: [u8]) -> Command {
+  (word, _) = line.cut(' ')
+  match word.utf8() else "" {
+    "PLAN" => parse_plan(fields(line, 8))
+    else => fail Refusal.unknown_command
+  }
+}
+
+// Splits a line that should have `count` fields, including its command. They're counted first, so
+// that a long line of spaces takes no memory.
+fn fields(line: [u8], count: Int) -> List<Str> {
+  found = line.count(byte => byte == ' ') + 1
+  if found < count { fail Refusal.missing }
+  if found > count { fail Refusal.malformed }
+  (line.utf8() else fail Refusal.malformed).split(' ').list()
+}
+
+fn parse_plan(words: [Str]) -> Command {
+  ship = parse_name(words[1])
+  limits = Limits {
+    heel: parse_limit(words[2]),
+    trim: parse_limit(words[3]),
+    height: parse_limit(words[4]),
+  }
+
+  gap = Gap.of(parse_integer(words[5])) else fail Refusal.malformed
+  stow = parse_list(words[6], values.max_stow, parse_stow_entry)
+  if words[7] != "-" { fail Refusal.malformed }  // Moves aren't read yet.
+
+  :plan(ship, Proposal { limits, gap, stow: stow else fail Refusal.too_many })
+}
+
+// Returns none if there are more than `max_size` entries. The rest are still parsed, but not kept,
+// since MALFORMED comes before TOO_MANY.
+fn parse_list<T: Owned>(
+  word: Str,
+  max_size: Int,
+  parse_entry: fn([Str]) -> T fails Refusal,
+) -> List<T>? {
+  var entries = List<T>(), is_too_long = false
+  if word == "-" { return entries }
+
+  for text in word.split(',') {
+    if text.count(":") >= max_entry_parts { fail Refusal.malformed }
+    entry = parse_entry(text.split(':').list())
+    if entries.size < max_size { entries.push(entry) } else { is_too_long = true }
+  }
+
+  if is_too_long { none } else { entries }
+}
+
+const max_entry_parts = 6
+
+fn parse_stow_entry(parts: [Str]) -> StowEntry {
+  [box, weight, bay, row, tier] = parts else fail Refusal.malformed
+  StowEntry { box: parse_name(box), weight: parse_weight(weight), slot: parse_slot(bay, row, tier) }
+}
+
+fn parse_slot(bay: Str, row: Str, tier: Str) -> Slot {
+  Slot {
+    stack: Stack {
+      bay: parse_bay(bay),
+      row: Row.of(parse_integer(row)) else fail Refusal.malformed,
+    },
+    tier: Tier.of(parse_integer(tier)) else fail Refusal.malformed,
+  }
+}
+
+fn parse_name(word: Str) -> Name { Name.of(word) else fail Refusal.malformed }
+fn parse_bay(word: Str) -> Bay { Bay.of(parse_integer(word)) else fail Refusal.malformed }
+fn parse_weight(word: Str) -> Weight { Weight.of(parse_integer(word)) else fail Refusal.malformed }
+fn parse_limit(word: Str) -> Limit { Limit.of(parse_integer(word)) else fail Refusal.malformed }
+
+// There's one way to write each integer: no plus sign, no leading zeros and no -0.
+fn parse_integer(word: Str) -> Int {
+  if word == "0" { return 0 }
+  if word.trim_prefix("-").get(0) is not some('1'..='9') { fail Refusal.malformed }
+  word.to_int() else fail Refusal.malformed
+}

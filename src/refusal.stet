@@ -1,0 +1,32 @@
+// Why a request was refused. A refused request changes nothing.
+import ./stability { Axis }
+
+pub type Refusal =
+  | too_long
+  | unknown_command
+  | missing
+  | malformed
+  | too_many
+  | exists
+  | full
+  | bad_stow(number: Int, fault: Fault)
+  | unstable(Axis)
+  | unavailable  // The change couldn't be saved.
+
+// What's wrong with one entry of a plan.
+pub type Fault = duplicate | occupied | floating
+
+pub fn Refusal.reply(self) -> Text {
+  match self {
+    :too_long => "ERR TOO_LONG"
+    :unknown_command => "ERR UNKNOWN_COMMAND"
+    :missing => "ERR MISSING"
+    :malformed => "ERR MALFORMED"
+    :too_many => "ERR TOO_MANY"
+    :exists => "ERR EXISTS"
+    :full => "ERR FULL"
+    :bad_stow(number, fault) => "ERR BAD_STOW {number} {fault.name.upper_ascii()}"
+    :unstable(axis) => "ERR UNSTABLE {axis.name.upper_ascii()}"
+    :unavailable => "ERR UNAVAILABLE"
+  }
+}
