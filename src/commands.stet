@@ -16,7 +16,7 @@ pub fn run(edit state: State, command: Command) -> Text {
 fn add_ship(edit state: State, name: Name, proposal: Proposal) -> Text {
   state.check_room_for_ship(name)
   plan = plans.check(proposal)
-  reply: Text = "OK 0 {moments_fields(plan.start)}"
+  reply: Text = "OK {plan.moves.size} {moments_fields(plan.start)}"
   state.add_ship(name, plan)
   reply
 }

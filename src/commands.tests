@@ -71,6 +71,49 @@ test "the first bad stow entry is named, with the first reason that applies" {
   ])
 }
 
+test "a move entry has the parts that its letter calls for" {
+  entry = each("D", "D:", "D:A:1", "d:A", "X:A", "L:B:1:0:1", "S:A:1:1:0:1", "D:A,,D:A")
+  expect_replies([("PLAN v 99 99 99 1 A:1:0:0:1 {entry}", "ERR MALFORMED")])
+}
+
+test "the first bad move is named, with the first reason that applies" {
+  (moves, reply) = each(
+    ("D:C", "ERR BAD_MOVE 1 ABSENT"),
+    ("D:B,S:B:0:0:2", "ERR BAD_MOVE 2 ABSENT"),
+    ("L:A:1:0:0:1", "ERR BAD_MOVE 1 DUPLICATE"),
+    ("D:A,D:B", "ERR BAD_MOVE 1 BURIED"),
+    ("S:A:0:0:3", "ERR BAD_MOVE 1 BURIED"),
+    ("S:B:0:0:1", "ERR BAD_MOVE 1 SAME_STACK"),
+    ("L:C:1:1:0:1,S:B:1:0:1", "ERR BAD_MOVE 2 OCCUPIED"),
+    ("L:C:1:0:0:2", "ERR BAD_MOVE 1 OCCUPIED"),
+    ("S:B:0:1:2", "ERR BAD_MOVE 1 FLOATING"),
+    ("D:B,L:C:1:0:0:3", "ERR BAD_MOVE 2 FLOATING"),
+    ("S:B:0:1:1,D:A,L:A:100000:0:1:2,S:A:0:0:1,D:B", "OK 5 0 0 30"),
+  )
+  expect_replies([("PLAN v 0 0 30 1 A:10:0:0:1,B:10:0:0:2 {moves}", reply)])
+}
+
+test "the stow is checked before the moves, and stability last" {
+  expect_replies([
+    ("PLAN v 0 0 0 1 A:1:0:0:2 D:B", "ERR BAD_STOW 1 FLOATING"),
+    ("PLAN v 0 0 0 1 A:1:0:0:1 D:B", "ERR BAD_MOVE 1 ABSENT"),
+    ("PLAN v 0 0 0 1 A:1:0:0:1 D:A", "ERR UNSTABLE HEIGHT"),
+  ])
+}
+
+test "a list holds 25,000 entries, and a malformed one comes before too many" {
+  stow: Text = "A:1:0:0:1" + ",A:1:0:0:1".repeat(24_999)
+  moves: Text = "D:A" + ",D:A".repeat(24_999)
+  expect_replies([
+    ("PLAN v 0 0 0 1 {stow} {moves}", "ERR BAD_STOW 2 DUPLICATE"),
+    ("PLAN v 0 0 0 1 - -", "OK 0 0 0 0"),
+    ("PLAN v 0 0 0 1 {stow},A:1:0:0:1 -", "ERR TOO_MANY"),
+    ("PLAN v 0 0 0 1 - {moves},D:A", "ERR TOO_MANY"),
+    ("PLAN v 0 0 0 1 - {moves},D:A,D", "ERR MALFORMED"),
+    ("PLAN v 0 0 0 1 {stow},A:1:0:0:1 D", "ERR MALFORMED"),
+  ])
+}
+
 test "a ship has to start within its limits" {
   expect_replies([
     ("PLAN v 19 29 9 1 A:10:-3:-2:1 -", "ERR UNSTABLE HEEL"),

@@ -1,17 +1,31 @@
 // Checks what a planner sent, and works out the plan that the cranes will follow (R2 to R4).
+import ./moves { BoxId, Move, Route }
 import ./refusal { Fault, Refusal }
 import ./stability { Limits, Moments }
 import ./values { Gap, Name, Slot, Weight }
 
 // A plan as the planner sent it.
-pub data Proposal { limits: Limits, gap: Gap, stow: List<StowEntry> }
+pub data Proposal { limits: Limits, gap: Gap, stow: List<StowEntry>, moves: List<MoveEntry> }
 pub data StowEntry { box: Name, weight: Weight, slot: Slot }
+pub data MoveEntry { box: Name, action: Action }
+pub type Action = discharge | load(weight: Weight, to: Slot) | shift(to: Slot)
 
 // A plan that has passed its checks. It never changes.
-pub data Plan { limits: Limits, gap: Gap, start: Moments }
+pub data Plan {
+  limits: Limits,
+  gap: Gap,
+  start: Moments,
+  moves: List<Move>,      // Move n is at index n - 1.
+  box_names: List<Text>,  // By BoxId.
+}
 
 pub fn check(proposal: Proposal) -> Plan {
-  _ = check_stow(proposal.stow)
+  var stow = check_stow(proposal.stow), moves = List<Move>(), box_ids = Map<Text, BoxId>()
+  for index, entry in proposal.moves {
+    (weight, route) = stow.play(entry) catch fault { fail Refusal.bad_move(index + 1, fault) }
+    next_id = box_ids.size
+    moves.push(Move { box: box_ids.get_or_insert(entry.box, next_id), weight, route })
+  }
 
   var start = stability.zero
   for entry in proposal.stow {
@@ -20,7 +34,7 @@ pub fn check(proposal: Proposal) -> Plan {
 
   if proposal.limits.first_exceeded(start, start) is some(axis) { fail Refusal.unstable(axis) }
 
-  Plan { limits: proposal.limits, gap: proposal.gap, start }
+  Plan { limits: proposal.limits, gap: proposal.gap, start, moves, box_names: box_ids.keys() }
 }
 
 // The boxes that are aboard at one point in a plan.
@@ -50,4 +64,38 @@ fn check_stow(entries: [StowEntry]) -> Stow {
   }
 
   stow
+}
+
+// Makes one move, and returns its weight and route.
+fn Stow.play(edit self, entry: MoveEntry) -> (Weight, Route) fails Fault {
+  match entry.action {
+    :discharge => {
+      lifted = @lift(entry.box)
+      (lifted.weight, :discharge(lifted.slot))
+    }
+    :load(weight, to) => {
+      if @boxes.has(entry.box) { fail Fault.duplicate }
+      @set_down(entry.box, weight, to)
+      (weight, :load(to))
+    }
+    :shift(to) => {
+      lifted = @lift(entry.box)
+      if to.stack == lifted.slot.stack { fail Fault.same_stack }
+      @set_down(entry.box, lifted.weight, to)
+      (lifted.weight, :shift(lifted.slot, to))
+    }
+  }
+}
+
+fn Stow.lift(edit self, box: Name) -> Stowed fails Fault {
+  stowed = @boxes.swap_remove(box) else fail Fault.absent
+  if stowed.slot.above() is some(above) and @filled.has(above) { fail Fault.buried }
+  @filled.swap_remove(stowed.slot)
+  stowed
+}
+
+fn Stow.set_down(edit self, box: Name, weight: Weight, slot: Slot) fails Fault {
+  if @filled.has(slot) { fail Fault.occupied }
+  if is_floating(slot, @filled) { fail Fault.floating }
+  @put(box, weight, slot)
 }

@@ -1,5 +1,5 @@
 // Parses a line into a request. It makes checks 2 to 5 of SPEC.md's Failures, in that order.
-import ./plans { Proposal, StowEntry }
+import ./plans { MoveEntry, Proposal, StowEntry }
 import ./refusal { Refusal }
 import ./stability { Limits }
 import ./values { Bay, Gap, Limit, Name, Row, Slot, Stack, Tier, Weight }
@@ -33,9 +33,14 @@ fn parse_plan(words: [Str]) -> Command {
 
   gap = Gap.of(parse_integer(words[5])) else fail Refusal.malformed
   stow = parse_list(words[6], values.max_stow, parse_stow_entry)
-  if words[7] != "-" { fail Refusal.malformed }  // Moves aren't read yet.
+  moves = parse_list(words[7], values.max_moves, parse_move_entry)
 
-  :plan(ship, Proposal { limits, gap, stow: stow else fail Refusal.too_many })
+  :plan(ship, Proposal {
+    limits,
+    gap,
+    stow: stow else fail Refusal.too_many,
+    moves: moves else fail Refusal.too_many,
+  })
 }
 
 // Returns none if there are more than `max_size` entries. The rest are still parsed, but not kept,
@@ -62,6 +67,21 @@ const max_entry_parts = 6
 fn parse_stow_entry(parts: [Str]) -> StowEntry {
   [box, weight, bay, row, tier] = parts else fail Refusal.malformed
   StowEntry { box: parse_name(box), weight: parse_weight(weight), slot: parse_slot(bay, row, tier) }
+}
+
+fn parse_move_entry(parts: [Str]) -> MoveEntry {
+  match parts {
+    ["D", box] => MoveEntry { box: parse_name(box), action: :discharge }
+    ["L", box, weight, bay, row, tier] => MoveEntry {
+      box: parse_name(box),
+      action: :load(parse_weight(weight), parse_slot(bay, row, tier)),
+    }
+    ["S", box, bay, row, tier] => MoveEntry {
+      box: parse_name(box),
+      action: :shift(parse_slot(bay, row, tier)),
+    }
+    else => fail Refusal.malformed
+  }
 }
 
 fn parse_slot(bay: Str, row: Str, tier: Str) -> Slot {

@@ -10,11 +10,12 @@ pub type Refusal =
   | exists
   | full
   | bad_stow(number: Int, fault: Fault)
+  | bad_move(number: Int, fault: Fault)
   | unstable(Axis)
   | unavailable  // The change couldn't be saved.
 
 // What's wrong with one entry of a plan.
-pub type Fault = duplicate | occupied | floating
+pub type Fault = absent | duplicate | buried | same_stack | occupied | floating
 
 pub fn Refusal.reply(self) -> Text {
   match self {
@@ -26,6 +27,7 @@ pub fn Refusal.reply(self) -> Text {
     :exists => "ERR EXISTS"
     :full => "ERR FULL"
     :bad_stow(number, fault) => "ERR BAD_STOW {number} {fault.name.upper_ascii()}"
+    :bad_move(number, fault) => "ERR BAD_MOVE {number} {fault.name.upper_ascii()}"
     :unstable(axis) => "ERR UNSTABLE {axis.name.upper_ascii()}"
     :unavailable => "ERR UNAVAILABLE"
   }

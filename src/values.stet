@@ -23,3 +23,6 @@ fn is_name(text: Str) -> Bool {
 
 // Returns none for the bottom tier.
 pub fn Slot.below(self) -> Slot? { Slot { stack: @stack, tier: try Tier.of(@tier - 1) } }
+
+// Returns none for the top tier.
+pub fn Slot.above(self) -> Slot? { Slot { stack: @stack, tier: try Tier.of(@tier + 1) } }
