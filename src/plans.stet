@@ -32,7 +32,9 @@ pub fn check(proposal: Proposal) -> Plan {
     start = start.plus(stability.contribution(entry.weight, entry.slot))
   }
 
-  if proposal.limits.first_exceeded(start, start) is some(axis) { fail Refusal.unstable(axis) }
+  if stability.unstable_axis(start, proposal.limits, []) is some(axis) {
+    fail Refusal.unstable(axis)
+  }
 
   Plan { limits: proposal.limits, gap: proposal.gap, start, moves, box_names: box_ids.keys() }
 }

@@ -1,4 +1,6 @@
-// A ship's moments, and whether they're within its limits (R1).
+// A ship's moments (R1), and whether they stay within its limits while boxes move (R8).
+part proofs/stability
+
 import ./values { Limit, Slot, Weight }
 
 pub data Moments { heel: Int, trim: Int, height: Int }
@@ -20,10 +22,96 @@ pub fn contribution(weight: Weight, slot: Slot) -> Moments {
   }
 }
 
-// Returns the first axis on which some value from `lowest` to `highest` is outside its limit.
-pub fn Limits.first_exceeded(self, lowest: Moments, highest: Moments) -> Axis? {
-  if lowest.heel < -@heel or highest.heel > @heel { return :heel }
-  if lowest.trim < -@trim or highest.trim > @trim { return :trim }
-  if highest.height > @height { return :height }
+pub fn Moments.on(self, axis: Axis) -> Int {
+  match axis {
+    :heel => @heel
+    :trim => @trim
+    :height => @height
+  }
+}
+
+// ## Safety
+
+// What a box contributes where its move begins, and where it ends. On the quay, that's zero.
+pub data Transfer { source: Moments, target: Moments }
+
+pub type Phase = not_begun | lifted | set_down
+
+pub spec fn change_in(phase: Phase, transfer: Transfer, axis: Axis) -> Int {
+  match phase {
+    :not_begun => 0
+    :lifted => -transfer.source.on(axis)
+    :set_down => transfer.target.on(axis) - transfer.source.on(axis)
+  }
+}
+
+// The total change in a moment, when each transfer is in the phase at its index.
+pub spec fn total_change(phases: [Phase], transfers: [Transfer], axis: Axis) -> Int {
+  require phases.size == transfers.size
+
+  range_list(0, transfers.size).sum(i => change_in(phases[i], transfers[i], axis))
+}
+
+pub spec fn is_within(moment: Int, limits: Limits, axis: Axis) -> Bool {
+  match axis {
+    :heel => moment.abs() <= limits.heel
+    :trim => moment.abs() <= limits.trim
+    :height => moment <= limits.height
+  }
+}
+
+// Whether one moment is within its limit for every way of choosing the transfers' phases.
+pub spec fn is_safe_on(
+  axis: Axis,
+  current: Moments,
+  limits: Limits,
+  transfers: [Transfer],
+) -> Bool {
+  every phases: List<Phase> {
+    if phases.size == transfers.size {
+      is_within(current.on(axis) + total_change(phases, transfers, axis), limits, axis)
+    }
+  }
+}
+
+pub spec fn is_safe(current: Moments, limits: Limits, transfers: [Transfer]) -> Bool {
+  is_safe_on(:heel, current, limits, transfers)
+    and is_safe_on(:trim, current, limits, transfers)
+    and is_safe_on(:height, current, limits, transfers)
+}
+
+// Returns the first axis on which these transfers could take the ship past its limit.
+pub fn unstable_axis(current: Moments, limits: Limits, transfers: [Transfer]) -> Axis? {
+  // **P2.** The transfers are allowed exactly when no choice of their phases breaks a limit.
+  claim (result is none) == is_safe(current, limits, transfers)
+  claim if result is some(axis) { not is_safe_on(axis, current, limits, transfers) }
+  claim if result is some(:trim | :height) { is_safe_on(:heel, current, limits, transfers) }
+  claim if result is some(:height) { is_safe_on(:trim, current, limits, transfers) }
+
+  if not stays_within(:heel, current, limits, transfers) { return :heel }
+  if not stays_within(:trim, current, limits, transfers) { return :trim }
+  if not stays_within(:height, current, limits, transfers) { return :height }
   none
+}
+
+fn stays_within(axis: Axis, current: Moments, limits: Limits, transfers: [Transfer]) -> Bool {
+  claim result == is_safe_on(axis, current, limits, transfers)
+
+  proof extremes_decide(axis, current, limits, transfers)
+
+  lowest = current.on(axis) + transfers.sum(transfer => transfer.least_change(axis))
+  highest = current.on(axis) + transfers.sum(transfer => transfer.greatest_change(axis))
+  match axis {
+    :heel => -limits.heel <= lowest and highest <= limits.heel
+    :trim => -limits.trim <= lowest and highest <= limits.trim
+    :height => highest <= limits.height
+  }
+}
+
+fn Transfer.least_change(self, axis: Axis) -> Int {
+  min(0, min(0, @target.on(axis)) - @source.on(axis))
+}
+
+fn Transfer.greatest_change(self, axis: Axis) -> Int {
+  max(0, max(0, @target.on(axis)) - @source.on(axis))
 }
