@@ -87,6 +87,35 @@ fn Move.conflicts_with(self, other: Move) -> Bool {
   @box == other.box or a == c or a == d or b == c or b == d
 }
 
+// The stacks and the boxes of some moves. With it, one pass over a plan finds all the moves that
+// are blocked, where `first_blocker` would take a pass for each.
+pub type Footprint { stacks: BitSet = BitSet(), boxes: BitSet = BitSet() }
+
+pub fn Footprint.new() -> Footprint {
+  claim every move: Move { not result.overlaps(move) }
+
+  Footprint {}
+}
+
+pub fn Footprint.add(edit self, added: Move) {
+  claim every move: Move {
+    @overlaps(move) == ((old self).overlaps(move) or shares_stack_or_box(added, move))
+  }
+
+  (a, b) = added.stacks()
+  @stacks.add(stack_index(a))
+  @stacks.add(stack_index(b))
+  @boxes.add(added.box)
+}
+
+pub fn Footprint.overlaps(self, move: Move) -> Bool {
+  (a, b) = move.stacks()
+  @stacks.has(stack_index(a)) or @stacks.has(stack_index(b)) or @boxes.has(move.box)
+}
+
+// A bay has 31 rows.
+fn stack_index(stack: Stack) -> Size { (stack.bay + 50) * 31 + stack.row + 15 }
+
 // ## Clearance
 
 // A range of bays, which includes both of its ends.

@@ -17,7 +17,7 @@ pub data Plan {
   start: Moments,
   moves: List<Move>,      // Move n is at index n - 1.
   box_names: List<Text>,  // By BoxId.
-}
+} where moves.size <= values.max_moves
 
 pub fn check(proposal: Proposal) -> Plan {
   var stow = check_stow(proposal.stow), moves = List<Move>(), box_ids = Map<Text, BoxId>()

@@ -1,0 +1,168 @@
+// One ship's record, and which of its moves may go next (R9 and R10).
+import bitset { BitSet }
+import ./moves { Bays, Footprint, Move, MoveNumber }
+import ./plans { Plan }
+import ./stability { Axis, Moments, Transfer }
+import ./values { Floor, Name, Ticket }
+
+// An active move.
+pub data Job { move: MoveNumber, crane: Name, ticket: Ticket, floor: Floor }
+
+// All that changes as the cranes work. A move that's neither done nor active is pending.
+pub data Progress {
+  done: BitSet,       // The numbers of the done moves.
+  active: List<Job>,  // By rising move number.
+  moments: Moments,
+  latest_stamp: Floor,
+}
+
+pub data Ship { plan: Frozen<Plan>, progress: Progress }
+  where every job in progress.active { job.move <= plan.moves.size }
+
+// Why a pending move can't go.
+pub type Obstacle = blocked(by: MoveNumber) | near(to: MoveNumber) | unstable(Axis)
+
+pub fn Ship.new(take plan: Plan) -> Ship {
+  progress = Progress { done: BitSet(), active: [], moments: plan.start, latest_stamp: 0 }
+  Ship { plan: Frozen.of(plan), progress }
+}
+
+pub fn Ship.move(self, number: MoveNumber) -> Move {
+  require number <= @plan.moves.size
+
+  @plan.moves[number - 1]
+}
+
+// ## The rules, as the claims state them
+
+pub spec fn is_candidate(ship: Ship, number: Int, range: Bays) -> Bool {
+  1 <= number <= ship.plan.moves.size
+    and not ship.progress.done.has(number)
+    and (every job in ship.progress.active { job.move != number })
+    and range.low <= ship.move(number).span().low
+    and ship.move(number).span().high <= range.high
+}
+
+pub spec fn is_blocked(ship: Ship, number: Int) -> Bool {
+  any other in 1..number {
+    moves.blocks(ship.plan.moves, ship.progress.done, other, number)
+  }
+}
+
+pub spec fn are_near(ship: Ship, a: Move, b: Move) -> Bool {
+  moves.distance(a.span(), b.span()) < ship.plan.gap
+}
+
+pub spec fn is_near_active(ship: Ship, move: Move) -> Bool {
+  any job in ship.progress.active { are_near(ship, move, ship.move(job.move)) }
+}
+
+pub spec fn under_way(ship: Ship) -> [Transfer] {
+  ship.progress.active.map(job => ship.move(job.move).transfer())
+}
+
+pub spec fn is_safe(ship: Ship, move: Move) -> Bool {
+  stability.is_safe(ship.progress.moments, ship.plan.limits, under_way(ship) + [move.transfer()])
+}
+
+pub spec fn can_go(ship: Ship, number: Int, range: Bays) -> Bool {
+  is_candidate(ship, number, range)
+    and not is_blocked(ship, number)
+    and not is_near_active(ship, ship.move(number))
+    and is_safe(ship, ship.move(number))
+}
+
+// ## Choosing
+
+// Returns the move that a free crane with this range should get.
+pub fn Ship.choose(self, range: Bays) -> MoveNumber? {
+  // **P3.** It gives the lowest-numbered move that can go, and none exactly when none can.
+  claim (result is none) == every number in 1..=@plan.moves.size { not can_go(self, number, range) }
+  claim if result is some(chosen) {
+    can_go(self, chosen, range) and every number in 1..chosen { not can_go(self, number, range) }
+  }
+
+  var unfinished = Footprint()
+  for index, move in @plan.moves {
+    invariant every number in 1..=index { not can_go(self, number, range) }
+    invariant every later: Move {
+      unfinished.overlaps(later) == any earlier in 1..=index {
+        not @progress.done.has(earlier)
+          and moves.shares_stack_or_box(@plan.moves[earlier - 1], later)
+      }
+    }
+
+    if @progress.done.has(index + 1) { continue }
+
+    // An active move is near itself, so it's never chosen again.
+    if range.contains(move.span())
+        and not unfinished.overlaps(move)
+        and @first_near(move) is none
+        and @unstable_axis(move) is none {
+      return index + 1
+    }
+
+    unfinished.add(move)
+  }
+
+  none
+}
+
+// Returns the lowest-numbered active move that this one is near.
+fn Ship.first_near(self, move: Move) -> MoveNumber? {
+  claim (result is not none) == is_near_active(self, move)
+
+  span = move.span()
+  @progress.active.first_where(job => span.is_near(@move(job.move).span(), @plan.gap))?.move
+}
+
+fn Ship.unstable_axis(self, move: Move) -> Axis? {
+  claim (result is none) == is_safe(self, move)
+
+  var transfers = @progress.active.map(job => @move(job.move).transfer())
+  transfers.push(move.transfer())
+  stability.unstable_axis(@progress.moments, @plan.limits, transfers)
+}
+
+// ## Waiting
+
+// Returns the lowest-numbered pending move in the range.
+pub fn Ship.first_candidate(self, range: Bays) -> MoveNumber? {
+  claim (result is none)
+    == every number in 1..=@plan.moves.size { not is_candidate(self, number, range) }
+  claim if result is some(first) {
+    is_candidate(self, first, range)
+      and every number in 1..first { not is_candidate(self, number, range) }
+  }
+
+  for index, move in @plan.moves {
+    if range.contains(move.span()) and @is_pending(index + 1) { return index + 1 }
+  }
+
+  none
+}
+
+fn Ship.is_pending(self, number: MoveNumber) -> Bool {
+  not @progress.done.has(number) and @progress.active.all(job => job.move != number)
+}
+
+// Returns the first reason that a pending move can't go.
+pub fn Ship.obstacle(self, number: MoveNumber) -> Obstacle? {
+  require number <= @plan.moves.size
+  claim if is_blocked(self, number) {
+    result is some(:blocked(_))
+  } else if is_near_active(self, @move(number)) {
+    result is some(:near(_))
+  } else if not is_safe(self, @move(number)) {
+    result is some(:unstable(_))
+  } else {
+    result is none
+  }
+
+  if moves.first_blocker(@plan.moves, @progress.done, number) is some(other) {
+    return :blocked(other)
+  }
+
+  if @first_near(@move(number)) is some(other) { return :near(other) }
+  :unstable(try @unstable_axis(@move(number)))
+}

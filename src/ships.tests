@@ -1,0 +1,25 @@
+import ./protocol
+
+// The first example of SPEC.md, with these moves active.
+fn example(active: [MoveNumber]) -> Ship {
+  line = "PLAN v 30 1000 1000 2 A:20:0:1:1,B:10:0:1:2,C:20:4:-1:1 D:B,D:A,D:C,L:E:30:8:1:1"
+  :plan(_, proposal) = protocol.parse(line)
+  ship = Ship(plans.check(proposal))
+  jobs = active.map(move => Job { move, crane: "q{move}", ticket: move, floor: 0 })
+  Ship { ..ship, progress: Progress { ..ship.progress, active: jobs } }
+}
+
+test "the lowest-numbered move that can go is chosen" {
+  expect example([]).choose(moves.whole_ship) == 1
+  expect example([]).choose(Bays { low: 1, high: 8 }) == 3
+  expect example([1]).choose(moves.whole_ship) == 3
+  expect example([1, 3]).choose(moves.whole_ship) is none
+}
+
+test "a move that can't go is held by its first obstacle" {
+  ship = example([1, 3])
+  expect ship.first_candidate(moves.whole_ship) == 2
+  expect ship.first_candidate(Bays { low: 1, high: 7 }) is none
+  expect ship.obstacle(2) == :blocked(1)
+  expect ship.obstacle(4) == :unstable(:heel)
+}
