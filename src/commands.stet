@@ -1,8 +1,11 @@
 // The requests that may change something. Each edits a draft of the State, which is discarded if
 // the request is refused.
+import ./moves { Bays }
 import ./plans { Proposal }
 import ./protocol { Command }
-import ./stability { Moments }
+import ./refusal { Refusal }
+import ./replies
+import ./ships { Ship }
 import ./state { State }
 import ./values { Name }
 
@@ -10,15 +13,30 @@ import ./values { Name }
 pub fn run(edit state: State, command: Command) -> Text {
   match command {
     :plan(name, proposal) => add_ship(edit state, name, proposal)
+    :next(name, crane, range) => next_move(edit state, name, crane, range)
   }
 }
 
 fn add_ship(edit state: State, name: Name, proposal: Proposal) -> Text {
   state.check_room_for_ship(name)
-  plan = plans.check(proposal)
-  reply: Text = "OK {plan.moves.size} {moments_fields(plan.start)}"
-  state.add_ship(name, plan)
-  reply
+  ship = Ship(plans.check(proposal))
+  state.add_ship(name, ship)
+  replies.planned(ship.plan.value)
 }
 
-fn moments_fields(moments: Moments) -> Text { "{moments.heel} {moments.trim} {moments.height}" }
+fn next_move(edit state: State, name: Name, crane: Name, range: Bays) -> Text {
+  var ship = state.ship(name)
+  if state.job_of_crane(crane) is some((held_on, job)) {
+    if held_on != name { fail Refusal.busy }
+    return replies.move(ship, job)
+  }
+
+  if ship.choose(range) is some(number) {
+    job = ship.dispatch(number, crane, state.issue_ticket())
+    state.save_progress(name, ship)
+    return replies.move(ship, job)
+  }
+
+  number = ship.first_candidate(range) else return "IDLE"
+  replies.wait(number, ship.obstacle(number) else panic("a move with no obstacle is chosen"))
+}

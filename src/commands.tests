@@ -132,3 +132,43 @@ test "a name that's held comes before a full server, and both before a bad stow"
   expect send(edit state, "PLAN v0 0 0 0 1 A:1:0:0:2 -") == "ERR EXISTS"
   expect send(edit state, "PLAN w 0 0 0 1 A:1:0:0:2 -") == "ERR FULL"
 }
+
+// ## NEXT
+
+const example_plan =
+  "PLAN v 30 1000 1000 2 A:20:0:1:1,B:10:0:1:2,C:20:4:-1:1 D:B,D:A,D:C,L:E:30:8:1:1"
+
+test "moves are held back as in the spec's first example" {
+  expect_replies([
+    (example_plan, "OK 4 10 80 60"),
+    ("NEXT v q1 -50 50", "MOVE 1 1 B 10 0:1:2 quay 0"),
+    ("NEXT v q2 0 0", "WAIT 2 BLOCKED 1"),
+    ("NEXT v q2 0 8", "MOVE 2 3 C 20 4:-1:1 quay 0"),
+    ("NEXT v q3 8 8", "WAIT 4 UNSTABLE HEEL"),
+    ("NEXT v q3 1 7", "IDLE"),
+  ])
+}
+
+test "a move is near the lowest-numbered active move within the gap, whichever began first" {
+  expect_replies([
+    ("PLAN v 99 99 99 3 A:1:6:0:1 L:B:1:4:1:1,L:C:1:0:0:1,L:D:1:2:0:1,S:A:7:0:1", "OK 4 0 6 1"),
+    ("NEXT v q1 0 0", "MOVE 1 2 C 1 quay 0:0:1 0"),
+    ("NEXT v q2 0 6", "MOVE 2 1 B 1 quay 4:1:1 0"),
+    ("NEXT v q3 0 9", "WAIT 3 NEAR 1"),
+    ("NEXT v q3 6 7", "WAIT 4 NEAR 1"),
+    ("NEXT v q3 7 7", "IDLE"),
+  ])
+}
+
+test "a crane holds one move, across all ships" {
+  expect_replies([
+    (example_plan, "OK 4 10 80 60"),
+    ("PLAN w 9 9 9 1 A:1:0:0:1 S:A:-1:2:1", "OK 1 0 0 1"),
+    ("NEXT w q1 -1 0", "MOVE 1 1 A 1 0:0:1 -1:2:1 0"),
+    ("NEXT w q1 9 9", "MOVE 1 1 A 1 0:0:1 -1:2:1 0"),
+    ("NEXT w q1 9 8", "ERR MALFORMED"),
+    ("NEXT v q1 -50 50", "ERR BUSY"),
+    ("NEXT x q1 -50 50", "ERR NO_SHIP"),
+    ("NEXT v Q1 -50 50", "MOVE 2 1 B 10 0:1:2 quay 0"),
+  ])
+}

@@ -1,15 +1,17 @@
 // Parses a line into a request. It makes checks 2 to 5 of SPEC.md's Failures, in that order.
+import ./moves { Bays }
 import ./plans { MoveEntry, Proposal, StowEntry }
 import ./refusal { Refusal }
 import ./stability { Limits }
 import ./values { Bay, Gap, Limit, Name, Row, Slot, Stack, Tier, Weight }
 
-pub type Command = plan(ship: Name, proposal: Proposal)
+pub type Command = plan(ship: Name, proposal: Proposal) | next(ship: Name, crane: Name, range: Bays)
 
 pub fn parse(line: [u8]) -> Command {
   (word, _) = line.cut(' ')
   match word.utf8() else "" {
     "PLAN" => parse_plan(fields(line, 8))
+    "NEXT" => parse_next(fields(line, 5))
     else => fail Refusal.unknown_command
   }
 }
@@ -41,6 +43,12 @@ fn parse_plan(words: [Str]) -> Command {
     stow: stow else fail Refusal.too_many,
     moves: moves else fail Refusal.too_many,
   })
+}
+
+fn parse_next(words: [Str]) -> Command {
+  (low, high) = (parse_bay(words[3]), parse_bay(words[4]))
+  if low > high { fail Refusal.malformed }
+  :next(parse_name(words[1]), parse_name(words[2]), Bays { low, high })
 }
 
 // Returns none if there are more than `max_size` entries. The rest are still parsed, but not kept,

@@ -7,8 +7,10 @@ pub type Refusal =
   | missing
   | malformed
   | too_many
+  | no_ship
   | exists
   | full
+  | busy
   | bad_stow(number: Int, fault: Fault)
   | bad_move(number: Int, fault: Fault)
   | unstable(Axis)
@@ -24,8 +26,10 @@ pub fn Refusal.reply(self) -> Text {
     :missing => "ERR MISSING"
     :malformed => "ERR MALFORMED"
     :too_many => "ERR TOO_MANY"
+    :no_ship => "ERR NO_SHIP"
     :exists => "ERR EXISTS"
     :full => "ERR FULL"
+    :busy => "ERR BUSY"
     :bad_stow(number, fault) => "ERR BAD_STOW {number} {fault.name.upper_ascii()}"
     :bad_move(number, fault) => "ERR BAD_MOVE {number} {fault.name.upper_ascii()}"
     :unstable(axis) => "ERR UNSTABLE {axis.name.upper_ascii()}"

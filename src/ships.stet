@@ -166,3 +166,14 @@ pub fn Ship.obstacle(self, number: MoveNumber) -> Obstacle? {
   if @first_near(@move(number)) is some(other) { return :near(other) }
   :unstable(try @unstable_axis(@move(number)))
 }
+
+// ## Changes
+
+// Makes a move active. It has to be one that `choose` gave.
+pub fn Ship.dispatch(edit self, number: MoveNumber, crane: Name, ticket: Ticket) -> Job {
+  require number <= @plan.moves.size
+
+  job = Job { move: number, crane, ticket, floor: @progress.latest_stamp }
+  @progress.active.insert(@progress.active.count(other => other.move < number), job)
+  job
+}

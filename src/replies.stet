@@ -1,0 +1,30 @@
+// The text of each reply that has fields, apart from the refusals in refusal.stet.
+import ./moves { MoveNumber }
+import ./plans { Plan }
+import ./ships { Job, Obstacle, Ship }
+import ./stability { Moments }
+import ./values { Slot }
+
+pub fn planned(plan: Plan) -> Text { "OK {plan.moves.size} {moments_text(plan.start)}" }
+
+pub fn move(ship: Ship, job: Job) -> Text {
+  move = ship.move(job.move)
+  box = ship.plan.box_names[move.box]
+  (from, to) = (place_text(move.source()), place_text(move.target()))
+  "MOVE {job.ticket} {job.move} {box} {move.weight} {from} {to} {job.floor}"
+}
+
+pub fn wait(number: MoveNumber, obstacle: Obstacle) -> Text {
+  match obstacle {
+    :blocked(other) => "WAIT {number} BLOCKED {other}"
+    :near(other) => "WAIT {number} NEAR {other}"
+    :unstable(axis) => "WAIT {number} UNSTABLE {axis.name.upper_ascii()}"
+  }
+}
+
+fn moments_text(moments: Moments) -> Text { "{moments.heel} {moments.trim} {moments.height}" }
+
+fn place_text(place: Slot?) -> Text {
+  slot = place else return "quay"
+  "{slot.stack.bay}:{slot.stack.row}:{slot.tier}"
+}
