@@ -6,14 +6,16 @@ import ./protocol { Command }
 import ./refusal { Refusal }
 import ./replies
 import ./ships { Ship }
-import ./state { State }
-import ./values { Name }
+import ./state { HistoryKey, State }
+import ./values { Name, Stamp, Ticket }
 
 // Returns the reply.
 pub fn run(edit state: State, command: Command) -> Text {
   match command {
     :plan(name, proposal) => add_ship(edit state, name, proposal)
     :next(name, crane, range) => next_move(edit state, name, crane, range)
+    :done(ticket, stamp) => confirm(edit state, ticket, stamp)
+    :abort(ticket) => abort(edit state, ticket)
   }
 }
 
@@ -39,4 +41,41 @@ fn next_move(edit state: State, name: Name, crane: Name, range: Bays) -> Text {
 
   number = ship.first_candidate(range) else return "IDLE"
   replies.wait(number, ship.obstacle(number) else panic("a move with no obstacle is chosen"))
+}
+
+fn confirm(edit state: State, ticket: Ticket, stamp: Stamp) -> Text {
+  match state.ticket_state(ticket) {
+    :active(name, index) => {
+      var ship = state.ship(name)
+      key: HistoryKey = (name, stamp, ship.progress.active[index].move)
+      ship.confirm(index, stamp)
+      state.save_progress(name, ship)
+      state.add_to_history(key, ticket)
+      confirmed_reply(state, key)
+    }
+    :done(name, first_stamp, move) => {
+      if stamp != first_stamp { fail Refusal.conflict }
+      confirmed_reply(state, (name, stamp, move))
+    }
+    :stale => fail Refusal.stale
+  }
+}
+
+fn confirmed_reply(state: State, key: HistoryKey) -> Text {
+  (position, later) = state.place_in_history(key)
+  replies.confirmed(position, later, state.ship(key.0).progress.moments)
+}
+
+fn abort(edit state: State, ticket: Ticket) -> Text {
+  match state.ticket_state(ticket) {
+    :active(name, index) => {
+      var ship = state.ship(name)
+      ship.abort(index)
+      state.save_progress(name, ship)
+    }
+    :done(_, _, _) => fail Refusal.conflict
+    :stale => {}
+  }
+
+  "OK"
 }

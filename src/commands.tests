@@ -172,3 +172,60 @@ test "a crane holds one move, across all ships" {
     ("NEXT v Q1 -50 50", "MOVE 2 1 B 10 0:1:2 quay 0"),
   ])
 }
+
+// ## DONE and ABORT
+
+test "a late confirmation takes its place, and a repeat gets the place as it is now" {
+  expect_replies([
+    (example_plan, "OK 4 10 80 60"),
+    ("NEXT v q1 -50 50", "MOVE 1 1 B 10 0:1:2 quay 0"),
+    ("NEXT v q2 0 8", "MOVE 2 3 C 20 4:-1:1 quay 0"),
+    ("DONE 2 200", "OK 1 0 30 0 40"),
+    ("DONE 1 100", "OK 1 1 20 0 20"),
+    ("DONE 2 200", "OK 2 0 20 0 20"),
+    ("DONE 2 201", "ERR CONFLICT"),
+    ("ABORT 2", "ERR CONFLICT"),
+    ("NEXT v q1 -50 50", "MOVE 3 2 A 20 0:1:1 quay 200"),
+    ("DONE 3 200", "ERR EARLY 200"),
+    ("DONE 3 201", "OK 3 0 0 0 0"),
+  ])
+}
+
+test "equal stamps are ordered by move number, and a floor is fixed at dispatch" {
+  expect_replies([
+    ("PLAN v 9 9 9 1 - L:A:1:0:0:1,L:B:1:1:0:1", "OK 2 0 0 0"),
+    ("NEXT v q2 1 1", "MOVE 1 2 B 1 quay 1:0:1 0"),
+    ("NEXT v q1 0 0", "MOVE 2 1 A 1 quay 0:0:1 0"),
+    ("DONE 1 7", "OK 1 0 0 1 1"),
+    ("NEXT v q1 0 0", "MOVE 2 1 A 1 quay 0:0:1 0"),
+    ("DONE 2 7", "OK 1 1 0 1 2"),
+  ])
+}
+
+test "an aborted move goes again under a new ticket, and the old one is stale" {
+  expect_replies([
+    (example_plan, "OK 4 10 80 60"),
+    ("ABORT 1", "ERR NO_TICKET"),
+    ("NEXT v q1 -50 50", "MOVE 1 1 B 10 0:1:2 quay 0"),
+    ("ABORT 1", "OK"),
+    ("NEXT v q1 -50 50", "MOVE 2 1 B 10 0:1:2 quay 0"),
+    ("ABORT 1", "OK"),
+    ("DONE 1 5", "ERR STALE"),
+    ("DONE 3 5", "ERR NO_TICKET"),
+    ("DONE 0 5", "ERR MALFORMED"),
+    ("DONE 2 0", "ERR MALFORMED"),
+    ("DONE 2 1000000000001", "ERR MALFORMED"),
+    ("DONE 2 1000000000000", "OK 1 0 0 80 40"),
+  ])
+}
+
+test "a box isn't loaded again until it has been discharged, even in another stack" {
+  expect_replies([
+    ("PLAN v 99 99 99 1 A:5:0:0:1 D:A,L:A:7:9:0:1", "OK 2 0 0 5"),
+    ("NEXT v q2 9 9", "WAIT 2 BLOCKED 1"),
+    ("NEXT v q1 0 0", "MOVE 1 1 A 5 0:0:1 quay 0"),
+    ("NEXT v q2 9 9", "WAIT 2 BLOCKED 1"),
+    ("DONE 1 3", "OK 1 0 0 0 0"),
+    ("NEXT v q2 9 9", "MOVE 2 2 A 7 quay 9:0:1 3"),
+  ])
+}

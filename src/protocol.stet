@@ -3,15 +3,21 @@ import ./moves { Bays }
 import ./plans { MoveEntry, Proposal, StowEntry }
 import ./refusal { Refusal }
 import ./stability { Limits }
-import ./values { Bay, Gap, Limit, Name, Row, Slot, Stack, Tier, Weight }
+import ./values { Bay, Gap, Limit, Name, Row, Slot, Stack, Stamp, Ticket, Tier, Weight }
 
-pub type Command = plan(ship: Name, proposal: Proposal) | next(ship: Name, crane: Name, range: Bays)
+pub type Command =
+  | plan(ship: Name, proposal: Proposal)
+  | next(ship: Name, crane: Name, range: Bays)
+  | done(ticket: Ticket, stamp: Stamp)
+  | abort(ticket: Ticket)
 
 pub fn parse(line: [u8]) -> Command {
   (word, _) = line.cut(' ')
   match word.utf8() else "" {
     "PLAN" => parse_plan(fields(line, 8))
     "NEXT" => parse_next(fields(line, 5))
+    "DONE" => parse_done(fields(line, 3))
+    "ABORT" => :abort(parse_ticket(fields(line, 2)[1]))
     else => fail Refusal.unknown_command
   }
 }
@@ -49,6 +55,10 @@ fn parse_next(words: [Str]) -> Command {
   (low, high) = (parse_bay(words[3]), parse_bay(words[4]))
   if low > high { fail Refusal.malformed }
   :next(parse_name(words[1]), parse_name(words[2]), Bays { low, high })
+}
+
+fn parse_done(words: [Str]) -> Command {
+  :done(parse_ticket(words[1]), Stamp.of(parse_integer(words[2])) else fail Refusal.malformed)
 }
 
 // Returns none if there are more than `max_size` entries. The rest are still parsed, but not kept,
@@ -105,6 +115,7 @@ fn parse_slot(bay: Str, row: Str, tier: Str) -> Slot {
 fn parse_name(word: Str) -> Name { Name.of(word) else fail Refusal.malformed }
 fn parse_bay(word: Str) -> Bay { Bay.of(parse_integer(word)) else fail Refusal.malformed }
 fn parse_weight(word: Str) -> Weight { Weight.of(parse_integer(word)) else fail Refusal.malformed }
+fn parse_ticket(word: Str) -> Ticket { Ticket.of(parse_integer(word)) else fail Refusal.malformed }
 fn parse_limit(word: Str) -> Limit { Limit.of(parse_integer(word)) else fail Refusal.malformed }
 
 // There's one way to write each integer: no plus sign, no leading zeros and no -0.

@@ -1,5 +1,6 @@
 // Why a request was refused. A refused request changes nothing.
 import ./stability { Axis }
+import ./values { Floor }
 
 pub type Refusal =
   | too_long
@@ -8,9 +9,13 @@ pub type Refusal =
   | malformed
   | too_many
   | no_ship
+  | no_ticket
   | exists
   | full
   | busy
+  | early(Floor)
+  | conflict
+  | stale
   | bad_stow(number: Int, fault: Fault)
   | bad_move(number: Int, fault: Fault)
   | unstable(Axis)
@@ -27,9 +32,13 @@ pub fn Refusal.reply(self) -> Text {
     :malformed => "ERR MALFORMED"
     :too_many => "ERR TOO_MANY"
     :no_ship => "ERR NO_SHIP"
+    :no_ticket => "ERR NO_TICKET"
     :exists => "ERR EXISTS"
     :full => "ERR FULL"
     :busy => "ERR BUSY"
+    :early(floor) => "ERR EARLY {floor}"
+    :conflict => "ERR CONFLICT"
+    :stale => "ERR STALE"
     :bad_stow(number, fault) => "ERR BAD_STOW {number} {fault.name.upper_ascii()}"
     :bad_move(number, fault) => "ERR BAD_MOVE {number} {fault.name.upper_ascii()}"
     :unstable(axis) => "ERR UNSTABLE {axis.name.upper_ascii()}"

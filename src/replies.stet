@@ -22,6 +22,10 @@ pub fn wait(number: MoveNumber, obstacle: Obstacle) -> Text {
   }
 }
 
+pub fn confirmed(position: Size, later: Size, moments: Moments) -> Text {
+  "OK {position} {later} {moments_text(moments)}"
+}
+
 fn moments_text(moments: Moments) -> Text { "{moments.heel} {moments.trim} {moments.height}" }
 
 fn place_text(place: Slot?) -> Text {

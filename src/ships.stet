@@ -1,9 +1,10 @@
-// One ship's record, and which of its moves may go next (R9 and R10).
+// One ship's record: which of its moves may go next (R9 and R10), and how they change state (R5).
 import bitset { BitSet }
 import ./moves { Bays, Footprint, Move, MoveNumber }
 import ./plans { Plan }
+import ./refusal { Refusal }
 import ./stability { Axis, Moments, Transfer }
-import ./values { Floor, Name, Ticket }
+import ./values { Floor, Name, Stamp, Ticket }
 
 // An active move.
 pub data Job { move: MoveNumber, crane: Name, ticket: Ticket, floor: Floor }
@@ -176,4 +177,24 @@ pub fn Ship.dispatch(edit self, number: MoveNumber, crane: Name, ticket: Ticket)
   job = Job { move: number, crane, ticket, floor: @progress.latest_stamp }
   @progress.active.insert(@progress.active.count(other => other.move < number), job)
   job
+}
+
+// Makes the move at this index of `active` done.
+pub fn Ship.confirm(edit self, index: Size, stamp: Stamp) {
+  require index < @progress.active.size
+
+  job = @progress.active[index]
+  if stamp <= job.floor { fail Refusal.early(job.floor) }
+
+  @progress.done.add(job.move)
+  @progress.moments = @progress.moments.plus(@move(job.move).transfer().change())
+  @progress.latest_stamp = max(@progress.latest_stamp, stamp)
+  _ = @progress.active.remove(index)
+}
+
+// Makes the move at this index of `active` pending again.
+pub fn Ship.abort(edit self, index: Size) {
+  require index < @progress.active.size
+
+  _ = @progress.active.remove(index)
 }

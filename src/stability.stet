@@ -35,6 +35,15 @@ pub fn Moments.on(self, axis: Axis) -> Int {
 // What a box contributes where its move begins, and where it ends. On the quay, that's zero.
 pub data Transfer { source: Moments, target: Moments }
 
+// How a finished move has changed the ship's moments.
+pub fn Transfer.change(self) -> Moments {
+  Moments {
+    heel: @target.heel - @source.heel,
+    trim: @target.trim - @source.trim,
+    height: @target.height - @source.height,
+  }
+}
+
 pub type Phase = not_begun | lifted | set_down
 
 pub spec fn change_in(phase: Phase, transfer: Transfer, axis: Axis) -> Int {

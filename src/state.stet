@@ -1,26 +1,41 @@
 // The stored data.
 import server/saved_state
 import server/store
+import ./moves { MoveNumber }
 import ./plans { Plan }
 import ./refusal { Refusal }
 import ./ships { Job, Progress, Ship }
-import ./values { Name, Ticket }
+import ./values { Name, Stamp, Ticket }
 
 // A change writes the whole of each row that it touches. So a ship's plan, which is large and never
 // changes, is in a different table from its progress.
 pub type State {
   plans: store.Table<Name, Frozen<Plan>> = store.Table(),
   progress: store.Table<Name, Progress, store.InMemory, JobIndexes> = store.Table(),
+  history: store.Table<HistoryKey, DoneMove, store.InMemory, HistoryIndexes> = store.Table(),
   tickets_issued: Int = 0,
 }
 
-// The store refuses a change that would give a crane two ships.
-data JobIndexes { crane: store.Index<Name> }
+// The store refuses a change that would give a crane or a ticket to two ships.
+data JobIndexes { crane: store.Index<Name>, ticket: store.Index<Ticket> }
 
 JobIndexes is store.Indexes<Name, Progress> {
   fn add_keys(edit self, _ship: Name, progress: Progress) {
-    for job in progress.active { @crane.add_unique(job.crane) }
+    for job in progress.active {
+      @crane.add_unique(job.crane)
+      @ticket.add_unique(job.ticket)
+    }
   }
+}
+
+// The keys put each ship's done moves in the order of its history. A row has no moments, so a late
+// confirmation doesn't rewrite the rows after it.
+pub type HistoryKey = (Name, Stamp, MoveNumber)
+data DoneMove { ticket: Ticket }
+data HistoryIndexes { ticket: store.Index<Ticket> }
+
+HistoryIndexes is store.Indexes<HistoryKey, DoneMove> {
+  fn add_keys(edit self, _key: HistoryKey, done: DoneMove) { @ticket.add_unique(done.ticket) }
 }
 
 pub State is store.Tables
@@ -75,4 +90,33 @@ pub fn State.issue_ticket(edit self) -> Ticket {
   ticket = Ticket.of(@tickets_issued + 1) else fail Refusal.full
   @tickets_issued = ticket
   ticket
+}
+
+pub type TicketState =
+  | active(ship: Name, index: Size)  // The index is in the ship's list of active moves.
+  | done(ship: Name, stamp: Stamp, move: MoveNumber)
+  | stale
+
+// Nothing is kept for a stale ticket. It's one that was issued, and is neither active nor done.
+pub fn State.ticket_state(self, ticket: Ticket) -> TicketState {
+  if ticket > @tickets_issued { fail Refusal.no_ticket }
+
+  if @progress.find(it => it.ticket, ticket) is some((name, progress)) {
+    index = progress.active.find_where(job => job.ticket == ticket)
+    return :active(name, index else panic("the index has the ticket"))
+  }
+
+  ((name, stamp, move), _) = @history.find(it => it.ticket, ticket) else return :stale
+  :done(name, stamp, move)
+}
+
+// ## History
+
+pub fn State.add_to_history(edit self, key: HistoryKey, ticket: Ticket) {
+  @history.insert(key, DoneMove { ticket })
+}
+
+// Returns an entry's position, counted from 1, and the number of entries after it.
+pub fn State.place_in_history(self, key: HistoryKey) -> (Size, Size) {
+  (@history.all().under(key.0).through(key).count(), @history.all().under(key.0).after(key).count())
 }

@@ -14,6 +14,7 @@ pub type Weight = Int where 1 <= it <= 100_000  // In kilograms.
 pub type Limit = Int where 0 <= it <= 1_000_000_000_000
 pub type Gap = Int where 1 <= it <= 101  // In bays.
 pub type Ticket = Int where 1 <= it <= 1_000_000_000_000
+pub type Stamp = Int where 1 <= it <= 1_000_000_000_000
 pub type Floor = Int where 0 <= it <= 1_000_000_000_000  // A stamp, or 0 for an empty history.
 
 pub data Stack { bay: Bay, row: Row }
