@@ -1,12 +1,4 @@
-import ./protocol
-
-// Handles a request as talk.stet does, but without a disk. A refused request's draft is discarded.
-fn send(edit state: State, line: [u8]) -> Text {
-  var draft = copy state
-  reply = run(edit draft, protocol.parse(line)) catch refusal { return refusal.reply() }
-  state = draft
-  reply
-}
+import ./helpers { send }
 
 // Sends each request to a new server, and expects the reply that's beside it.
 fn expect_replies(dialog: [(Str, Str)]) {
@@ -227,5 +219,28 @@ test "a box isn't loaded again until it has been discharged, even in another sta
     ("NEXT v q2 9 9", "WAIT 2 BLOCKED 1"),
     ("DONE 1 3", "OK 1 0 0 0 0"),
     ("NEXT v q2 9 9", "MOVE 2 2 A 7 quay 9:0:1 3"),
+  ])
+}
+
+// ## TRACE
+
+test "the history is recalculated after a late confirmation, and is read in pages" {
+  expect_replies([
+    ("TRACE v 1 10", "ERR NO_SHIP"),
+    (example_plan, "OK 4 10 80 60"),
+    ("TRACE v 1 10", "TRACE 0 -"),
+    ("NEXT v q1 -50 50", "MOVE 1 1 B 10 0:1:2 quay 0"),
+    ("NEXT v q2 0 8", "MOVE 2 3 C 20 4:-1:1 quay 0"),
+    ("DONE 2 200", "OK 1 0 30 0 40"),
+    ("TRACE v 1 10", "TRACE 1 3:200:30:0:40"),
+    ("DONE 1 100", "OK 1 1 20 0 20"),
+    ("TRACE v 1 1000", "TRACE 2 1:100:0:80:40,3:200:20:0:20"),
+    ("TRACE v 1 1", "TRACE 2 1:100:0:80:40"),
+    ("TRACE v 2 2", "TRACE 2 3:200:20:0:20"),
+    ("TRACE v 3 1", "TRACE 2 -"),
+    ("TRACE v 1000000000000 1", "TRACE 2 -"),
+    ("TRACE v 0 1", "ERR MALFORMED"),
+    ("TRACE v 1 0", "ERR MALFORMED"),
+    ("TRACE v 1 1001", "ERR MALFORMED"),
   ])
 }

@@ -3,7 +3,13 @@ import ./moves { Bays }
 import ./plans { MoveEntry, Proposal, StowEntry }
 import ./refusal { Refusal }
 import ./stability { Limits }
-import ./values { Bay, Gap, Limit, Name, Row, Slot, Stack, Stamp, Ticket, Tier, Weight }
+import ./values {
+  Bay, Count, Gap, Limit, Name, Position, Row, Slot, Stack, Stamp, Ticket, Tier, Weight,
+}
+
+pub type Request = command(Command) | query(Query)
+
+pub type Query = trace(ship: Name, first: Position, count: Count)
 
 pub type Command =
   | plan(ship: Name, proposal: Proposal)
@@ -11,13 +17,14 @@ pub type Command =
   | done(ticket: Ticket, stamp: Stamp)
   | abort(ticket: Ticket)
 
-pub fn parse(line: [u8]) -> Command {
+pub fn parse(line: [u8]) -> Request {
   (word, _) = line.cut(' ')
   match word.utf8() else "" {
-    "PLAN" => parse_plan(fields(line, 8))
-    "NEXT" => parse_next(fields(line, 5))
-    "DONE" => parse_done(fields(line, 3))
-    "ABORT" => :abort(parse_ticket(fields(line, 2)[1]))
+    "PLAN" => :command(parse_plan(fields(line, 8)))
+    "NEXT" => :command(parse_next(fields(line, 5)))
+    "DONE" => :command(parse_done(fields(line, 3)))
+    "ABORT" => :command(:abort(parse_ticket(fields(line, 2)[1])))
+    "TRACE" => :query(parse_trace(fields(line, 4)))
     else => fail Refusal.unknown_command
   }
 }
@@ -59,6 +66,12 @@ fn parse_next(words: [Str]) -> Command {
 
 fn parse_done(words: [Str]) -> Command {
   :done(parse_ticket(words[1]), Stamp.of(parse_integer(words[2])) else fail Refusal.malformed)
+}
+
+fn parse_trace(words: [Str]) -> Query {
+  first = Position.of(parse_integer(words[2])) else fail Refusal.malformed
+  count = Count.of(parse_integer(words[3])) else fail Refusal.malformed
+  :trace(parse_name(words[1]), first, count)
 }
 
 // Returns none if there are more than `max_size` entries. The rest are still parsed, but not kept,

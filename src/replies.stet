@@ -1,4 +1,5 @@
 // The text of each reply that has fields, apart from the refusals in refusal.stet.
+import ./history { Entry }
 import ./moves { MoveNumber }
 import ./plans { Plan }
 import ./ships { Job, Obstacle, Ship }
@@ -24,6 +25,19 @@ pub fn wait(number: MoveNumber, obstacle: Obstacle) -> Text {
 
 pub fn confirmed(position: Size, later: Size, moments: Moments) -> Text {
   "OK {position} {later} {moments_text(moments)}"
+}
+
+pub fn history_page(total: Size, entries: [Entry]) -> Text {
+  "TRACE {total} {list_text(entries.map(entry_text))}"
+}
+
+fn entry_text(entry: Entry) -> Text {
+  Entry { confirmation, moments } = entry
+  "{confirmation.move}:{confirmation.stamp}:{moments.heel}:{moments.trim}:{moments.height}"
+}
+
+fn list_text(entries: [Text]) -> Text {
+  if entries.is_empty() { "-" } else { entries.join(",") }
 }
 
 fn moments_text(moments: Moments) -> Text { "{moments.heel} {moments.trim} {moments.height}" }

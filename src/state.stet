@@ -1,6 +1,7 @@
 // The stored data.
 import server/saved_state
 import server/store
+import ./history { Confirmation }
 import ./moves { MoveNumber }
 import ./plans { Plan }
 import ./refusal { Refusal }
@@ -119,4 +120,12 @@ pub fn State.add_to_history(edit self, key: HistoryKey, ticket: Ticket) {
 // Returns an entry's position, counted from 1, and the number of entries after it.
 pub fn State.place_in_history(self, key: HistoryKey) -> (Size, Size) {
   (@history.all().under(key.0).through(key).count(), @history.all().under(key.0).after(key).count())
+}
+
+pub fn State.confirmations(self, name: Name) -> List<Confirmation> {
+  ship = @ship(name)
+  @history.all().under(name).map(row => {
+    (_, stamp, move) = row.key()
+    Confirmation { move, stamp, change: ship.move(move).transfer().change() }
+  })
 }

@@ -1,7 +1,4 @@
-import ./commands
-import ./protocol
-
-fn send(edit state: State, line: Str) -> Text { commands.run(edit state, protocol.parse(line)) }
+import ./helpers { send }
 
 test "after the last ticket, only a NEXT that would dispatch is refused" {
   var state = State { tickets_issued: 999_999_999_999 }
@@ -9,5 +6,5 @@ test "after the last ticket, only a NEXT that would dispatch is refused" {
   expect send(edit state, "NEXT v q1 0 0") == "MOVE 1000000000000 1 A 1 quay 0:0:1 0"
   expect send(edit state, "NEXT v q1 0 1") == "MOVE 1000000000000 1 A 1 quay 0:0:1 0"
   expect send(edit state, "NEXT v q2 0 0") == "WAIT 2 BLOCKED 1"
-  expect send(edit state, "NEXT v q2 0 1") fails :full
+  expect send(edit state, "NEXT v q2 0 1") == "ERR FULL"
 }

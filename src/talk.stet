@@ -1,10 +1,12 @@
-// Handles one connection. A change gets its reply only once it's safely on disk.
+// Handles one connection. A change gets its reply only once it's safely on disk, and a query
+// sees only what's on disk.
 import error
 import net
 import server/listener
 import server/rules
 import ./commands
 import ./protocol
+import ./queries
 import ./refusal { Refusal }
 import ./state { database }
 
@@ -42,9 +44,13 @@ pub fn handle_connection(edit connection: listener.Connection) {
 pub fn send_goodbye(_socket: net.Conn, _reason: listener.EndReason) {}
 
 fn answer_request(edit connection: listener.Connection) -> Text {
-  command = protocol.parse(read_request(edit connection))
-  connection.flush()  // Earlier replies needn't wait for this change to reach the disk.
-  database.change(rules.no_caller(), (state, _) => commands.run(edit state, command))
+  match protocol.parse(read_request(edit connection)) {
+    :query(query) => queries.run(database.state(), query)
+    :command(command) => {
+      connection.flush()  // Earlier replies needn't wait for this change to reach the disk.
+      database.change(rules.no_caller(), (state, _) => commands.run(edit state, command))
+    }
+  }
 }
 
 fn read_request(edit connection: listener.Connection) -> List<u8> {

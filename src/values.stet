@@ -12,7 +12,9 @@ pub type Row = Int where -15 <= it <= 15
 pub type Tier = Int where 1 <= it <= 30
 pub type Weight = Int where 1 <= it <= 100_000  // In kilograms.
 pub type Limit = Int where 0 <= it <= 1_000_000_000_000
-pub type Gap = Int where 1 <= it <= 101  // In bays.
+pub type Gap = Int where 1 <= it <= 101                     // In bays.
+pub type Position = Int where 1 <= it <= 1_000_000_000_000  // In a history.
+pub type Count = Int where 1 <= it <= 1_000
 pub type Ticket = Int where 1 <= it <= 1_000_000_000_000
 pub type Stamp = Int where 1 <= it <= 1_000_000_000_000
 pub type Floor = Int where 0 <= it <= 1_000_000_000_000  // A stamp, or 0 for an empty history.
