@@ -16,6 +16,7 @@ pub fn run(edit state: State, command: Command) -> Text {
     :next(name, crane, range) => next_move(edit state, name, crane, range)
     :done(ticket, stamp) => confirm(edit state, ticket, stamp)
     :abort(ticket) => abort(edit state, ticket)
+    :drop(name) => drop_ship(edit state, name)
   }
 }
 
@@ -77,5 +78,11 @@ fn abort(edit state: State, ticket: Ticket) -> Text {
     :stale => {}
   }
 
+  "OK"
+}
+
+fn drop_ship(edit state: State, name: Name) -> Text {
+  if not state.ship(name).progress.active.is_empty() { fail Refusal.busy }
+  state.remove_ship(name)
   "OK"
 }

@@ -244,3 +244,59 @@ test "the history is recalculated after a late confirmation, and is read in page
     ("TRACE v 1 1001", "ERR MALFORMED"),
   ])
 }
+
+// ## STATUS and DROP
+
+test "the lifted box counts, as in the spec's third example" {
+  expect_replies([
+    ("PLAN s 5 100 100 1 A:10:0:1:1,B:10:0:-1:1 S:A:1:1:1", "OK 1 0 0 20"),
+    ("NEXT s q9 0 1", "WAIT 1 UNSTABLE HEEL"),
+    ("STATUS s", "STATUS STUCK 1 0 0 0 20 -"),
+  ])
+}
+
+test "a ship is ready, then working, then complete" {
+  expect_replies([
+    ("STATUS v", "ERR NO_SHIP"),
+    ("PLAN empty 0 0 0 1 - -", "OK 0 0 0 0"),
+    ("STATUS empty", "STATUS COMPLETE 0 0 0 0 0 -"),
+    ("PLAN v 9 9 9 1 - L:A:1:0:0:1,L:B:1:1:0:1", "OK 2 0 0 0"),
+    ("STATUS v", "STATUS READY 2 0 0 0 0 -"),
+    ("NEXT v q2 1 1", "MOVE 1 2 B 1 quay 1:0:1 0"),
+    ("NEXT v q1 0 0", "MOVE 2 1 A 1 quay 0:0:1 0"),
+    ("STATUS v", "STATUS WORKING 0 0 0 0 0 1:q1:2,2:q2:1"),
+    ("DONE 1 7", "OK 1 0 0 1 1"),
+    ("DONE 2 8", "OK 2 0 0 1 2"),
+    ("STATUS v", "STATUS COMPLETE 0 2 0 1 2 -"),
+  ])
+}
+
+test "a dropped ship's name is free and its tickets are stale, and a longer name is untouched" {
+  expect_replies([
+    ("DROP v", "ERR NO_SHIP"),
+    ("PLAN v 9 9 9 1 - L:A:1:0:0:1", "OK 1 0 0 0"),
+    ("PLAN v2 9 9 9 1 - L:A:2:0:0:1", "OK 1 0 0 0"),
+    ("NEXT v q1 0 0", "MOVE 1 1 A 1 quay 0:0:1 0"),
+    ("NEXT v2 q2 0 0", "MOVE 2 1 A 2 quay 0:0:1 0"),
+    ("DROP v", "ERR BUSY"),
+    ("DONE 2 9", "OK 1 0 0 0 2"),
+    ("DONE 1 7", "OK 1 0 0 0 1"),
+    ("DROP v", "OK"),
+    ("PLAN v 9 9 9 1 - L:A:1:0:0:1", "OK 1 0 0 0"),
+    ("DONE 1 7", "ERR STALE"),
+    ("ABORT 1", "OK"),
+    ("TRACE v 1 9", "TRACE 0 -"),
+    ("TRACE v2 1 9", "TRACE 1 1:9:0:0:2"),
+    ("NEXT v q1 0 0", "MOVE 3 1 A 1 quay 0:0:1 0"),
+  ])
+}
+
+test "each command has its number of fields" {
+  line = each("NEXT v q 0 0", "DONE 1 1", "ABORT 1", "TRACE v 1 1", "STATUS v", "DROP v")
+  (shorter, _) = line.cut_last(' ')
+  expect_replies([
+    (shorter, "ERR MISSING"),
+    ("{shorter} ", "ERR MALFORMED"),
+    ("{line} 1", "ERR MALFORMED"),
+  ])
+}

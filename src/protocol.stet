@@ -9,13 +9,14 @@ import ./values {
 
 pub type Request = command(Command) | query(Query)
 
-pub type Query = trace(ship: Name, first: Position, count: Count)
+pub type Query = trace(ship: Name, first: Position, count: Count) | status(ship: Name)
 
 pub type Command =
   | plan(ship: Name, proposal: Proposal)
   | next(ship: Name, crane: Name, range: Bays)
   | done(ticket: Ticket, stamp: Stamp)
   | abort(ticket: Ticket)
+  | drop(ship: Name)
 
 pub fn parse(line: [u8]) -> Request {
   (word, _) = line.cut(' ')
@@ -25,6 +26,8 @@ pub fn parse(line: [u8]) -> Request {
     "DONE" => :command(parse_done(fields(line, 3)))
     "ABORT" => :command(:abort(parse_ticket(fields(line, 2)[1])))
     "TRACE" => :query(parse_trace(fields(line, 4)))
+    "STATUS" => :query(:status(parse_name(fields(line, 2)[1])))
+    "DROP" => :command(:drop(parse_name(fields(line, 2)[1])))
     else => fail Refusal.unknown_command
   }
 }

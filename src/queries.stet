@@ -9,6 +9,7 @@ import ./values { Count, Name, Position }
 pub fn run(state: State, query: Query) -> Text {
   match query {
     :trace(name, first, count) => read_history(state, name, first, count)
+    :status(name) => replies.status(state.ship(name))
   }
 }
 

@@ -31,6 +31,15 @@ pub fn history_page(total: Size, entries: [Entry]) -> Text {
   "TRACE {total} {list_text(entries.map(entry_text))}"
 }
 
+pub fn status(ship: Ship) -> Text {
+  progress = ship.progress
+  done = progress.done.count()
+  pending = ship.plan.moves.size - done - progress.active.size
+  active = list_text(progress.active.map(job => "{job.move}:{job.crane}:{job.ticket}"))
+  state = ship.status().name.upper_ascii()
+  "STATUS {state} {pending} {done} {moments_text(progress.moments)} {active}"
+}
+
 fn entry_text(entry: Entry) -> Text {
   Entry { confirmation, moments } = entry
   "{confirmation.move}:{confirmation.stamp}:{moments.heel}:{moments.trim}:{moments.height}"

@@ -168,6 +168,16 @@ pub fn Ship.obstacle(self, number: MoveNumber) -> Obstacle? {
   :unstable(try @unstable_axis(@move(number)))
 }
 
+// ## Status
+
+pub type Status = complete | working | ready | stuck
+
+pub fn Ship.status(self) -> Status {
+  if @progress.done.count() == @plan.moves.size { return :complete }
+  if not @progress.active.is_empty() { return :working }
+  if @choose(moves.whole_ship) is none { :stuck } else { :ready }
+}
+
 // ## Changes
 
 // Makes a move active. It has to be one that `choose` gave.

@@ -68,6 +68,12 @@ pub fn State.add_ship(edit self, name: Name, ship: Ship) {
   @progress.insert(name, ship.progress)
 }
 
+pub fn State.remove_ship(edit self, name: Name) {
+  @plans.remove(name)
+  @progress.remove(name)
+  _ = @history.remove_range(:under(name))
+}
+
 // Returns a copy. To keep an edit of it, call `save_progress`.
 pub fn State.ship(self, name: Name) -> Ship {
   plan = @plans.get(name) else fail Refusal.no_ship
