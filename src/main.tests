@@ -1,5 +1,6 @@
 // These tests run the real main on a simulated network, disk and clock.
-import server/scenarios { power_loss, start, write_bytes }
+import tasks
+import server/scenarios { kill, power_loss, set_disk_fault, start, wait, write_bytes }
 
 with scenarios
 
@@ -14,6 +15,31 @@ fn send_raw(connection: Str, bytes: [u8]) -> Text {
 fn send(connection: Str, request: Str) -> Text {
   send_raw(connection, "{request}\n").trim_suffix("\n")
 }
+
+const example_plan =
+  "PLAN v 30 1000 1000 2 A:20:0:1:1,B:10:0:1:2,C:20:4:-1:1 D:B,D:A,D:C,L:E:30:8:1:1"
+
+test "the owner's example session, with a power failure for its restart" {
+  with_server(() => {
+    expect send("one", example_plan) == "OK 4 10 80 60"
+    expect send("one", "NEXT v q1 -50 50") == "MOVE 1 1 B 10 0:1:2 quay 0"
+    expect send("two", "NEXT v q2 0 0") == "WAIT 2 BLOCKED 1"
+    expect send("two", "NEXT v q2 0 8") == "MOVE 2 3 C 20 4:-1:1 quay 0"
+    expect send("one", "NEXT v q3 8 8") == "WAIT 4 UNSTABLE HEEL"
+    expect send("two", "DONE 2 200") == "OK 1 0 30 0 40"
+    expect send("one", "DONE 1 100") == "OK 1 1 20 0 20"
+
+    power_loss()
+    start([])
+    expect send("three", "TRACE v 1 10") == "TRACE 2 1:100:0:80:40,3:200:20:0:20"
+    expect send("three", "NEXT v q1 -50 50") == "MOVE 3 2 A 20 0:1:1 quay 200"
+    expect send("three", "DONE 3 200") == "ERR EARLY 200"
+    expect send("three", "PLAN w 100 100 100 1 A:10:0:0:1,B:10:0:0:2 D:A,D:B")
+      == "ERR BAD_MOVE 1 BURIED"
+  })
+}
+
+// ## Connections
 
 test "a ship survives a power failure" {
   with_server(() => {
@@ -37,5 +63,184 @@ test "a line that's cut off by a close is discarded" {
     expect send_raw("a", "PLAN v 0 0 0 1 - -") == ""
     scenarios.close("a")
     expect send("b", "PLAN v 0 0 0 1 - -") == "OK 0 0 0 0"
+  })
+}
+
+test "a crane keeps its move through a long silence, a closed connection and a restart" {
+  with_server(() => {
+    expect send("a", example_plan) == "OK 4 10 80 60"
+    expect send("a", "NEXT v q1 -50 50") == "MOVE 1 1 B 10 0:1:2 quay 0"
+    wait(59m, jumps: 10)
+    expect send("a", "NEXT v q1 8 8") == "MOVE 1 1 B 10 0:1:2 quay 0"
+
+    scenarios.close("a")
+    kill()
+    start([])
+    expect send("b", "NEXT v q1 8 8") == "MOVE 1 1 B 10 0:1:2 quay 0"
+    expect send("b", "DONE 1 5") == "OK 1 0 0 80 40"
+  })
+}
+
+test "a connection that begins as HTTP is closed, so a web page can't send commands" {
+  with_server(() => {
+    expect send("planner", example_plan) == "OK 4 10 80 60"
+    expect write_bytes("page", "POST / HTTP/1.1\r\nHost: x\r\n\r\nDROP v\n", 10s).is_closed()
+    expect send("planner", "STATUS v") == "STATUS READY 4 0 10 80 60 -"
+  })
+}
+
+// ## Many connections at once (P6)
+
+// Each of these runs many times, with the server's tasks in a different order.
+
+test "cranes that ask at once get different moves and tickets" {
+  with_server(() => {
+    expect send("planner", "PLAN v 9 9 9 1 - L:A:1:0:0:1,L:B:1:1:0:1") == "OK 2 0 0 0"
+    replies = simulate(only: [], () => tasks.map_index(3, i => send("c{i}", "NEXT v q{i} 0 1")))
+    expect replies.sorted() == ["IDLE", "MOVE 1 1 A 1 quay 0:0:1 0", "MOVE 2 2 B 1 quay 1:0:1 0"]
+  })
+}
+
+test "a crane that asks on several connections at once gets one move" {
+  with_server(() => {
+    for ship in ["v", "w"] {
+      expect send("planner", "PLAN {ship} 9 9 9 1 - L:A:1:0:0:1,L:B:1:1:0:1") == "OK 2 0 0 0"
+    }
+
+    ships = ["v", "w", "v", "w"]
+    replies =
+      simulate(only: [], () => tasks.map_index(4, i => send("c{i}", "NEXT {ships[i]} q 0 1")))
+    move = "MOVE 1 1 A 1 quay 0:0:1 0"
+    expect replies == [move, "ERR BUSY", move, "ERR BUSY"]
+      or replies == ["ERR BUSY", move, "ERR BUSY", move]
+  })
+}
+
+test "of a DONE and an ABORT at once, one wins" {
+  with_server(() => {
+    expect send("planner", "PLAN v 9 9 9 1 - L:A:1:0:0:1") == "OK 1 0 0 0"
+    expect send("planner", "NEXT v q 0 0") == "MOVE 1 1 A 1 quay 0:0:1 0"
+    replies = simulate(only: [], () => tasks.map(["DONE 1 5", "ABORT 1"], line => send(line, line)))
+    outcome: Text = "{replies.join(", ")}, {send("planner", "STATUS v")}"
+    expect outcome is "OK 1 0 0 0 1, ERR CONFLICT, STATUS COMPLETE 0 1 0 0 1 -"
+      | "ERR STALE, OK, STATUS READY 1 0 0 0 0 -"
+  })
+}
+
+test "of a NEXT and a DROP at once, one wins" {
+  with_server(() => {
+    expect send("planner", "PLAN v 9 9 9 1 - L:A:1:0:0:1") == "OK 1 0 0 0"
+    replies =
+      simulate(only: [], () => tasks.map(["NEXT v q 0 0", "DROP v"], line => send(line, line)))
+    expect replies == ["MOVE 1 1 A 1 quay 0:0:1 0", "ERR BUSY"] or replies == ["ERR NO_SHIP", "OK"]
+  })
+}
+
+// ## Crashes and a bad disk (P7)
+
+test "a change that can't be saved is refused, and uses no ticket" {
+  with_server(() => {
+    expect send("a", example_plan) == "OK 4 10 80 60"
+    set_disk_fault(:full)
+    expect send("a", "NEXT v q1 -50 50") == "ERR UNAVAILABLE"
+    expect send("b", "STATUS v") == "STATUS READY 4 0 10 80 60 -"
+
+    set_disk_fault(:ok)
+    expect send("b", "NEXT v q1 -50 50") == "MOVE 1 1 B 10 0:1:2 quay 0"
+  })
+}
+
+// Sends `request` while something fails, and then cuts the power. The replies to `probes` have to
+// be all of `if_saved` or all of `if_lost`, and to agree with what the writer was told.
+fn expect_all_or_nothing(
+  request: Str,
+  ok: Str,
+  probes: [Str],
+  if_saved: List<Text>,
+  if_lost: List<Text>,
+) {
+  reply = simulate(() => send("writer", request))
+  power_loss()
+  start([])
+
+  replies = probes.map(probe => send("reader", probe))
+  if reply == ok {
+    expect replies == if_saved
+  } else if reply == "ERR UNAVAILABLE" {
+    expect replies == if_lost
+  } else {
+    expect reply == ""
+    expect replies == if_saved or replies == if_lost
+  }
+}
+
+// Each of these runs many times, with a crash, a power loss, a full disk or a failed sync at each
+// write and sync in turn.
+
+test "whatever fails, a PLAN is all or nothing" {
+  with_server(
+    () => expect_all_or_nothing(
+      example_plan,
+      "OK 4 10 80 60",
+      probes: ["NEXT v q1 0 0"],
+      if_saved: ["MOVE 1 1 B 10 0:1:2 quay 0"],
+      if_lost: ["ERR NO_SHIP"],
+    )
+  )
+}
+
+test "whatever fails, a NEXT is all or nothing" {
+  with_server(() => {
+    expect send("writer", example_plan) == "OK 4 10 80 60"
+    expect_all_or_nothing(
+      "NEXT v q1 0 0",
+      "MOVE 1 1 B 10 0:1:2 quay 0",
+      probes: ["STATUS v", "NEXT v q2 4 4"],
+      if_saved: ["STATUS WORKING 3 0 10 80 60 1:q1:1", "MOVE 2 3 C 20 4:-1:1 quay 0"],
+      if_lost: ["STATUS READY 4 0 10 80 60 -", "MOVE 1 3 C 20 4:-1:1 quay 0"],
+    )
+  })
+}
+
+test "whatever fails, a DONE is all or nothing" {
+  with_server(() => {
+    expect send("writer", example_plan) == "OK 4 10 80 60"
+    expect send("writer", "NEXT v q1 0 0") == "MOVE 1 1 B 10 0:1:2 quay 0"
+    expect_all_or_nothing(
+      "DONE 1 5",
+      "OK 1 0 0 80 40",
+      probes: ["STATUS v", "TRACE v 1 9", "NEXT v q1 0 0"],
+      if_saved: ["STATUS READY 3 1 0 80 40 -", "TRACE 1 1:5:0:80:40", "MOVE 2 2 A 20 0:1:1 quay 5"],
+      if_lost: ["STATUS WORKING 3 0 10 80 60 1:q1:1", "TRACE 0 -", "MOVE 1 1 B 10 0:1:2 quay 0"],
+    )
+  })
+}
+
+test "whatever fails, an ABORT is all or nothing" {
+  with_server(() => {
+    expect send("writer", example_plan) == "OK 4 10 80 60"
+    expect send("writer", "NEXT v q1 0 0") == "MOVE 1 1 B 10 0:1:2 quay 0"
+    expect_all_or_nothing(
+      "ABORT 1",
+      "OK",
+      probes: ["NEXT v q1 0 0", "DONE 1 5"],
+      if_saved: ["MOVE 2 1 B 10 0:1:2 quay 0", "ERR STALE"],
+      if_lost: ["MOVE 1 1 B 10 0:1:2 quay 0", "OK 1 0 0 80 40"],
+    )
+  })
+}
+
+test "whatever fails, a DROP is all or nothing, and no ticket is used again" {
+  with_server(() => {
+    expect send("writer", example_plan) == "OK 4 10 80 60"
+    expect send("writer", "NEXT v q1 0 0") == "MOVE 1 1 B 10 0:1:2 quay 0"
+    expect send("writer", "DONE 1 5") == "OK 1 0 0 80 40"
+    expect_all_or_nothing(
+      "DROP v",
+      "OK",
+      probes: [example_plan, "DONE 1 5", "NEXT v q1 0 0"],
+      if_saved: ["OK 4 10 80 60", "ERR STALE", "MOVE 2 1 B 10 0:1:2 quay 0"],
+      if_lost: ["ERR EXISTS", "OK 1 0 0 80 40", "MOVE 2 2 A 20 0:1:1 quay 5"],
+    )
   })
 }
