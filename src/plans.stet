@@ -20,6 +20,8 @@ pub data Plan {
 } where moves.size <= values.max_moves
 
 pub fn check(proposal: Proposal) -> Plan {
+  claim if succeeds { stability.is_safe(result.start, result.limits, []) }
+
   var stow = check_stow(proposal.stow), moves = List<Move>(), box_ids = Map<Text, BoxId>()
   for index, entry in proposal.moves {
     (weight, route) = stow.play(entry) catch fault { fail Refusal.bad_move(index + 1, fault) }

@@ -24,6 +24,9 @@ pub data Ship { plan: Frozen<Plan>, progress: Progress }
 pub type Obstacle = blocked(by: MoveNumber) | near(to: MoveNumber) | unstable(Axis)
 
 pub fn Ship.new(take plan: Plan) -> Ship {
+  proved require stability.is_safe(plan.start, plan.limits, [])
+  claim is_sound(result)
+
   progress = Progress { done: BitSet(), active: [], moments: plan.start, latest_stamp: 0 }
   Ship { plan: Frozen.of(plan), progress }
 }
@@ -71,6 +74,33 @@ pub spec fn can_go(ship: Ship, number: Int, range: Bays) -> Bool {
     and not is_blocked(ship, number)
     and not is_near_active(ship, ship.move(number))
     and is_safe(ship, ship.move(number))
+}
+
+// ## The harm that must never happen
+
+// However the active moves go, the ship stays within its limits.
+pub spec fn stays_stable(ship: Ship) -> Bool {
+  stability.is_safe(ship.progress.moments, ship.plan.limits, under_way(ship))
+}
+
+// No two cranes work closer together than the gap, so no move is held twice either.
+pub spec fn cranes_are_apart(ship: Ship) -> Bool {
+  every i, a in ship.progress.active {
+    every j, b in ship.progress.active {
+      if i != j { not are_near(ship, ship.move(a.move), ship.move(b.move)) }
+    }
+  }
+}
+
+// No crane holds a move that's done already, or that has an unfinished move in its way.
+pub spec fn ways_are_clear(ship: Ship) -> Bool {
+  every job in ship.progress.active {
+    not ship.progress.done.has(job.move) and not is_blocked(ship, job.move)
+  }
+}
+
+pub spec fn is_sound(ship: Ship) -> Bool {
+  stays_stable(ship) and cranes_are_apart(ship) and ways_are_clear(ship)
 }
 
 // ## Choosing
@@ -180,18 +210,27 @@ pub fn Ship.status(self) -> Status {
 
 // ## Changes
 
-// Makes a move active. It has to be one that `choose` gave.
+// Makes a move active.
 pub fn Ship.dispatch(edit self, number: MoveNumber, crane: Name, ticket: Ticket) -> Job {
   require number <= @plan.moves.size
+  proved require can_go(self, number, moves.whole_ship)
+  claim if is_sound(old self) { is_sound(self) }
 
   job = Job { move: number, crane, ticket, floor: @progress.latest_stamp }
-  @progress.active.insert(@progress.active.count(other => other.move < number), job)
+  index = @progress.active.count(other => other.move < number)
+  @progress.active.insert(index, job)
+
+  spec before = under_way(old self)
+  spec added = @move(number).transfer()
+  prove under_way(self) == before[..index] + [added] + before[index..]
+  proof stability.order_is_irrelevant(@progress.moments, @plan.limits, before, added, index)
   job
 }
 
 // Makes the move at this index of `active` done.
 pub fn Ship.confirm(edit self, index: Size, stamp: Stamp) {
   require index < @progress.active.size
+  claim if is_sound(old self) { is_sound(self) }
 
   job = @progress.active[index]
   if stamp <= job.floor { fail Refusal.early(job.floor) }
@@ -200,11 +239,36 @@ pub fn Ship.confirm(edit self, index: Size, stamp: Stamp) {
   @progress.moments = @progress.moments.plus(@move(job.move).transfer().change())
   @progress.latest_stamp = max(@progress.latest_stamp, stamp)
   _ = @progress.active.remove(index)
+
+  prove under_way(self) == under_way(old self).without(index)
+  prove if stays_stable(old self) { stays_stable(self) } by {
+    stability.ending_is_safe(
+      old @progress.moments,
+      @progress.moments,
+      @plan.limits,
+      under_way(old self),
+      index,
+      :set_down,
+    )
+  }
 }
 
 // Makes the move at this index of `active` pending again.
 pub fn Ship.abort(edit self, index: Size) {
   require index < @progress.active.size
+  claim if is_sound(old self) { is_sound(self) }
 
   _ = @progress.active.remove(index)
+
+  prove under_way(self) == under_way(old self).without(index)
+  prove if stays_stable(old self) { stays_stable(self) } by {
+    stability.ending_is_safe(
+      @progress.moments,
+      @progress.moments,
+      @plan.limits,
+      under_way(old self),
+      index,
+      :not_begun,
+    )
+  }
 }

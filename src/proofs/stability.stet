@@ -49,3 +49,52 @@ proof fn extremes_decide(axis: Axis, current: Moments, limits: Limits, transfers
     total_is_between(phases, transfers, axis)
   }
 }
+
+// ## How safety carries over as moves begin and end
+
+pub proof fn order_is_irrelevant(
+  current: Moments,
+  limits: Limits,
+  others: [Transfer],
+  added: Transfer,
+  at: Int,
+) {
+  require 0 <= at <= others.size < 1 << 48
+  require is_safe(current, limits, others + [added])
+  claim is_safe(current, limits, others[..at] + [added] + others[at..])
+
+  prove every axis: Axis {
+    is_safe_on(axis, current, limits, others + [added])
+      == is_safe_on(axis, current, limits, others[..at] + [added] + others[at..])
+  } by {
+    extremes_decide(axis, current, limits, others + [added])
+    extremes_decide(axis, current, limits, others[..at] + [added] + others[at..])
+  }
+}
+
+// The transfer at `at` ends in `phase`, which takes the moments from `before` to `after`.
+pub proof fn ending_is_safe(
+  before: Moments,
+  after: Moments,
+  limits: Limits,
+  transfers: [Transfer],
+  at: Int,
+  phase: Phase,
+) {
+  require 0 <= at < transfers.size <= 1 << 48
+  require is_safe(before, limits, transfers)
+  require every axis: Axis {
+    after.on(axis) == before.on(axis) + change_in(phase, transfers[at], axis)
+  }
+
+  claim is_safe(after, limits, transfers.without(at))
+
+  prove every axis: Axis {
+    if is_safe_on(axis, before, limits, transfers) {
+      is_safe_on(axis, after, limits, transfers.without(at))
+    }
+  } by {
+    extremes_decide(axis, before, limits, transfers)
+    extremes_decide(axis, after, limits, transfers.without(at))
+  }
+}
