@@ -1,0 +1,161 @@
+// Checks the built server for what a simulation can't show: the largest requests, many real
+// connections (P6), and a real kill (P7).
+//
+// It runs in an empty folder, with the program's path in PROGRAM and a free port in PORT.
+import exec
+import net
+import settings
+import tasks
+import server/listener
+
+const max_line_size = 2_097_152
+const boxes = 25_000
+const cranes = 50
+
+fn main() {
+  port = settings.port("PORT") else panic("PORT isn't set")
+  first_run = start_server(port)
+  check_line_limit(port)
+  plan_largest_ship(port)
+
+  // The kill comes while the cranes are at work, and they carry on after the restart.
+  (before, _) = tasks.all(
+    () => tasks.map_index(cranes, crane => work(port, crane)),
+    () => {
+      wait_for_done_moves(port, 2_000)
+      _ = exec.stop(first_run, :kill, 10s)
+    },
+  )
+  second_run = start_server(port)
+  after = tasks.map_index(cranes, crane => work(port, crane))
+  check_all_done_once(port, (before + after).flat_map(jobs => jobs))
+
+  if exec.stop(second_run, :term, 10s) is not :exited(0) { panic("the server didn't stop cleanly") }
+}
+
+fn start_server(port: net.Port) -> exec.Child {
+  program = Env.get("PROGRAM") else panic("PROGRAM isn't set")
+  :started(server) = exec.start(exec.any_program(program), exec.Start { error: :inherit })
+    else panic("the server didn't start")
+  for _ in 0..600 {
+    _ = net.connect("127.0.0.1", port) catch _ {
+      _ = tasks.sleep(100ms)
+      continue
+    }
+
+    return server
+  }
+
+  panic("the server doesn't listen")
+}
+
+fn with_connection<T: Owned, E>(
+  port: net.Port,
+  use: fn(edit listener.Connection) -> T fails E,
+) -> T {
+  socket = net.connect("127.0.0.1", port)
+  var connection = listener.wrap_outgoing(socket.id(), 1m)
+  use(edit connection)
+}
+
+fn ask(edit connection: listener.Connection, request: Str) -> Text {
+  connection.send("{request}\n")
+  connection.read_line(max_line_size).utf8_lossy()
+}
+
+fn expect_reply(edit connection: listener.Connection, request: Str, expected: Str) {
+  reply = ask(edit connection, request)
+  if reply != expected {
+    panic("{request.first_bytes(40)} got {reply}, and not {expected}")
+  }
+}
+
+fn check_line_limit(port: net.Port) {
+  with_connection(port, connection => {
+    longest = "STATUS ".pad_end(max_line_size, 'x')
+    expect_reply(edit connection, longest, "ERR MALFORMED")
+    expect_reply(edit connection, "{longest}x", "ERR TOO_LONG")
+    expect_reply(edit connection, "{longest}\r", "ERR TOO_LONG")
+    expect_reply(edit connection, "{longest.first_bytes(max_line_size - 1)}\r", "ERR MALFORMED")
+    expect_reply(edit connection, longest.repeat(10), "ERR TOO_LONG")
+    expect_reply(edit connection, "STATUS v", "ERR NO_SHIP")
+  })
+}
+
+// The boxes fill 100 bays and 10 rows to 25 tiers, and are discharged from the top down.
+fn plan_largest_ship(port: net.Port) {
+  stow = List.filled_by(boxes, i => {
+    "{i.zero_pad(16)}:100000:{i % 100 - 50}:{i / 100 % 10 - 15}:{i / 1000 + 1}"
+  })
+
+  moves = List.filled_by(boxes, i => "D:{(boxes - 1 - i).zero_pad(16)}")
+  limits = "1000000000000 1000000000000 1000000000000"
+  with_connection(
+    port,
+    connection => expect_reply(
+      edit connection,
+      "PLAN v {limits} 1 {stow.join(",")} {moves.join(",")}",
+      "OK 25000 -26250000000 -1250000000 32500000000",
+    ),
+  )
+}
+
+fn wait_for_done_moves(port: net.Port, count: Int) {
+  with_connection(port, connection => {
+    while number_at(ask(edit connection, "STATUS v"), 3) < count { _ = tasks.sleep(10ms) }
+  })
+}
+
+fn number_at(reply: Str, index: Int) -> Int {
+  reply.split(' ').get(index)?.to_int() else panic("there's no number at {index} in {reply}")
+}
+
+data Job { ticket: Int, move: Int, stamp: Int }
+
+// Works as one crane until there's nothing left in its bays, or the server is gone. Neighbors share
+// a bay, so they compete for its moves. Returns the jobs that it was given.
+fn work(port: net.Port, crane: Int) -> List<Job> {
+  var jobs = List<Job>()
+  with_connection(port, connection => {
+    loop {
+      reply = ask(edit connection, "NEXT v q{crane} {2 * crane - 50} {2 * crane - 48}")
+      if reply == "IDLE" { return }
+      if reply.starts_with("WAIT") { continue }
+
+      // Stamps that vary by crane make many confirmations late.
+      stamp = number_at(reply, 7) + 1 + crane
+      job = Job { ticket: number_at(reply, 1), move: number_at(reply, 2), stamp }
+      jobs.push(job)
+      if not ask(edit connection, "DONE {job.ticket} {stamp}").starts_with("OK ") {
+        panic("ticket {job.ticket} wasn't confirmed")
+      }
+    }
+  }) catch listener.EndReason(_) {}
+
+  jobs
+}
+
+// A job that the kill interrupted is given twice, and has to be the same both times.
+fn check_all_done_once(port: net.Port, given: [Job]) {
+  jobs = Set.of(given).keys().sorted_by(job => (job.stamp, job.move))
+  all_numbers = List.filled_by(boxes, i => i + 1)
+  if jobs.map(job => job.ticket).sorted() != all_numbers { panic("a ticket was lost or reused") }
+  if jobs.map(job => job.move).sorted() != all_numbers { panic("a move was lost or given twice") }
+
+  with_connection(port, connection => {
+    expect_reply(edit connection, "STATUS v", "STATUS COMPLETE 0 25000 0 0 0 -")
+    for first in 0..boxes by 1_000 {
+      page = ask(edit connection, "TRACE v {first + 1} 1000")
+        .trim_prefix("TRACE 25000 ")
+        .split(',')
+        .list()
+      for i, job in jobs[first..first + 1_000] {
+        if not page[i].starts_with("{job.move}:{job.stamp}:") {
+          panic("entry {first + i + 1} is wrong")
+        }
+      }
+    }
+
+    expect_reply(edit connection, "DROP v", "OK")
+  })
+}
