@@ -40,7 +40,7 @@ pub fn replay(start: Moments, confirmations: [Confirmation]) -> List<Entry> {
   var entries = List<Entry>(), moments = start
   for index, confirmation in ordered {
     invariant entries.map(entry => entry.confirmation) == ordered[..index]
-    invariant is_total(moments, start, entries)
+    invariant is_total(moments, start, entries)  // `moments` is the running total.
     invariant every i, entry in entries { is_total(entry.moments, start, entries[..i + 1]) }
 
     moments = moments.plus(confirmation.change)

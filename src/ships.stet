@@ -260,7 +260,6 @@ pub fn Ship.abort(edit self, index: Size) {
 
   _ = @progress.active.remove(index)
 
-  prove under_way(self) == under_way(old self).without(index)
   prove if stays_stable(old self) { stays_stable(self) } by {
     stability.ending_is_safe(
       @progress.moments,

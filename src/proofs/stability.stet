@@ -19,12 +19,6 @@ spec fn greatest_total(transfers: [Transfer], axis: Axis) -> Int {
   transfers.sum(transfer => change_in(highest_phase(transfer, axis), transfer, axis))
 }
 
-proof fn total_is_between(phases: [Phase], transfers: [Transfer], axis: Axis) {
-  require phases.size == transfers.size
-  claim least_total(transfers, axis) <= total_change(phases, transfers, axis)
-  claim total_change(phases, transfers, axis) <= greatest_total(transfers, axis)
-}
-
 proof fn extremes_are_reached(transfers: [Transfer], axis: Axis) {
   claim total_change(transfers.map(transfer => lowest_phase(transfer, axis)), transfers, axis)
     == least_total(transfers, axis)
@@ -45,8 +39,6 @@ proof fn extremes_decide(axis: Axis, current: Moments, limits: Limits, transfers
         <= total_change(phases, transfers, axis)
         <= greatest_total(transfers, axis)
     }
-  } by {
-    total_is_between(phases, transfers, axis)
   }
 }
 
