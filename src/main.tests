@@ -150,6 +150,23 @@ test "a change that can't be saved is refused, and uses no ticket" {
   })
 }
 
+test "nobody is told of a change before it's on disk, even by a repeat that changes nothing" {
+  with_server(() => {
+    expect send("a", example_plan) == "OK 4 10 80 60"
+    expect send("a", "NEXT v q1 0 0") == "MOVE 1 1 B 10 0:1:2 quay 0"
+
+    set_disk_fault(:slow(3s))
+    expect write_bytes("a", "DONE 1 5\n", 200ms).bytes().is_empty()
+    expect write_bytes("b", "DONE 1 5\n", 200ms).bytes().is_empty()
+    expect write_bytes("c", "ABORT 1\n", 200ms).bytes().is_empty()
+    expect send("d", "TRACE v 1 9") == "TRACE 0 -"
+
+    expect send_raw("a", "") == "OK 1 0 0 80 40\n"
+    expect send_raw("b", "") == "OK 1 0 0 80 40\n"
+    expect send_raw("c", "") == "ERR CONFLICT\n"
+  })
+}
+
 // Sends `request` while something fails, and then cuts the power. The replies to `probes` have to
 // be all of `if_saved` or all of `if_lost`, and to agree with what the writer was told.
 fn expect_all_or_nothing(
