@@ -1,14 +1,16 @@
 # Notes
 
 ## Open questions
-- **What if a change can't be saved?** SPEC.md has no reply for a full or failing disk. If nothing
-  was saved, the reply is `ERR UNAVAILABLE`. If the server can't tell, it closes the connection
-  with no reply, since an `ERR` promises that nothing changed.
+- **What if a change can't be saved?** SPEC.md has no reply for a full or failing disk, or for
+  running short of memory. If nothing was saved, the reply is `ERR UNAVAILABLE`. If the server can't
+  tell, it closes the connection with no reply, since an `ERR` promises that nothing changed.
 - **Should a connection that begins as HTTP, TLS or STUN get `ERR UNKNOWN_COMMAND`?** SPEC.md says
   so, but there is no login, and a web page could then post a `DROP` to the port. The listener's
   default is kept, which closes such a connection.
 - **May the libraries use the clock and randomness?** SPEC.md says that the server uses neither. No
   rule does, but the listener times out silent clients, and the store uses both for its own files.
+- **May the store read more variables than PORT and DATA?** It also looks at its own optional
+  settings, such as DATA_THERE and BACKUP_SENT, and may read the folder that the latter names.
 
 ## Rules that must always hold
 1. No crane is sent for a box, or to a slot, while an earlier move in its way is unfinished.
@@ -23,3 +25,4 @@
 - A CR before the LF counts toward a line's 2,097,152 bytes.
 - A connection is closed after an hour of silence between requests, or a minute of silence within
   one. The crane keeps its move.
+- The server won't start without PORT. Without DATA, it uses the folder `data`.
