@@ -12,7 +12,7 @@ pub data Job { move: MoveNumber, crane: Name, ticket: Ticket, floor: Floor }
 // All that changes as the cranes work. A move that's neither done nor active is pending.
 pub data Progress {
   done: BitSet,       // The numbers of the done moves.
-  active: List<Job>,  // By rising move number.
+  active: List<Job>,  // By rising move number, as `is_in_order` says.
   moments: Moments,
   latest_stamp: Floor,
 }
@@ -76,6 +76,50 @@ pub spec fn can_go(ship: Ship, number: Int, range: Bays) -> Bool {
     and is_safe(ship, ship.move(number))
 }
 
+// NEAR and STATUS both rely on this.
+pub spec fn is_in_order(jobs: [Job]) -> Bool {
+  every j in 0..jobs.size {
+    every i in 0..j { jobs[i].move < jobs[j].move }
+  }
+}
+
+// Whether `other` is the lowest-numbered blocker of a move that isn't done.
+pub spec fn is_first_blocker(ship: Ship, number: Int, other: Int) -> Bool {
+  moves.blocks(ship.plan.moves, ship.progress.done, other, number) and every lower in 1..other {
+    not moves.blocks(ship.plan.moves, ship.progress.done, lower, number)
+  }
+}
+
+// Whether `other` is the lowest-numbered active move that a move is near.
+pub spec fn is_first_near(ship: Ship, move: Move, other: Int) -> Bool {
+  (any job in ship.progress.active {
+    job.move == other and are_near(ship, move, ship.move(job.move))
+  })
+    and every job in ship.progress.active {
+      if job.move < other { not are_near(ship, move, ship.move(job.move)) }
+    }
+}
+
+// Whether `axis` is the first one on which a move isn't safe.
+pub spec fn is_first_unsafe(ship: Ship, move: Move, axis: Axis) -> Bool {
+  transfers = under_way(ship) + [move.transfer()]
+  stability.is_first_unsafe(axis, ship.progress.moments, ship.plan.limits, transfers)
+}
+
+// Whether WAIT should give this reason for a move (R10).
+pub spec fn is_first_obstacle(ship: Ship, number: MoveNumber, obstacle: Obstacle) -> Bool {
+  require number <= ship.plan.moves.size
+
+  move = ship.move(number)
+  match obstacle {
+    :blocked(other) => is_first_blocker(ship, number, other)
+    :near(other) => not is_blocked(ship, number) and is_first_near(ship, move, other)
+    :unstable(axis) => not is_blocked(ship, number)
+      and not is_near_active(ship, move)
+      and is_first_unsafe(ship, move, axis)
+  }
+}
+
 // ## The harm that must never happen
 
 // However the active moves go, the ship stays within its limits.
@@ -100,7 +144,10 @@ pub spec fn ways_are_clear(ship: Ship) -> Bool {
 }
 
 pub spec fn is_sound(ship: Ship) -> Bool {
-  stays_stable(ship) and cranes_are_apart(ship) and ways_are_clear(ship)
+  stays_stable(ship)
+    and cranes_are_apart(ship)
+    and ways_are_clear(ship)
+    and is_in_order(ship.progress.active)
 }
 
 // ## Choosing
@@ -142,6 +189,9 @@ pub fn Ship.choose(self, range: Bays) -> MoveNumber? {
 // Returns the lowest-numbered active move that this one is near.
 fn Ship.first_near(self, move: Move) -> MoveNumber? {
   claim (result is not none) == is_near_active(self, move)
+  claim if is_in_order(@progress.active) and result is some(other) {
+    is_first_near(self, move, other)
+  }
 
   span = move.span()
   @progress.active.first_where(job => span.is_near(@move(job.move).span(), @plan.gap))?.move
@@ -149,6 +199,7 @@ fn Ship.first_near(self, move: Move) -> MoveNumber? {
 
 fn Ship.unstable_axis(self, move: Move) -> Axis? {
   claim (result is none) == is_safe(self, move)
+  claim if result is some(axis) { is_first_unsafe(self, move, axis) }
 
   var transfers = @progress.active.map(job => @move(job.move).transfer())
   transfers.push(move.transfer())
@@ -188,6 +239,10 @@ pub fn Ship.obstacle(self, number: MoveNumber) -> Obstacle? {
     result is some(:unstable(_))
   } else {
     result is none
+  }
+
+  claim if is_in_order(@progress.active) and result is some(obstacle) {
+    is_first_obstacle(self, number, obstacle)
   }
 
   if moves.first_blocker(@plan.moves, @progress.done, number) is some(other) {

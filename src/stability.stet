@@ -89,13 +89,23 @@ pub spec fn is_safe(current: Moments, limits: Limits, transfers: [Transfer]) -> 
     and is_safe_on(:height, current, limits, transfers)
 }
 
+// Whether `axis` is the first of heel, trim and height that isn't safe.
+pub spec fn is_first_unsafe(
+  axis: Axis,
+  current: Moments,
+  limits: Limits,
+  transfers: [Transfer],
+) -> Bool {
+  not is_safe_on(axis, current, limits, transfers)
+    and (axis is :heel or is_safe_on(:heel, current, limits, transfers))
+    and (axis is :heel | :trim or is_safe_on(:trim, current, limits, transfers))
+}
+
 // Returns the first axis on which these transfers could take the ship past its limit.
 pub fn unstable_axis(current: Moments, limits: Limits, transfers: [Transfer]) -> Axis? {
   // **P2.** The transfers are allowed exactly when no choice of their phases breaks a limit.
   claim (result is none) == is_safe(current, limits, transfers)
-  claim if result is some(axis) { not is_safe_on(axis, current, limits, transfers) }
-  claim if result is some(:trim | :height) { is_safe_on(:heel, current, limits, transfers) }
-  claim if result is some(:height) { is_safe_on(:trim, current, limits, transfers) }
+  claim if result is some(axis) { is_first_unsafe(axis, current, limits, transfers) }
 
   if not stays_within(:heel, current, limits, transfers) { return :heel }
   if not stays_within(:trim, current, limits, transfers) { return :trim }
