@@ -1,4 +1,6 @@
 // One ship's record: which of its moves may go next (R9 and R10), and how they change state (R5).
+part proofs/ships
+
 import bitset { BitSet }
 import ./moves { Bays, Footprint, Move, MoveNumber }
 import ./plans { Plan }
@@ -265,16 +267,53 @@ pub fn Ship.status(self) -> Status {
 
 // ## Changes
 
+// `job` has become active, and nothing else has changed. Its floor is the latest stamp (R11).
+pub spec fn is_dispatch(before: Progress, after: Progress, job: Job) -> Bool {
+  job.floor == before.latest_stamp
+    and identical(after, Progress { ..before, active: after.active })
+    and any index, added in after.active {
+      added == job and after.active.without(index) == before.active
+    }
+}
+
+// The move at `index` of `active` has become done, with a stamp that's past its floor (R13).
+pub spec fn is_confirmation(ship: Ship, after: Progress, index: Int, stamp: Int) -> Bool {
+  before = ship.progress
+  job = before.active.get(index) else return false
+  transfer = ship.move(job.move).transfer()
+  stamp > job.floor
+    and after.active == before.active.without(index)
+    and after.latest_stamp == max(before.latest_stamp, stamp)
+    and (every number: Int {
+      after.done.has(number) == (before.done.has(number) or number == job.move)
+    })
+    and every axis: Axis {
+      after.moments.on(axis)
+        == before.moments.on(axis) + stability.change_in(:set_down, transfer, axis)
+    }
+}
+
+// The move at `index` of `active` is no longer there, and nothing else has changed (R16).
+pub spec fn is_abort(before: Progress, after: Progress, index: Int) -> Bool {
+  0 <= index < before.active.size
+    and after.active == before.active.without(index)
+    and identical(after, Progress { ..before, active: after.active })
+}
+
 // Makes a move active.
 pub fn Ship.dispatch(edit self, number: MoveNumber, crane: Name, ticket: Ticket) -> Job {
   require number <= @plan.moves.size
   proved require can_go(self, number, moves.whole_ship)
+  claim result.move == number and result.crane == crane and result.ticket == ticket
+  claim identical(@plan, old @plan) and is_dispatch(old @progress, @progress, result)
   claim if is_sound(old self) { is_sound(self) }
 
   job = Job { move: number, crane, ticket, floor: @progress.latest_stamp }
   index = @progress.active.count(other => other.move < number)
+  proof count_finds_place(@progress.active, number)
   @progress.active.insert(index, job)
 
+  prove @progress.active[index] == job and @progress.active.without(index) == old @progress.active
   spec before = under_way(old self)
   spec added = @move(number).transfer()
   prove under_way(self) == before[..index] + [added] + before[index..]
@@ -285,6 +324,13 @@ pub fn Ship.dispatch(edit self, number: MoveNumber, crane: Name, ticket: Ticket)
 // Makes the move at this index of `active` done.
 pub fn Ship.confirm(edit self, index: Size, stamp: Stamp) {
   require index < @progress.active.size
+  spec floor = old @progress.active[index].floor
+  claim if stamp <= floor {
+    fails Refusal.early(told) and told == floor and identical(self, old self)
+  } else {
+    succeeds and identical(@plan, old @plan) and is_confirmation(old self, @progress, index, stamp)
+  }
+
   claim if is_sound(old self) { is_sound(self) }
 
   job = @progress.active[index]
@@ -311,6 +357,7 @@ pub fn Ship.confirm(edit self, index: Size, stamp: Stamp) {
 // Makes the move at this index of `active` pending again.
 pub fn Ship.abort(edit self, index: Size) {
   require index < @progress.active.size
+  claim identical(@plan, old @plan) and is_abort(old @progress, @progress, index)
   claim if is_sound(old self) { is_sound(self) }
 
   _ = @progress.active.remove(index)
