@@ -1,6 +1,6 @@
 // One move of a plan, and how moves get in each other's way (R6 and R7).
 import bitset { BitSet }
-import ./stability { Moments, Transfer }
+import ./stability { Axis, Moments, Transfer }
 import ./values { Bay, Gap, Slot, Stack, Weight }
 
 pub type MoveNumber = Int where 1 <= it <= values.max_moves
@@ -27,7 +27,20 @@ pub fn Move.target(self) -> Slot? {
   }
 }
 
+// How much a finished move has changed one of the ship's moments.
+pub spec fn effect(move: Move, axis: Axis) -> Int {
+  opaque
+  stability.moment_of(move.weight, move.target(), axis)
+    - stability.moment_of(move.weight, move.source(), axis)
+}
+
 pub fn Move.transfer(self) -> Transfer {
+  claim every axis: Axis {
+    result.source.on(axis) == stability.moment_of(@weight, @source(), axis)
+      and result.target.on(axis) == stability.moment_of(@weight, @target(), axis)
+      and result.target.on(axis) - result.source.on(axis) == effect(self, axis)
+  }
+
   Transfer { source: @contribution_at(@source()), target: @contribution_at(@target()) }
 }
 

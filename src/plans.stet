@@ -1,7 +1,7 @@
 // Checks what a planner sent, and works out the plan that the cranes will follow (R2 to R4).
 import ./moves { BoxId, Move, Route }
 import ./refusal { Fault, Refusal }
-import ./stability { Limits, Moments }
+import ./stability { Axis, Limits, Moments }
 import ./values { Gap, Name, Slot, Weight }
 
 // A plan as the planner sent it.
@@ -21,6 +21,7 @@ pub data Plan {
 
 pub fn check(proposal: Proposal) -> Plan {
   claim if succeeds { stability.is_safe(result.start, result.limits, []) }
+  claim if succeeds { is_moment_of_stow(result.start, proposal.stow) }
 
   var stow = check_stow(proposal.stow), moves = List<Move>(), box_ids = Map<Text, BoxId>()
   for index, entry in proposal.moves {
@@ -29,16 +30,32 @@ pub fn check(proposal: Proposal) -> Plan {
     moves.push(Move { box: box_ids.get_or_insert(entry.box, next_id), weight, route })
   }
 
-  var start = stability.zero
-  for entry in proposal.stow {
-    start = start.plus(stability.contribution(entry.weight, entry.slot))
-  }
-
+  start = moments_of(proposal.stow)
   if stability.unstable_axis(start, proposal.limits, []) is some(axis) {
     fail Refusal.unstable(axis)
   }
 
   Plan { limits: proposal.limits, gap: proposal.gap, start, moves, box_names: box_ids.keys() }
+}
+
+// Whether these moments are the sums over the stow's boxes (R1).
+pub spec fn is_moment_of_stow(moments: Moments, stow: [StowEntry]) -> Bool {
+  every axis: Axis {
+    moments.on(axis) == stow.sum(entry => stability.moment_of(entry.weight, entry.slot, axis))
+  }
+}
+
+fn moments_of(stow: [StowEntry]) -> Moments {
+  claim is_moment_of_stow(result, stow)
+
+  var moments = stability.zero
+  for index, entry in stow {
+    invariant is_moment_of_stow(moments, stow[..index])
+
+    moments = moments.plus(stability.contribution(entry.weight, entry.slot))
+  }
+
+  moments
 }
 
 // The boxes that are aboard at one point in a plan.

@@ -25,9 +25,17 @@ pub data Ship { plan: Frozen<Plan>, progress: Progress }
 // Why a pending move can't go.
 pub type Obstacle = blocked(by: MoveNumber) | near(to: MoveNumber) | unstable(Axis)
 
+// Whether every move is pending.
+pub spec fn is_untouched(progress: Progress) -> Bool {
+  progress.active.is_empty()
+    and progress.latest_stamp == 0
+    and every number: Int { not progress.done.has(number) }
+}
+
 pub fn Ship.new(take plan: Plan) -> Ship {
   proved require stability.is_safe(plan.start, plan.limits, [])
   claim is_sound(result)
+  claim identical(result.plan.value, plan) and is_untouched(result.progress)
 
   progress = Progress { done: BitSet(), active: [], moments: plan.start, latest_stamp: 0 }
   Ship { plan: Frozen.of(plan), progress }
@@ -145,8 +153,27 @@ pub spec fn ways_are_clear(ship: Ship) -> Bool {
   }
 }
 
+// The total effect of the done moves on one moment.
+pub spec fn done_effect(plan: Plan, done: BitSet, axis: Axis) -> Int {
+  range_list(0, plan.moves.size).sum(i => effect_if(done.has(i + 1), plan, i, axis))
+}
+
+// The effect of the move at this index if it counts, and otherwise 0.
+pub spec fn effect_if(counts: Bool, plan: Plan, index: Int, axis: Axis) -> Int {
+  if counts and plan.moves.get(index) is some(move) { moves.effect(move, axis) } else { 0 }
+}
+
+// The recorded moments are the true ones: the starting stow's, with all done moves applied (R5).
+pub spec fn has_true_moments(ship: Ship) -> Bool {
+  every axis: Axis {
+    ship.progress.moments.on(axis)
+      == ship.plan.start.on(axis) + done_effect(ship.plan.value, ship.progress.done, axis)
+  }
+}
+
 pub spec fn is_sound(ship: Ship) -> Bool {
   stays_stable(ship)
+    and has_true_moments(ship)
     and cranes_are_apart(ship)
     and ways_are_clear(ship)
     and is_in_order(ship.progress.active)
@@ -351,6 +378,10 @@ pub fn Ship.confirm(edit self, index: Size, stamp: Stamp) {
       index,
       :set_down,
     )
+  }
+
+  prove if is_sound(old self) { has_true_moments(self) } by {
+    one_more_done(@plan.value, old @progress.done, @progress.done, old @progress.active[index].move)
   }
 }
 

@@ -13,8 +13,20 @@ pub fn Moments.plus(self, other: Moments) -> Moments {
   Moments { heel: @heel + other.heel, trim: @trim + other.trim, height: @height + other.height }
 }
 
+// R1 for one box. On the quay, it has no slot.
+pub spec fn moment_of(weight: Int, place: Slot?, axis: Axis) -> Int {
+  slot = place else return 0
+  match axis {
+    :heel => weight * slot.stack.row
+    :trim => weight * slot.stack.bay
+    :height => weight * slot.tier
+  }
+}
+
 // What a box in this slot adds to the ship's moments.
 pub fn contribution(weight: Weight, slot: Slot) -> Moments {
+  claim every axis: Axis { result.on(axis) == moment_of(weight, slot, axis) }
+
   Moments {
     heel: weight * slot.stack.row,
     trim: weight * slot.stack.bay,
