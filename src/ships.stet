@@ -287,8 +287,14 @@ pub fn Ship.obstacle(self, number: MoveNumber) -> Obstacle? {
 pub type Status = complete | working | ready | stuck
 
 pub fn Ship.status(self) -> Status {
-  if @progress.done.count() == @plan.moves.size { return :complete }
+  spec is_complete = every number in 1..=@plan.moves.size { @progress.done.has(number) }
+  spec is_ready = any number in 1..=@plan.moves.size { can_go(self, number, moves.whole_ship) }
+  claim if ways_are_clear(self) { (result is :complete) == is_complete }
+  claim (result is :working) == (@progress.active.size > 0)
+  claim (result is :ready) == (@progress.active.is_empty() and is_ready)
+
   if not @progress.active.is_empty() { return :working }
+  if @first_candidate(moves.whole_ship) is none { return :complete }
   if @choose(moves.whole_ship) is none { :stuck } else { :ready }
 }
 
