@@ -11,6 +11,8 @@ import ./values { Name, Stamp, Ticket }
 
 // Returns the reply.
 pub fn run(edit state: State, command: Command) -> Text {
+  claim if succeeds and (old state).is_valid() { state.is_valid() }
+
   match command {
     :plan(name, proposal) => add_ship(edit state, name, proposal)
     :next(name, crane, range) => next_move(edit state, name, crane, range)
@@ -21,6 +23,8 @@ pub fn run(edit state: State, command: Command) -> Text {
 }
 
 fn add_ship(edit state: State, name: Name, proposal: Proposal) -> Text {
+  claim if succeeds and (old state).is_valid() { state.is_valid() }
+
   state.check_room_for_ship(name)
   ship = Ship(plans.check(proposal))
   state.add_ship(name, ship)
@@ -28,6 +32,8 @@ fn add_ship(edit state: State, name: Name, proposal: Proposal) -> Text {
 }
 
 fn next_move(edit state: State, name: Name, crane: Name, range: Bays) -> Text {
+  claim if succeeds and (old state).is_valid() { state.is_valid() }
+
   var ship = state.ship(name)
   if state.job_of_crane(crane) is some((held_on, job)) {
     if held_on != name { fail Refusal.busy }
@@ -45,6 +51,8 @@ fn next_move(edit state: State, name: Name, crane: Name, range: Bays) -> Text {
 }
 
 fn confirm(edit state: State, ticket: Ticket, stamp: Stamp) -> Text {
+  claim if succeeds and (old state).is_valid() { state.is_valid() }
+
   match state.ticket_state(ticket) {
     :active(name, index) => {
       var ship = state.ship(name)
@@ -68,6 +76,8 @@ fn confirmed_reply(state: State, key: HistoryKey) -> Text {
 }
 
 fn abort(edit state: State, ticket: Ticket) -> Text {
+  claim if succeeds and (old state).is_valid() { state.is_valid() }
+
   match state.ticket_state(ticket) {
     :active(name, index) => {
       var ship = state.ship(name)
@@ -82,6 +92,8 @@ fn abort(edit state: State, ticket: Ticket) -> Text {
 }
 
 fn drop_ship(edit state: State, name: Name) -> Text {
+  claim if succeeds and (old state).is_valid() { state.is_valid() }
+
   if not state.ship(name).progress.active.is_empty() { fail Refusal.busy }
   state.remove_ship(name)
   "OK"

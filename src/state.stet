@@ -1,4 +1,6 @@
 // The stored data.
+part valid_state
+
 import server/saved_state
 import server/store
 import ./history { Confirmation }
@@ -53,6 +55,11 @@ pub State is saved_state.Stored {
       "the ticket counter never goes back",
       after.tickets_issued >= before.tickets_issued,
     )
+
+    // This never runs. It's proved of every change that the program can make.
+    if not tx.skips_proof {
+      proved require if before.is_valid() { after.is_valid() }
+    }
   }
 }
 
