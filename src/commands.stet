@@ -6,7 +6,7 @@ import ./protocol { Command }
 import ./refusal { Refusal }
 import ./replies
 import ./ships { Ship }
-import ./state { HistoryKey, State }
+import ./state as stored { HistoryKey, State }
 import ./values { Name, Stamp, Ticket }
 
 // Returns the reply.
@@ -28,6 +28,7 @@ fn add_ship(edit state: State, name: Name, proposal: Proposal) -> Text {
   state.check_room_for_ship(name)
   ship = Ship(plans.check(proposal))
   state.add_ship(name, ship)
+  proof stored.plan_keeps_valid(old state, state, name)
   replies.planned(ship.plan.value)
 }
 
@@ -43,6 +44,7 @@ fn next_move(edit state: State, name: Name, crane: Name, range: Bays) -> Text {
   if ship.choose(range) is some(number) {
     job = ship.dispatch(number, crane, state.issue_ticket())
     state.save_progress(name, ship)
+    proof stored.dispatch_keeps_valid(old state, state, name, job)
     return replies.move(ship, job)
   }
 
@@ -60,6 +62,7 @@ fn confirm(edit state: State, ticket: Ticket, stamp: Stamp) -> Text {
       ship.confirm(index, stamp)
       state.save_progress(name, ship)
       state.add_to_history(key, ticket)
+      proof stored.confirmation_keeps_valid(old state, state, name, index, stamp)
       confirmed_reply(state, key)
     }
     :done(name, first_stamp, move) => {
@@ -83,6 +86,7 @@ fn abort(edit state: State, ticket: Ticket) -> Text {
       var ship = state.ship(name)
       ship.abort(index)
       state.save_progress(name, ship)
+      proof stored.abort_keeps_valid(old state, state, name, index)
     }
     :done(_, _, _) => fail Refusal.conflict
     :stale => {}
@@ -96,5 +100,6 @@ fn drop_ship(edit state: State, name: Name) -> Text {
 
   if not state.ship(name).progress.active.is_empty() { fail Refusal.busy }
   state.remove_ship(name)
+  proof stored.drop_keeps_valid(old state, state, name)
   "OK"
 }

@@ -1,5 +1,5 @@
 // The stored data.
-part valid_state
+part valid_state, changes, proofs/state
 
 import server/saved_state
 import server/store
@@ -8,7 +8,8 @@ import ./moves { MoveNumber }
 import ./plans { Plan }
 import ./refusal { Refusal }
 import ./ships { Job, Progress, Ship }
-import ./values { Name, Stamp, Ticket }
+import ./timeline
+import ./values { Floor, Name, Stamp, Ticket }
 
 // A change writes the whole of each row that it touches. So a ship's plan, which is large and never
 // changes, is in a different table from its progress.
@@ -24,6 +25,16 @@ data JobIndexes { crane: store.Index<Name>, ticket: store.Index<Ticket> }
 
 JobIndexes is store.Indexes<Name, Progress> {
   fn add_keys(edit self, _ship: Name, progress: Progress) {
+    claim every crane: Name {
+      @crane.has(crane)
+        == ((old @crane).has(crane) or progress.active.any(job => job.crane == crane))
+    }
+
+    claim every ticket: Ticket {
+      @ticket.has(ticket)
+        == ((old @ticket).has(ticket) or progress.active.any(job => job.ticket == ticket))
+    }
+
     for job in progress.active {
       @crane.add_unique(job.crane)
       @ticket.add_unique(job.ticket)

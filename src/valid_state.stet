@@ -2,7 +2,10 @@
 // every change prove that it keeps it so.
 part of state
 
-pub spec fn State.is_valid(self) -> Bool { @ships_are_sound() }
+pub spec fn State.is_valid(self) -> Bool {
+  opaque
+  every name: Name { @is_valid_for(name) }
+}
 
 pub proof fn new_state_is_valid() { claim State {}.is_valid() }
 
@@ -14,13 +17,48 @@ pub spec fn State.record(self, name: Name) -> Ship? {
   Ship { plan, progress }
 }
 
-// Each plan has its progress, and together they make a sound ship.
-pub spec fn State.ships_are_sound(self) -> Bool {
-  every name: Name {
-    if @record(name) is some(ship) {
-      ships.is_sound(ship)
+// The stamp of a move in a ship's history, or 0 if it isn't there.
+spec fn State.stamp_of(self, name: Name, move: Int) -> Floor {
+  opaque
+
+  claim if result > 0 {
+    1 <= move <= values.max_moves and @history.row((name, result, move)) is not none
+  }
+
+  claim every stamp: Stamp {
+    if 1 <= move <= values.max_moves and @history.row((name, stamp, move)) is not none {
+      result > 0
+    }
+  }
+
+  (key, _) =
+    @history.entries().first_where(((key, _)) => key.0 == name and key.2 == move) else return 0
+  key.1
+}
+
+// A ship's history, in the form that timeline.stet takes.
+pub spec fn State.stamps(self, name: Name) -> [Floor] {
+  opaque
+  size = @plans.row(name)?.moves.size else 0
+  range_list(0, size).map(i => @stamp_of(name, i + 1))
+}
+
+// Whether a ship's rows in the history are one for each of these stamps that isn't 0, and no
+// others.
+pub spec fn State.has_rows_for(self, name: Name, stamps: [Floor]) -> Bool {
+  every key: HistoryKey {
+    if key.0 == name {
+      (@history.row(key) is not none) == (stamps.get(key.2 - 1) == key.1)
+    }
+  }
+}
+
+// A name has no rows at all, or else a plan, progress and history that make a valid ship.
+pub spec fn State.is_valid_for(self, name: Name) -> Bool {
+  @has_rows_for(name, @stamps(name))
+    and if @record(name) is some(ship) {
+      timeline.is_valid(ship, @stamps(name))
     } else {
       @plans.row(name) is none and @progress.row(name) is none
     }
-  }
 }

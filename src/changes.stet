@@ -1,0 +1,90 @@
+// What each kind of change does to the stored data, as the claims in commands.stet state it.
+part of state
+
+pub spec fn has_same_history(before: State, after: State, name: Name) -> Bool {
+  every key: HistoryKey {
+    if key.0 == name { identical(after.history.row(key), before.history.row(key)) }
+  }
+}
+
+pub spec fn has_same_rows(before: State, after: State, name: Name) -> Bool {
+  identical(after.plans.row(name), before.plans.row(name))
+    and identical(after.progress.row(name), before.progress.row(name))
+    and has_same_history(before, after, name)
+}
+
+// No other ship's plan, progress or history has changed.
+pub spec fn touches_only(before: State, after: State, name: Name) -> Bool {
+  every other: Name {
+    if other != name { has_same_rows(before, after, other) }
+  }
+}
+
+// PLAN has added a sound ship under a free name, with every move pending.
+pub spec fn is_plan(before: State, after: State, name: Name) -> Bool {
+  ship = after.record(name) else return false
+  before.plans.row(name) is none
+    and ships.is_sound(ship)
+    and ships.is_untouched(ship.progress)
+    and touches_only(before, after, name)
+    and identical(after.history, before.history)
+    and after.tickets_issued == before.tickets_issued
+}
+
+// A ship has the plan that it had, and is still sound.
+spec fn carries_on(was: Ship, now: Ship) -> Bool {
+  identical(now.plan, was.plan) and if ships.is_sound(was) { ships.is_sound(now) }
+}
+
+// NEXT has made one job active, under the next ticket (R11).
+pub spec fn is_dispatch(before: State, after: State, name: Name, job: Job) -> Bool {
+  was = before.record(name) else return false
+  now = after.record(name) else return false
+  carries_on(was, now)
+    and ships.is_dispatch(was.progress, now.progress, job)
+    and touches_only(before, after, name)
+    and identical(after.history, before.history)
+    and job.ticket == after.tickets_issued == before.tickets_issued + 1
+}
+
+// DONE has finished the job at `index`, and the history has one new row, with its ticket and stamp.
+pub spec fn is_confirmation(
+  before: State,
+  after: State,
+  name: Name,
+  index: Int,
+  stamp: Stamp,
+) -> Bool {
+  was = before.record(name) else return false
+  now = after.record(name) else return false
+  job = was.progress.active.get(index) else return false
+  key: HistoryKey = (name, stamp, job.move)
+  carries_on(was, now)
+    and ships.is_confirmation(was, now.progress, index, stamp)
+    and touches_only(before, after, name)
+    and after.history.row(key)?.ticket == job.ticket
+    and after.history.differs_only_at(before.history, key)
+    and after.tickets_issued == before.tickets_issued
+}
+
+// ABORT has given back the job at `index`.
+pub spec fn is_abort(before: State, after: State, name: Name, index: Int) -> Bool {
+  was = before.record(name) else return false
+  now = after.record(name) else return false
+  carries_on(was, now)
+    and ships.is_abort(was.progress, now.progress, index)
+    and touches_only(before, after, name)
+    and identical(after.history, before.history)
+    and after.tickets_issued == before.tickets_issued
+}
+
+// DROP has removed all of a ship's rows.
+pub spec fn is_drop(before: State, after: State, name: Name) -> Bool {
+  after.plans.row(name) is none
+    and after.progress.row(name) is none
+    and (every key: HistoryKey {
+      if key.0 == name { after.history.row(key) is none }
+    })
+    and touches_only(before, after, name)
+    and after.tickets_issued == before.tickets_issued
+}
