@@ -36,11 +36,12 @@ spec fn carries_on(was: Ship, now: Ship) -> Bool {
   identical(now.plan, was.plan) and if ships.is_sound(was) { ships.is_sound(now) }
 }
 
-// NEXT has made one job active, under the next ticket (R11).
+// NEXT has given a free crane one job, under the next ticket (R11).
 pub spec fn is_dispatch(before: State, after: State, name: Name, job: Job) -> Bool {
   was = before.record(name) else return false
   now = after.record(name) else return false
   carries_on(was, now)
+    and before.is_free(job.crane)
     and ships.is_dispatch(was.progress, now.progress, job)
     and touches_only(before, after, name)
     and identical(after.history, before.history)

@@ -104,6 +104,9 @@ pub fn State.save_progress(edit self, name: Name, ship: Ship) { @progress.put(na
 
 // Returns the move that a crane holds, and the name of its ship.
 pub fn State.job_of_crane(self, crane: Name) -> (Name, Job)? {
+  claim (result is none) == @is_free(crane)
+  claim if result is some((name, job)) { job.crane == crane and @jobs(name).has(job) }
+
   (name, progress) = try @progress.find(it => it.crane, crane)
   (
     name,

@@ -4,10 +4,17 @@ part of state
 
 pub spec fn State.is_valid(self) -> Bool {
   opaque
-  every name: Name { @is_valid_for(name) }
+  @ships_are_valid() and @jobs_are_distinct() and @done_tickets_are_distinct()
 }
 
 pub proof fn new_state_is_valid() { claim State {}.is_valid() }
+
+// ## Ships
+
+pub spec fn State.ships_are_valid(self) -> Bool {
+  opaque
+  every name: Name { @is_valid_for(name) }
+}
 
 // The ship that `State.ship` returns.
 pub spec fn State.record(self, name: Name) -> Ship? {
@@ -61,4 +68,48 @@ pub spec fn State.is_valid_for(self, name: Name) -> Bool {
     } else {
       @plans.row(name) is none and @progress.row(name) is none
     }
+}
+
+// ## Cranes and tickets
+
+pub spec fn State.jobs(self, name: Name) -> [Job] {
+  progress = @progress.row(name) else return []
+  progress.active
+}
+
+pub spec fn State.is_free(self, crane: Name) -> Bool {
+  every name: Name {
+    every job in @jobs(name) { job.crane != crane }
+  }
+}
+
+// No two active moves, on any ships, have the same crane or ticket. Each ticket has been issued, so
+// the counter won't give it again.
+pub spec fn State.jobs_are_distinct(self) -> Bool {
+  opaque
+  every name: Name {
+    every i, a in @jobs(name) {
+      a.ticket <= @tickets_issued and every other: Name {
+        every j, b in @jobs(other) {
+          if name != other or i != j { a.crane != b.crane and a.ticket != b.ticket }
+        }
+      }
+    }
+  }
+}
+
+// A done move's ticket has been issued too, and no other move has it, whether done or active.
+pub spec fn State.done_tickets_are_distinct(self) -> Bool {
+  opaque
+  every key: HistoryKey {
+    if @history.row(key) is some(done) {
+      done.ticket <= @tickets_issued
+        and (every other: HistoryKey {
+          if @history.row(other)?.ticket == done.ticket { other == key }
+        })
+        and every name: Name {
+          every job in @jobs(name) { job.ticket != done.ticket }
+        }
+    }
+  }
 }

@@ -18,7 +18,7 @@ proof fn untouched_stays_valid(before: State, after: State, name: Name) {
 }
 
 proof fn only_one_needs_proof(before: State, after: State, name: Name, stamps: [Floor]) {
-  require before.is_valid() and touches_only(before, after, name)
+  require before.ships_are_valid() and touches_only(before, after, name)
   require after.has_rows_for(name, stamps)
   require if after.record(name) is some(ship) {
     timeline.is_valid(ship, stamps)
@@ -26,13 +26,70 @@ proof fn only_one_needs_proof(before: State, after: State, name: Name, stamps: [
     after.plans.row(name) is none and after.progress.row(name) is none and stamps.is_empty()
   }
 
-  claim after.is_valid()
+  claim after.ships_are_valid()
 
   rows_give_stamps(after, name, stamps)
   prove every other: Name {
     if other != name { after.is_valid_for(other) }
   } by {
     untouched_stays_valid(before, after, other)
+  }
+}
+
+// No ship has gained a job, and the history has gained no row.
+proof fn fewer_stay_distinct(before: State, after: State, name: Name, index: Int?) {
+  require before.jobs_are_distinct() and before.done_tickets_are_distinct()
+  require touches_only(before, after, name) and after.tickets_issued == before.tickets_issued
+  require if index is some(at) {
+    0 <= at < before.jobs(name).size and after.jobs(name) == before.jobs(name).without(at)
+  } else {
+    after.jobs(name).is_empty()
+  }
+
+  claim after.jobs_are_distinct()
+  claim if every key: HistoryKey {
+    after.history.row(key) is none or identical(after.history.row(key), before.history.row(key))
+  } {
+    after.done_tickets_are_distinct()
+  }
+
+  prove every other: Name {
+    if other != name { after.jobs(other) == before.jobs(other) }
+  }
+}
+
+proof fn new_job_is_distinct(before: State, after: State, name: Name, job: Job, index: Int) {
+  require before.jobs_are_distinct() and before.done_tickets_are_distinct()
+  require touches_only(before, after, name) and identical(after.history, before.history)
+  require before.is_free(job.crane)
+    and job.ticket == after.tickets_issued == before.tickets_issued + 1
+  require after.jobs(name).get(index) == job
+    and after.jobs(name).without(index) == before.jobs(name)
+  claim after.jobs_are_distinct()
+  claim after.done_tickets_are_distinct()
+
+  prove every other: Name {
+    if other != name { after.jobs(other) == before.jobs(other) }
+  }
+
+  prove every i, each in after.jobs(name) {
+    if i != index {
+      each == before.jobs(name)[if i < index { i } else { i - 1 }]
+    }
+  }
+}
+
+proof fn new_row_is_distinct(before: State, after: State, key: HistoryKey, index: Int) {
+  require before.jobs_are_distinct() and before.done_tickets_are_distinct()
+  require touches_only(before, after, key.0) and after.tickets_issued == before.tickets_issued
+  require 0 <= index < before.jobs(key.0).size
+    and after.jobs(key.0) == before.jobs(key.0).without(index)
+  require after.history.row(key)?.ticket == before.jobs(key.0)[index].ticket
+  require after.history.differs_only_at(before.history, key)
+  claim after.done_tickets_are_distinct()
+
+  prove every other: Name {
+    if other != key.0 { after.jobs(other) == before.jobs(other) }
   }
 }
 
@@ -43,6 +100,7 @@ pub proof fn plan_keeps_valid(before: State, after: State, name: Name) {
   if before.is_valid() and after.record(name) is some(ship) {
     prove before.is_valid_for(name)
     stamps = range_list(0, ship.plan.moves.size).map(_ => Floor(0))
+    fewer_stay_distinct(before, after, name, none)
     timeline.new_ship_is_valid(ship, stamps)
     only_one_needs_proof(before, after, name, stamps)
   }
@@ -54,6 +112,14 @@ pub proof fn dispatch_keeps_valid(before: State, after: State, name: Name, job: 
 
   if before.is_valid() and before.record(name) is some(was) and after.record(name) is some(now) {
     prove before.is_valid_for(name)
+    prove every at, added in after.jobs(name) {
+      if added == job and after.jobs(name).without(at) == before.jobs(name) {
+        after.jobs_are_distinct() and after.done_tickets_are_distinct()
+      }
+    } by {
+      new_job_is_distinct(before, after, name, job, at)
+    }
+
     timeline.dispatch_keeps_valid(was, now, before.stamps(name), job)
     only_one_needs_proof(before, after, name, before.stamps(name))
   }
@@ -71,6 +137,8 @@ pub proof fn confirmation_keeps_valid(
 
   if before.is_valid() and before.record(name) is some(was) and after.record(name) is some(now) {
     prove before.is_valid_for(name)
+    fewer_stay_distinct(before, after, name, index)
+    new_row_is_distinct(before, after, (name, stamp, was.progress.active[index].move), index)
     timeline.confirmation_keeps_valid(was, now, before.stamps(name), index, stamp)
     stamps = before.stamps(name).with_item_at(was.progress.active[index].move - 1, stamp)
     only_one_needs_proof(before, after, name, stamps)
@@ -83,6 +151,7 @@ pub proof fn abort_keeps_valid(before: State, after: State, name: Name, index: I
 
   if before.is_valid() and before.record(name) is some(was) and after.record(name) is some(now) {
     prove before.is_valid_for(name)
+    fewer_stay_distinct(before, after, name, index)
     timeline.abort_keeps_valid(was, now, before.stamps(name), index)
     only_one_needs_proof(before, after, name, before.stamps(name))
   }
@@ -92,5 +161,8 @@ pub proof fn drop_keeps_valid(before: State, after: State, name: Name) {
   require is_drop(before, after, name)
   claim if before.is_valid() { after.is_valid() }
 
-  if before.is_valid() { only_one_needs_proof(before, after, name, []) }
+  if before.is_valid() {
+    fewer_stay_distinct(before, after, name, none)
+    only_one_needs_proof(before, after, name, [])
+  }
 }
