@@ -1,5 +1,6 @@
 // How a ship's record fits its history. Only claims use this module. They give a history as a list
 // of `stamps`, which has the stamp of move n at index n - 1, or 0 if that move isn't done.
+import ./moves
 import ./ships { Job, Ship }
 import ./values { Floor, Stamp }
 
@@ -13,9 +14,26 @@ pub spec fn agrees(ship: Ship, stamps: [Floor]) -> Bool {
     and (latest == 0 or stamps.has(latest))
 }
 
+// No move is stamped at or before one of its blockers, so the history never shows a box going
+// through another. An active move's floor is what keeps this true once it's confirmed.
+pub spec fn blockers_come_first(ship: Ship, stamps: [Floor]) -> Bool {
+  plan = ship.plan.moves
+  stamps.size == plan.size
+    and (every j, stamp in stamps {
+      every i in 0..j {
+        if stamp > 0 and moves.shares_stack_or_box(plan[i], plan[j]) { 0 < stamps[i] < stamp }
+      }
+    })
+    and every job in ship.progress.active {
+      every i in 0..job.move - 1 {
+        if moves.shares_stack_or_box(plan[i], plan[job.move - 1]) { 0 < stamps[i] <= job.floor }
+      }
+    }
+}
+
 pub spec fn is_valid(ship: Ship, stamps: [Floor]) -> Bool {
   opaque
-  ships.is_sound(ship) and agrees(ship, stamps)
+  ships.is_sound(ship) and agrees(ship, stamps) and blockers_come_first(ship, stamps)
 }
 
 // ## Each change to a ship keeps it valid
