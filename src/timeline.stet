@@ -1,10 +1,15 @@
 // How a ship's record fits its history. Only claims use this module. They give a history as a list
 // of `stamps`, which has the stamp of move n at index n - 1, or 0 if that move isn't done.
-import ./moves
+part proofs/timeline
+
+import ./moves { MoveNumber }
+import ./plans { Plan }
 import ./ships { Job, Ship }
+import ./stability { Axis, Side }
 import ./values { Floor, Stamp }
 
-// The done moves are the ones with stamps, and `latest_stamp` is the greatest stamp, or 0.
+// The done moves are the ones with stamps, and `latest_stamp` is the greatest stamp, or 0. No floor
+// is past it.
 pub spec fn agrees(ship: Ship, stamps: [Floor]) -> Bool {
   latest = ship.progress.latest_stamp
   stamps.size == ship.plan.moves.size
@@ -12,6 +17,7 @@ pub spec fn agrees(ship: Ship, stamps: [Floor]) -> Bool {
       (stamp > 0) == ship.progress.done.has(i + 1) and stamp <= latest
     })
     and (latest == 0 or stamps.has(latest))
+    and every job in ship.progress.active { job.floor <= latest }
 }
 
 // No move is stamped at or before one of its blockers, so the history never shows a box going
@@ -31,41 +37,49 @@ pub spec fn blockers_come_first(ship: Ship, stamps: [Floor]) -> Bool {
     }
 }
 
+// ## The history stays within limits
+
+// A point in a history: just after where this move would come, if it had this stamp.
+pub data Point { stamp: Stamp, move: MoveNumber }
+
+pub spec fn is_done_by(point: Point, stamps: [Floor], index: Int) -> Bool {
+  stamp = stamps.get(index) else 0
+  0 < stamp and (stamp < point.stamp or (stamp == point.stamp and index < point.move))
+}
+
+// One moment of the starting stow, with all the moves up to a point applied (R14).
+pub spec fn moment_at(point: Point, plan: Plan, stamps: [Floor], axis: Axis) -> Int {
+  opaque
+  plan.start.on(axis) + range_list(0, plan.moves.size)
+    .sum(i => ships.effect_if(is_done_by(point, stamps, i), plan, i, axis))
+}
+
+// How far down or up a job may yet take a moment at a point. It can't be stamped at or before its
+// floor, so it leaves those points alone.
+spec fn swing(job: Job, point: Point, plan: Plan, axis: Axis, side: Side) -> Int {
+  opaque
+  move = plan.moves.get(job.move - 1) else return 0
+  if job.floor < point.stamp { stability.furthest_change(move.transfer(), axis, side) } else { 0 }
+}
+
+spec fn is_stable_at(point: Point, ship: Ship, stamps: [Floor], axis: Axis) -> Bool {
+  opaque
+  plan = ship.plan.value
+  moment = moment_at(point, plan, stamps, axis)
+  lowest = moment + ship.progress.active.sum(job => swing(job, point, plan, axis, :low))
+  highest = moment + ship.progress.active.sum(job => swing(job, point, plan, axis, :high))
+  stability.is_within(lowest, plan.limits, axis) and stability.is_within(highest, plan.limits, axis)
+}
+
+// Every point is within limits, with room for the confirmations that may still arrive late.
+spec fn history_is_stable(ship: Ship, stamps: [Floor]) -> Bool {
+  every point: Point, axis: Axis { is_stable_at(point, ship, stamps, axis) }
+}
+
 pub spec fn is_valid(ship: Ship, stamps: [Floor]) -> Bool {
   opaque
-  ships.is_sound(ship) and agrees(ship, stamps) and blockers_come_first(ship, stamps)
-}
-
-// ## Each change to a ship keeps it valid
-
-pub proof fn new_ship_is_valid(ship: Ship, stamps: [Floor]) {
-  require ships.is_sound(ship) and ships.is_untouched(ship.progress)
-  require stamps.size == ship.plan.moves.size and every stamp in stamps { stamp == 0 }
-  claim is_valid(ship, stamps)
-}
-
-pub proof fn dispatch_keeps_valid(before: Ship, after: Ship, stamps: [Floor], job: Job) {
-  require is_valid(before, stamps) and ships.is_sound(after) and identical(after.plan, before.plan)
-  require ships.is_dispatch(before.progress, after.progress, job)
-  claim is_valid(after, stamps)
-}
-
-pub proof fn confirmation_keeps_valid(
-  before: Ship,
-  after: Ship,
-  stamps: [Floor],
-  index: Int,
-  stamp: Stamp,
-) {
-  require is_valid(before, stamps) and ships.is_sound(after) and identical(after.plan, before.plan)
-  require ships.is_confirmation(before, after.progress, index, stamp)
-
-  spec at = before.progress.active[index].move - 1
-  claim at < stamps.size and stamps[at] == 0 and is_valid(after, stamps.with_item_at(at, stamp))
-}
-
-pub proof fn abort_keeps_valid(before: Ship, after: Ship, stamps: [Floor], index: Int) {
-  require is_valid(before, stamps) and ships.is_sound(after) and identical(after.plan, before.plan)
-  require ships.is_abort(before.progress, after.progress, index)
-  claim is_valid(after, stamps)
+  ships.is_sound(ship)
+    and agrees(ship, stamps)
+    and blockers_come_first(ship, stamps)
+    and history_is_stable(ship, stamps)
 }

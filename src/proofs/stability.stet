@@ -42,6 +42,36 @@ proof fn extremes_decide(axis: Axis, current: Moments, limits: Limits, transfers
   }
 }
 
+pub type Side = low | high
+
+// The least or the greatest change that a transfer makes in any of its phases.
+pub spec fn furthest_change(transfer: Transfer, axis: Axis, side: Side) -> Int {
+  claim every phase: Phase {
+    change = change_in(phase, transfer, axis)
+    if side is :low { result <= change } else { change <= result }
+  }
+
+  phase = if side is :low { lowest_phase(transfer, axis) } else { highest_phase(transfer, axis) }
+  change_in(phase, transfer, axis)
+}
+
+pub proof fn furthest_is_within(
+  current: Moments,
+  limits: Limits,
+  transfers: [Transfer],
+  axis: Axis,
+  side: Side,
+) {
+  require transfers.size <= 1 << 48 and is_safe(current, limits, transfers)
+  claim is_within(
+    current.on(axis) + transfers.sum(transfer => furthest_change(transfer, axis, side)),
+    limits,
+    axis,
+  )
+
+  extremes_decide(axis, current, limits, transfers)
+}
+
 // ## How safety carries over as moves begin and end
 
 pub proof fn order_is_irrelevant(

@@ -1,0 +1,201 @@
+// Why each change to a ship keeps it valid.
+part of timeline
+
+// A swing goes at least as far as doing nothing, and as finishing the move.
+proof fn swing_bounds(job: Job, point: Point, plan: Plan, axis: Axis) {
+  spec low = swing(job, point, plan, axis, :low)
+  spec high = swing(job, point, plan, axis, :high)
+  claim low <= 0 <= high
+  claim low <= ships.effect_if(job.floor < point.stamp, plan, job.move - 1, axis) <= high
+
+  if plan.moves.get(job.move - 1) is some(move) {
+    prove stability.change_in(:not_begun, move.transfer(), axis) == 0
+    prove stability.change_in(:set_down, move.transfer(), axis) == moves.effect(move, axis)
+  }
+}
+
+proof fn swings_span_zero(jobs: [Job], point: Point, plan: Plan, axis: Axis) {
+  claim jobs.sum(job => swing(job, point, plan, axis, :low)) <= 0
+  claim jobs.sum(job => swing(job, point, plan, axis, :high)) >= 0
+
+  prove every job in jobs {
+    swing(job, point, plan, axis, :low) <= 0 <= swing(job, point, plan, axis, :high)
+  } by {
+    swing_bounds(job, point, plan, axis)
+  }
+}
+
+// At a point that has every done move before it, the moments are the current ones.
+pub proof fn end_is_current(point: Point, ship: Ship, stamps: [Floor], axis: Axis) {
+  require ships.has_true_moments(ship) and agrees(ship, stamps)
+  require every i, stamp in stamps {
+    if stamp > 0 { is_done_by(point, stamps, i) }
+  }
+
+  claim moment_at(point, ship.plan.value, stamps, axis) == ship.progress.moments.on(axis)
+
+  sum_same(
+    range_list(0, stamps.size),
+    i => ships.effect_if(is_done_by(point, stamps, i), ship.plan.value, i, axis),
+    i => ships.effect_if(ship.progress.done.has(i + 1), ship.plan.value, i, axis),
+  )
+}
+
+// Past the latest stamp, R8 is all that's needed.
+proof fn future_is_stable(point: Point, ship: Ship, stamps: [Floor], axis: Axis) {
+  require ships.is_sound(ship) and agrees(ship, stamps) and point.stamp > ship.progress.latest_stamp
+  claim is_stable_at(point, ship, stamps, axis)
+
+  end_is_current(point, ship, stamps, axis)
+  all_swing(point, ship, axis, :low)
+  all_swing(point, ship, axis, :high)
+}
+
+proof fn all_swing(point: Point, ship: Ship, axis: Axis, side: Side) {
+  require ships.stays_stable(ship) and every job in ship.progress.active { job.floor < point.stamp }
+
+  spec total = ship.progress.active.sum(job => swing(job, point, ship.plan.value, axis, side))
+  claim stability.is_within(ship.progress.moments.on(axis) + total, ship.plan.limits, axis)
+
+  transfers = ships.under_way(ship)
+  stability.furthest_is_within(ship.progress.moments, ship.plan.limits, transfers, axis, side)
+  prove total == transfers.sum(transfer => stability.furthest_change(transfer, axis, side))
+}
+
+// A point that has one more move before it gains that move's effect.
+pub proof fn one_more_move(
+  plan: Plan,
+  from: Point,
+  was: [Floor],
+  to: Point,
+  now: [Floor],
+  at: Int,
+  axis: Axis,
+) {
+  require 0 <= at < plan.moves.size and not is_done_by(from, was, at)
+  require every i in 0..plan.moves.size {
+    i == at or is_done_by(from, was, i) == is_done_by(to, now, i)
+  }
+
+  claim moment_at(to, plan, now, axis)
+    == moment_at(from, plan, was, axis) + ships.effect_if(is_done_by(to, now, at), plan, at, axis)
+
+  sum_differs_at(
+    range_list(0, plan.moves.size),
+    at,
+    i => ships.effect_if(is_done_by(from, was, i), plan, i, axis),
+    i => ships.effect_if(is_done_by(to, now, i), plan, i, axis),
+  )
+}
+
+// The job at `index` ends, having changed the moment at a point by no more than it could swing.
+proof fn ending_is_stable(
+  point: Point,
+  before: Ship,
+  was: [Floor],
+  after: Ship,
+  now: [Floor],
+  index: Int,
+  axis: Axis,
+) {
+  require is_stable_at(point, before, was, axis) and identical(after.plan, before.plan)
+  require 0 <= index < before.progress.active.size
+    and after.progress.active == before.progress.active.without(index)
+
+  spec plan = before.plan.value
+  spec job = before.progress.active[index]
+  spec change = moment_at(point, plan, now, axis) - moment_at(point, plan, was, axis)
+
+  require change == 0
+    or change == ships.effect_if(job.floor < point.stamp, plan, job.move - 1, axis)
+
+  claim is_stable_at(point, after, now, axis)
+
+  swing_bounds(job, point, plan, axis)
+  swings_span_zero(after.progress.active, point, plan, axis)
+}
+
+proof fn dispatch_is_stable(
+  point: Point,
+  before: Ship,
+  after: Ship,
+  stamps: [Floor],
+  index: Int,
+  axis: Axis,
+) {
+  require is_stable_at(point, before, stamps, axis) and identical(after.plan, before.plan)
+  require ships.is_sound(after) and agrees(after, stamps)
+  require after.progress.active.get(index)?.floor == after.progress.latest_stamp
+  require after.progress.active.without(index) == before.progress.active
+  claim is_stable_at(point, after, stamps, axis)
+
+  if point.stamp > after.progress.latest_stamp { future_is_stable(point, after, stamps, axis) }
+}
+
+// ## What the other modules use
+
+pub proof fn valid_is_within_limits(point: Point, ship: Ship, stamps: [Floor], axis: Axis) {
+  require is_valid(ship, stamps)
+  claim stability.is_within(moment_at(point, ship.plan.value, stamps, axis), ship.plan.limits, axis)
+
+  prove is_stable_at(point, ship, stamps, axis)
+
+  swings_span_zero(ship.progress.active, point, ship.plan.value, axis)
+}
+
+pub proof fn new_ship_is_valid(ship: Ship, stamps: [Floor]) {
+  require ships.is_sound(ship) and ships.is_untouched(ship.progress)
+  require stamps.size == ship.plan.moves.size and every stamp in stamps { stamp == 0 }
+  claim is_valid(ship, stamps)
+
+  prove every point: Point, axis: Axis { is_stable_at(point, ship, stamps, axis) } by {
+    future_is_stable(point, ship, stamps, axis)
+  }
+}
+
+pub proof fn dispatch_keeps_valid(before: Ship, after: Ship, stamps: [Floor], job: Job) {
+  require is_valid(before, stamps) and ships.is_sound(after) and identical(after.plan, before.plan)
+  require ships.is_dispatch(before.progress, after.progress, job)
+  claim is_valid(after, stamps)
+
+  prove agrees(after, stamps)
+  prove every index, added in after.progress.active {
+    if added == job and after.progress.active.without(index) == before.progress.active {
+      history_is_stable(after, stamps)
+    }
+  } by {
+    prove every point: Point, axis: Axis { is_stable_at(point, after, stamps, axis) } by {
+      dispatch_is_stable(point, before, after, stamps, index, axis)
+    }
+  }
+}
+
+pub proof fn confirmation_keeps_valid(
+  before: Ship,
+  after: Ship,
+  stamps: [Floor],
+  index: Int,
+  stamp: Stamp,
+) {
+  require is_valid(before, stamps) and ships.is_sound(after) and identical(after.plan, before.plan)
+  require ships.is_confirmation(before, after.progress, index, stamp)
+
+  spec at = before.progress.active[index].move - 1
+  claim at < stamps.size and stamps[at] == 0 and is_valid(after, stamps.with_item_at(at, stamp))
+
+  now = stamps.with_item_at(at, stamp)
+  prove every point: Point, axis: Axis { is_stable_at(point, after, now, axis) } by {
+    one_more_move(before.plan.value, point, stamps, point, now, at, axis)
+    ending_is_stable(point, before, stamps, after, now, index, axis)
+  }
+}
+
+pub proof fn abort_keeps_valid(before: Ship, after: Ship, stamps: [Floor], index: Int) {
+  require is_valid(before, stamps) and ships.is_sound(after) and identical(after.plan, before.plan)
+  require ships.is_abort(before.progress, after.progress, index)
+  claim is_valid(after, stamps)
+
+  prove every point: Point, axis: Axis { is_stable_at(point, after, stamps, axis) } by {
+    ending_is_stable(point, before, stamps, after, stamps, index, axis)
+  }
+}
