@@ -1,8 +1,10 @@
 // The requests that only read.
-import ./history
+import ./history { Entry }
 import ./protocol { Query }
 import ./replies
-import ./state { State }
+import ./stability { Axis }
+import ./state as stored { State }
+import ./timeline
 import ./values { Count, Name, Position }
 
 // Returns the reply.
@@ -14,8 +16,45 @@ pub fn run(state: State, query: Query) -> Text {
 }
 
 fn read_history(state: State, name: Name, first: Position, count: Count) -> Text {
-  ship = state.ship(name)
-  entries = history.replay(ship.plan.start, state.confirmations(name))
+  entries = whole_history(state, name)
   page = if first <= entries.size { entries[first - 1..].first_items(count) } else { [] }
   replies.history_page(entries.size, page)
+}
+
+fn whole_history(state: State, name: Name) -> List<Entry> {
+  claim succeeds == (state.record(name) is not none)
+  claim if succeeds and state.is_valid() and state.record(name) is some(ship) {
+    timeline.is_history(result, ship.plan.value, state.stamps(name))
+  }
+
+  // **P5, in part.** Every entry is within limits, whatever order the confirmations arrived in.
+  claim if succeeds and state.is_valid() and state.record(name) is some(ship) {
+    every entry in result {
+      every axis: Axis {
+        stability.is_within(entry.moments.on(axis), ship.plan.limits, axis)
+      }
+    }
+  }
+
+  // It ends at the moments that STATUS and DONE report, and at the next dispatch's floor.
+  claim if succeeds and state.is_valid() and state.record(name) is some(ship) {
+    (result.last()?.moments else ship.plan.start) == ship.progress.moments
+      and (result.last()?.confirmation.stamp else 0) == ship.progress.latest_stamp
+  }
+
+  ship = state.ship(name)
+  confirmations = state.confirmations(name)
+  entries = history.replay(ship.plan.start, confirmations)
+
+  spec stamps = state.stamps(name)
+  proof {
+    if state.is_valid() {
+      stored.valid_for(state, name)
+      timeline.replay_gives_history(entries, confirmations, ship.plan.value, stamps)
+      timeline.history_ends_at_record(entries, ship, stamps)
+      timeline.history_is_within_limits(entries, ship, stamps)
+    }
+  }
+
+  entries
 }

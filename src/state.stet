@@ -150,9 +150,39 @@ pub fn State.place_in_history(self, key: HistoryKey) -> (Size, Size) {
 }
 
 pub fn State.confirmations(self, name: Name) -> List<Confirmation> {
+  claim if succeeds and @is_valid() and @record(name) is some(ship) {
+    timeline.are_confirmations(result, ship.plan.value, @stamps(name))
+  }
+
   ship = @ship(name)
-  @history.all().under(name).map(row => {
-    (_, stamp, move) = row.key()
-    Confirmation { move, stamp, change: ship.move(move).transfer().change() }
-  })
+  keys = @history_keys(name)
+  confirmations = keys.map(((_, stamp, move)) => confirmation_of(ship, move, stamp))
+  proof {
+    if @is_valid() {
+      keys_give_confirmations(self, name, ship, keys, confirmations)
+    }
+  }
+
+  confirmations
+}
+
+fn State.history_keys(self, name: Name) -> List<HistoryKey> {
+  claim every key in result { key.0 == name and @history.row(key) is not none }
+  claim every key: HistoryKey {
+    if key.0 == name and @history.row(key) is not none { result.has(key) }
+  }
+
+  claim every j in 0..result.size {
+    every i in 0..j { result[i] != result[j] }
+  }
+
+  @history.all().under(name).keys()
+}
+
+fn confirmation_of(ship: Ship, move: MoveNumber, stamp: Stamp) -> Confirmation {
+  claim result.move == move
+    and result.stamp == stamp
+    and timeline.has_true_change(result, ship.plan.value)
+
+  Confirmation { move, stamp, change: ship.move(move).transfer().change() }
 }

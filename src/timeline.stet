@@ -2,6 +2,7 @@
 // of `stamps`, which has the stamp of move n at index n - 1, or 0 if that move isn't done.
 part proofs/timeline
 
+import ./history { Confirmation, Entry }
 import ./moves { MoveNumber }
 import ./plans { Plan }
 import ./ships { Job, Ship }
@@ -82,4 +83,45 @@ pub spec fn is_valid(ship: Ship, stamps: [Floor]) -> Bool {
     and agrees(ship, stamps)
     and blockers_come_first(ship, stamps)
     and history_is_stable(ship, stamps)
+}
+
+// ## What TRACE reads
+
+// Whether these are the done moves, each once, and each with its own stamp and effect.
+pub spec fn are_confirmations(confirmations: [Confirmation], plan: Plan, stamps: [Floor]) -> Bool {
+  history.has_distinct_moves(confirmations)
+    and (every confirmation in confirmations { is_true(confirmation, plan, stamps) })
+    and every i, stamp in stamps {
+      if stamp > 0 {
+        any confirmation in confirmations { confirmation.move == i + 1 }
+      }
+    }
+}
+
+pub spec fn is_true(confirmation: Confirmation, plan: Plan, stamps: [Floor]) -> Bool {
+  stamps.get(confirmation.move - 1) == confirmation.stamp and has_true_change(confirmation, plan)
+}
+
+pub spec fn has_true_change(confirmation: Confirmation, plan: Plan) -> Bool {
+  move = plan.moves.get(confirmation.move - 1) else return false
+  every axis: Axis { confirmation.change.on(axis) == moves.effect(move, axis) }
+}
+
+pub spec fn point_of(entry: Entry) -> Point {
+  Point { stamp: entry.confirmation.stamp, move: entry.confirmation.move }
+}
+
+// Whether these entries are a ship's whole history, in order, with the right moments (R14).
+pub spec fn is_history(entries: [Entry], plan: Plan, stamps: [Floor]) -> Bool {
+  are_confirmations(entries.map(entry => entry.confirmation), plan, stamps)
+    and (every j in 0..entries.size {
+      every i in 0..j {
+        history.is_before(entries[i].confirmation, entries[j].confirmation)
+      }
+    })
+    and every entry in entries {
+      every axis: Axis {
+        entry.moments.on(axis) == moment_at(point_of(entry), plan, stamps, axis)
+      }
+    }
 }

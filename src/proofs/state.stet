@@ -1,6 +1,43 @@
 // Why each change keeps the stored data valid.
 part of state
 
+pub proof fn valid_for(state: State, name: Name) {
+  claim if state.is_valid() { state.is_valid_for(name) }
+}
+
+proof fn keys_give_confirmations(
+  state: State,
+  name: Name,
+  ship: Ship,
+  keys: [HistoryKey],
+  confirmations: [Confirmation],
+) {
+  require state.is_valid() and keys.size == confirmations.size
+  require every key in keys { key.0 == name and state.history.row(key) is not none }
+  require every key: HistoryKey {
+    if key.0 == name and state.history.row(key) is not none { keys.has(key) }
+  }
+
+  require every j in 0..keys.size {
+    every i in 0..j { keys[i] != keys[j] }
+  }
+
+  require every i, confirmation in confirmations {
+    keys[i].1 == confirmation.stamp
+      and keys[i].2 == confirmation.move
+      and timeline.has_true_change(confirmation, ship.plan.value)
+  }
+
+  claim timeline.are_confirmations(confirmations, ship.plan.value, state.stamps(name))
+
+  valid_for(state, name)
+  stamps = state.stamps(name)
+  prove every key in keys { stamps.get(key.2 - 1) == key.1 }
+  prove every i, stamp in stamps {
+    if stamp > 0 { keys.has((name, stamp, i + 1)) }
+  }
+}
+
 // Only one list of stamps fits a ship's rows.
 proof fn rows_give_stamps(state: State, name: Name, stamps: [Floor]) {
   require state.has_rows_for(name, stamps)

@@ -26,7 +26,7 @@ proof fn swings_span_zero(jobs: [Job], point: Point, plan: Plan, axis: Axis) {
 }
 
 // At a point that has every done move before it, the moments are the current ones.
-pub proof fn end_is_current(point: Point, ship: Ship, stamps: [Floor], axis: Axis) {
+proof fn end_is_current(point: Point, ship: Ship, stamps: [Floor], axis: Axis) {
   require ships.has_true_moments(ship) and agrees(ship, stamps)
   require every i, stamp in stamps {
     if stamp > 0 { is_done_by(point, stamps, i) }
@@ -63,7 +63,7 @@ proof fn all_swing(point: Point, ship: Ship, axis: Axis, side: Side) {
 }
 
 // A point that has one more move before it gains that move's effect.
-pub proof fn one_more_move(
+proof fn one_more_move(
   plan: Plan,
   from: Point,
   was: [Floor],
@@ -132,15 +132,117 @@ proof fn dispatch_is_stable(
   if point.stamp > after.progress.latest_stamp { future_is_stable(point, after, stamps, axis) }
 }
 
+// ## From `history.replay` to a ship's history
+
+// Whether these entries have the done moves, in order.
+spec fn are_in_order(entries: [Entry], plan: Plan, stamps: [Floor]) -> Bool {
+  (every entry in entries { is_true(entry.confirmation, plan, stamps) })
+    and (every i, stamp in stamps {
+      if stamp > 0 {
+        any entry in entries { entry.confirmation.move == i + 1 }
+      }
+    })
+    and every j in 0..entries.size {
+      every i in 0..j {
+        history.is_before(entries[i].confirmation, entries[j].confirmation)
+      }
+    }
+}
+
+// The moves up to an entry's point are those of the entries up to it.
+proof fn prefix_is_done(entries: [Entry], plan: Plan, stamps: [Floor], last: Int) {
+  require are_in_order(entries, plan, stamps) and 0 <= last < entries.size
+  claim every j, entry in entries {
+    is_done_by(point_of(entries[last]), stamps, entry.confirmation.move - 1) == (j <= last)
+  }
+}
+
+proof fn prefix_adds_up(entries: [Entry], plan: Plan, stamps: [Floor], last: Int, axis: Axis) {
+  require are_in_order(entries, plan, stamps) and 0 <= last < entries.size
+  decreases last
+  claim moment_at(point_of(entries[last]), plan, stamps, axis)
+    == plan.start.on(axis) + entries[..last + 1].sum(entry => entry.confirmation.change.on(axis))
+
+  point = point_of(entries[last])
+  at = point.move - 1
+  prefix_is_done(entries, plan, stamps, last)
+  if last == 0 {
+    one_more_move(plan, point, [], point, stamps, at, axis)
+    prove moment_at(point, plan, [], axis) == plan.start.on(axis)
+  } else {
+    prefix_adds_up(entries, plan, stamps, last - 1, axis)
+    prefix_is_done(entries, plan, stamps, last - 1)
+    one_more_move(plan, point_of(entries[last - 1]), stamps, point, stamps, at, axis)
+  }
+}
+
 // ## What the other modules use
 
-pub proof fn valid_is_within_limits(point: Point, ship: Ship, stamps: [Floor], axis: Axis) {
-  require is_valid(ship, stamps)
-  claim stability.is_within(moment_at(point, ship.plan.value, stamps, axis), ship.plan.limits, axis)
+pub proof fn replay_gives_history(
+  entries: [Entry],
+  given: [Confirmation],
+  plan: Plan,
+  stamps: [Floor],
+) {
+  require are_confirmations(given, plan, stamps)
+  require is_permutation(entries.map(entry => entry.confirmation), given)
+  require every j in 0..entries.size {
+    every i in 0..j {
+      history.is_before(entries[i].confirmation, entries[j].confirmation)
+    }
+  }
 
-  prove is_stable_at(point, ship, stamps, axis)
+  require every i, entry in entries {
+    history.is_total(entry.moments, plan.start, entries[..i + 1])
+  }
 
-  swings_span_zero(ship.progress.active, point, ship.plan.value, axis)
+  claim is_history(entries, plan, stamps)
+
+  prove are_in_order(entries, plan, stamps)
+  prove every i, entry in entries {
+    every axis: Axis {
+      entry.moments.on(axis) == moment_at(point_of(entry), plan, stamps, axis)
+    }
+  } by {
+    prefix_adds_up(entries, plan, stamps, i, :heel)
+    prefix_adds_up(entries, plan, stamps, i, :trim)
+    prefix_adds_up(entries, plan, stamps, i, :height)
+  }
+}
+
+pub proof fn history_ends_at_record(entries: [Entry], ship: Ship, stamps: [Floor]) {
+  require is_valid(ship, stamps) and is_history(entries, ship.plan.value, stamps)
+  claim (entries.last()?.moments else ship.plan.start) == ship.progress.moments
+  claim (entries.last()?.confirmation.stamp else 0) == ship.progress.latest_stamp
+
+  prove are_in_order(entries, ship.plan.value, stamps)
+
+  if entries.last() is some(last) {
+    prefix_is_done(entries, ship.plan.value, stamps, entries.size - 1)
+    prove every axis: Axis { last.moments.on(axis) == ship.progress.moments.on(axis) } by {
+      end_is_current(point_of(last), ship, stamps, axis)
+    }
+  } else {
+    prove every axis: Axis {
+      ships.done_effect(ship.plan.value, ship.progress.done, axis) == 0
+    }
+  }
+}
+
+pub proof fn history_is_within_limits(entries: [Entry], ship: Ship, stamps: [Floor]) {
+  require is_valid(ship, stamps) and is_history(entries, ship.plan.value, stamps)
+  claim every entry in entries {
+    every axis: Axis {
+      stability.is_within(entry.moments.on(axis), ship.plan.limits, axis)
+    }
+  }
+
+  prove every point: Point, axis: Axis {
+    stability.is_within(moment_at(point, ship.plan.value, stamps, axis), ship.plan.limits, axis)
+  } by {
+    prove is_stable_at(point, ship, stamps, axis)
+    swings_span_zero(ship.progress.active, point, ship.plan.value, axis)
+  }
 }
 
 pub proof fn new_ship_is_valid(ship: Ship, stamps: [Floor]) {
