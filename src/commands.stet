@@ -5,7 +5,7 @@ import ./plans { Proposal }
 import ./protocol { Command }
 import ./refusal { Refusal }
 import ./replies
-import ./ships { Ship }
+import ./ships { Job, Obstacle, Ship }
 import ./state as stored { HistoryKey, State }
 import ./values { Name, Stamp, Ticket }
 
@@ -25,6 +25,15 @@ pub fn run(edit state: State, command: Command) -> Text {
 fn add_ship(edit state: State, name: Name, proposal: Proposal) -> Text {
   claim if succeeds and (old state).is_valid() { state.is_valid() }
 
+  // A plan that passes its checks is accepted if there's room, and is saved as it was checked.
+  claim succeeds
+    == ((old state).check_room_for_ship(name) succeeds and plans.check(proposal) succeeds)
+  claim if succeeds {
+    stored.is_plan(old state, state, name)
+      and state.record(name) is some(ship)
+      and identical(ship.plan.value, plans.check(proposal))
+  }
+
   state.check_room_for_ship(name)
   ship = Ship(plans.check(proposal))
   state.add_ship(name, ship)
@@ -35,7 +44,47 @@ fn add_ship(edit state: State, name: Name, proposal: Proposal) -> Text {
 fn next_move(edit state: State, name: Name, crane: Name, range: Bays) -> Text {
   claim if succeeds and (old state).is_valid() { state.is_valid() }
 
+  // A crane that holds a move gets it again, and no other (R12).
+  spec was = old state
+  claim if was.record(name) is some(ship) and was.job_of_crane(crane) is some((held_on, job)) {
+    if held_on == name {
+      succeeds and result == replies.move(ship, job) and identical(state, was)
+    } else {
+      fails Refusal.busy
+    }
+  }
+
+  // A free crane is never kept waiting while a move in its range can go (R9).
+  claim if was.is_valid()
+      and was.record(name) is some(ship)
+      and was.is_free(crane)
+      and ship.choose(range) is some(move) {
+    if Ticket.of(was.tickets_issued + 1) is some(ticket) {
+      job = Job { move, crane, ticket, floor: ship.progress.latest_stamp }
+      succeeds and stored.is_dispatch(was, state, name, job) and result == replies.move(ship, job)
+    } else {
+      fails Refusal.full
+    }
+  }
+
+  // Otherwise nothing changes, and it's told why (R10).
+  claim if was.is_valid()
+      and was.record(name) is some(ship)
+      and was.is_free(crane)
+      and ship.choose(range) is none {
+    succeeds
+      and identical(state, was)
+      and if ship.first_candidate(range) is some(move) {
+        any obstacle: Obstacle {
+          ships.is_first_obstacle(ship, move, obstacle) and result == replies.wait(move, obstacle)
+        }
+      } else {
+        result == "IDLE"
+      }
+  }
+
   var ship = state.ship(name)
+  proof stored.valid_for(state, name)
   if state.job_of_crane(crane) is some((held_on, job)) {
     if held_on != name { fail Refusal.busy }
     return replies.move(ship, job)
@@ -55,8 +104,32 @@ fn next_move(edit state: State, name: Name, crane: Name, range: Bays) -> Text {
 fn confirm(edit state: State, ticket: Ticket, stamp: Stamp) -> Text {
   claim if succeeds and (old state).is_valid() { state.is_valid() }
 
+  // An active move is finished exactly if the stamp is past its floor (R13), and no other DONE
+  // changes anything (R15).
+  spec was = old state
+  claim if was.is_valid() {
+    if was.ticket_state(ticket) returns found {
+      match found {
+        :active(name, index) => if stamp > was.jobs(name)[index].floor {
+          succeeds and stored.is_confirmation(was, state, name, index, stamp)
+        } else {
+          fails Refusal.early(told) and told == was.jobs(name)[index].floor
+        }
+        :done(_, first_stamp, _) => if stamp == first_stamp {
+          succeeds and identical(state, was)
+        } else {
+          fails Refusal.conflict
+        }
+        :stale => fails Refusal.stale
+      }
+    } else {
+      fails Refusal.no_ticket
+    }
+  }
+
   match state.ticket_state(ticket) {
     :active(name, index) => {
+      proof stored.valid_for(state, name)
       var ship = state.ship(name)
       key: HistoryKey = (name, stamp, ship.progress.active[index].move)
       ship.confirm(index, stamp)
@@ -66,6 +139,7 @@ fn confirm(edit state: State, ticket: Ticket, stamp: Stamp) -> Text {
       confirmed_reply(state, key)
     }
     :done(name, first_stamp, move) => {
+      proof stored.valid_for(state, name)
       if stamp != first_stamp { fail Refusal.conflict }
       confirmed_reply(state, (name, stamp, move))
     }
@@ -81,8 +155,23 @@ fn confirmed_reply(state: State, key: HistoryKey) -> Text {
 fn abort(edit state: State, ticket: Ticket) -> Text {
   claim if succeeds and (old state).is_valid() { state.is_valid() }
 
+  // It gives back the move that has this ticket, and no other (R16).
+  spec was = old state
+  claim if was.is_valid() {
+    if was.ticket_state(ticket) returns found {
+      match found {
+        :active(name, index) => succeeds and stored.is_abort(was, state, name, index)
+        :done(_, _, _) => fails Refusal.conflict
+        :stale => succeeds and identical(state, was)
+      }
+    } else {
+      fails Refusal.no_ticket
+    }
+  }
+
   match state.ticket_state(ticket) {
     :active(name, index) => {
+      proof stored.valid_for(state, name)
       var ship = state.ship(name)
       ship.abort(index)
       state.save_progress(name, ship)
@@ -97,6 +186,15 @@ fn abort(edit state: State, ticket: Ticket) -> Text {
 
 fn drop_ship(edit state: State, name: Name) -> Text {
   claim if succeeds and (old state).is_valid() { state.is_valid() }
+
+  // A ship is dropped exactly if it has no active move (R18).
+  claim if (old state).record(name) is some(ship) {
+    if ship.progress.active.is_empty() {
+      succeeds and stored.is_drop(old state, state, name)
+    } else {
+      fails Refusal.busy
+    }
+  }
 
   if not state.ship(name).progress.active.is_empty() { fail Refusal.busy }
   state.remove_ship(name)

@@ -17,7 +17,7 @@ pub type State {
   plans: store.Table<Name, Frozen<Plan>> = store.Table(),
   progress: store.Table<Name, Progress, store.InMemory, JobIndexes> = store.Table(),
   history: store.Table<HistoryKey, DoneMove, store.InMemory, HistoryIndexes> = store.Table(),
-  tickets_issued: Int = 0,
+  pub readonly tickets_issued: Int = 0,
 }
 
 // The store refuses a change that would give a crane or a ticket to two ships.
@@ -127,6 +127,15 @@ pub type TicketState =
 
 // Nothing is kept for a stale ticket. It's one that was issued, and is neither active nor done.
 pub fn State.ticket_state(self, ticket: Ticket) -> TicketState {
+  claim if ticket > @tickets_issued { fails Refusal.no_ticket } else { succeeds }
+  claim if succeeds {
+    match result {
+      :active(name, index) => @jobs(name).get(index)?.ticket == ticket
+      :done(name, stamp, move) => @history.row((name, stamp, move))?.ticket == ticket
+      :stale => @is_unused(ticket)
+    }
+  }
+
   if ticket > @tickets_issued { fail Refusal.no_ticket }
 
   if @progress.find(it => it.ticket, ticket) is some((name, progress)) {

@@ -4,7 +4,13 @@ part of state
 
 pub spec fn State.is_valid(self) -> Bool {
   opaque
-  @ships_are_valid() and @jobs_are_distinct() and @done_tickets_are_distinct()
+
+  claim if result { @tickets_issued >= 0 }
+
+  @tickets_issued >= 0
+    and @ships_are_valid()
+    and @jobs_are_distinct()
+    and @done_tickets_are_distinct()
 }
 
 pub proof fn new_state_is_valid() { claim State {}.is_valid() }
@@ -81,6 +87,13 @@ pub spec fn State.is_free(self, crane: Name) -> Bool {
   every name: Name {
     every job in @jobs(name) { job.crane != crane }
   }
+}
+
+// Whether no move has this ticket, whether active or done.
+pub spec fn State.is_unused(self, ticket: Ticket) -> Bool {
+  (every name: Name {
+    every job in @jobs(name) { job.ticket != ticket }
+  }) and every key: HistoryKey { @history.row(key)?.ticket != ticket }
 }
 
 // No two active moves, on any ships, have the same crane or ticket. Each ticket has been issued, so
