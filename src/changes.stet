@@ -24,6 +24,7 @@ pub spec fn touches_only(before: State, after: State, name: Name) -> Bool {
 pub spec fn is_plan(before: State, after: State, name: Name) -> Bool {
   ship = after.record(name) else return false
   before.plans.row(name) is none
+    and after.plans.size() <= values.max_ships
     and ships.is_sound(ship)
     and ships.is_untouched(ship.progress)
     and touches_only(before, after, name)
@@ -41,6 +42,7 @@ pub spec fn is_dispatch(before: State, after: State, name: Name, job: Job) -> Bo
   was = before.record(name) else return false
   now = after.record(name) else return false
   carries_on(was, now)
+    and identical(after.plans, before.plans)
     and before.is_free(job.crane)
     and ships.is_dispatch(was.progress, now.progress, job)
     and touches_only(before, after, name)
@@ -61,6 +63,7 @@ pub spec fn is_confirmation(
   job = was.progress.active.get(index) else return false
   key: HistoryKey = (name, stamp, job.move)
   carries_on(was, now)
+    and identical(after.plans, before.plans)
     and ships.is_confirmation(was, now.progress, index, stamp)
     and touches_only(before, after, name)
     and after.history.row(key)?.ticket == job.ticket
@@ -73,15 +76,18 @@ pub spec fn is_abort(before: State, after: State, name: Name, index: Int) -> Boo
   was = before.record(name) else return false
   now = after.record(name) else return false
   carries_on(was, now)
+    and identical(after.plans, before.plans)
     and ships.is_abort(was.progress, now.progress, index)
     and touches_only(before, after, name)
     and identical(after.history, before.history)
     and after.tickets_issued == before.tickets_issued
 }
 
-// DROP has removed all of a ship's rows.
+// DROP has removed all the rows of a ship that had no active move.
 pub spec fn is_drop(before: State, after: State, name: Name) -> Bool {
-  after.plans.row(name) is none
+  before.jobs(name).is_empty()
+    and after.plans.row(name) is none
+    and after.plans.size() <= before.plans.size()
     and after.progress.row(name) is none
     and (every key: HistoryKey {
       if key.0 == name { after.history.row(key) is none }

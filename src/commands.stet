@@ -11,7 +11,7 @@ import ./values { Name, Stamp, Ticket }
 
 // Returns the reply.
 pub fn run(edit state: State, command: Command) -> Text {
-  claim if succeeds and (old state).is_valid() { state.is_valid() }
+  claim if succeeds { stored.keeps_rules(old state, state) }
 
   match command {
     :plan(name, proposal) => add_ship(edit state, name, proposal)
@@ -23,7 +23,7 @@ pub fn run(edit state: State, command: Command) -> Text {
 }
 
 fn add_ship(edit state: State, name: Name, proposal: Proposal) -> Text {
-  claim if succeeds and (old state).is_valid() { state.is_valid() }
+  claim if succeeds { stored.keeps_rules(old state, state) }
 
   // A plan that passes its checks is accepted if there's room, and is saved as it was checked.
   claim succeeds
@@ -42,7 +42,7 @@ fn add_ship(edit state: State, name: Name, proposal: Proposal) -> Text {
 }
 
 fn next_move(edit state: State, name: Name, crane: Name, range: Bays) -> Text {
-  claim if succeeds and (old state).is_valid() { state.is_valid() }
+  claim if succeeds { stored.keeps_rules(old state, state) }
 
   // A crane that holds a move gets it again, and no other (R12).
   spec was = old state
@@ -102,7 +102,7 @@ fn next_move(edit state: State, name: Name, crane: Name, range: Bays) -> Text {
 }
 
 fn confirm(edit state: State, ticket: Ticket, stamp: Stamp) -> Text {
-  claim if succeeds and (old state).is_valid() { state.is_valid() }
+  claim if succeeds { stored.keeps_rules(old state, state) }
 
   // An active move is finished exactly if the stamp is past its floor (R13), and no other DONE
   // changes anything (R15).
@@ -153,7 +153,7 @@ fn confirmed_reply(state: State, key: HistoryKey) -> Text {
 }
 
 fn abort(edit state: State, ticket: Ticket) -> Text {
-  claim if succeeds and (old state).is_valid() { state.is_valid() }
+  claim if succeeds { stored.keeps_rules(old state, state) }
 
   // It gives back the move that has this ticket, and no other (R16).
   spec was = old state
@@ -185,7 +185,7 @@ fn abort(edit state: State, ticket: Ticket) -> Text {
 }
 
 fn drop_ship(edit state: State, name: Name) -> Text {
-  claim if succeeds and (old state).is_valid() { state.is_valid() }
+  claim if succeeds { stored.keeps_rules(old state, state) }
 
   // A ship is dropped exactly if it has no active move (R18).
   claim if (old state).record(name) is some(ship) {

@@ -62,14 +62,15 @@ pub State is saved_state.Stored {
   // This runs after every change, and nothing is saved if a rule is broken.
   fn rules(before: State, after: State, edit tx: saved_state.Tx) {
     tx.guard_rule("there are at most 32 ships", after.plans.size() <= values.max_ships)
-    tx.guard_rule(
+    counts_up = tx.keeps_rule(
       "the ticket counter never goes back",
       after.tickets_issued >= before.tickets_issued,
     )
+    proved require counts_up
 
     // This never runs. It's proved of every change that the program can make.
     if not tx.skips_proof {
-      proved require if before.is_valid() { after.is_valid() }
+      proved require if before.is_valid() { after.is_valid() and may_follow(before, after) }
     }
   }
 }

@@ -1,5 +1,5 @@
-// What's true of the stored data at all times. A new server starts out valid, and `State.rules` has
-// every change prove that it keeps it so.
+// What's true of the stored data at all times, and how it may change. A new server starts out
+// valid, and `State.rules` has every change prove that it keeps it so.
 part of state
 
 pub spec fn State.is_valid(self) -> Bool {
@@ -8,6 +8,7 @@ pub spec fn State.is_valid(self) -> Bool {
   claim if result { @tickets_issued >= 0 }
 
   @tickets_issued >= 0
+    and @plans.size() <= values.max_ships
     and @ships_are_valid()
     and @jobs_are_distinct()
     and @done_tickets_are_distinct()
@@ -125,4 +126,61 @@ pub spec fn State.done_tickets_are_distinct(self) -> Bool {
         }
     }
   }
+}
+
+// ## How it may change
+
+pub spec fn may_follow(before: State, after: State) -> Bool {
+  opaque
+  plans_are_fixed(before, after)
+    and history_is_kept(before, after)
+    and new_jobs_are_fresh(before, after)
+    and new_rows_were_jobs(before, after)
+}
+
+// A plan never changes, and isn't dropped while it has an active move (R18).
+spec fn plans_are_fixed(before: State, after: State) -> Bool {
+  every name: Name {
+    before.plans.row(name) is none
+      or identical(after.plans.row(name), before.plans.row(name))
+      or (after.plans.row(name) is none and before.jobs(name).is_empty())
+  }
+}
+
+// A done move keeps its stamp and its ticket until its ship is dropped.
+spec fn history_is_kept(before: State, after: State) -> Bool {
+  every key: HistoryKey {
+    before.history.row(key) is none
+      or identical(after.history.row(key), before.history.row(key))
+      or after.plans.row(key.0) is none
+  }
+}
+
+// A job never changes. A new one has a ticket that was never issued before, so a stale ticket stays
+// stale, and its floor is the latest stamp (R11).
+spec fn new_jobs_are_fresh(before: State, after: State) -> Bool {
+  every name: Name {
+    every job in after.jobs(name) {
+      before.jobs(name).has(job)
+        or (job.ticket > before.tickets_issued
+          and before.progress.row(name)?.latest_stamp == job.floor)
+    }
+  }
+}
+
+// Only an active move becomes done, under its own ticket and past its floor (R5 and R13).
+spec fn new_rows_were_jobs(before: State, after: State) -> Bool {
+  every key: HistoryKey {
+    if before.history.row(key) is none and after.history.row(key) is some(done) {
+      any job in before.jobs(key.0) {
+        job.move == key.2 and job.ticket == done.ticket and job.floor < key.1
+      }
+    }
+  }
+}
+
+// What `State.rules` needs of a change.
+pub spec fn keeps_rules(before: State, after: State) -> Bool {
+  after.tickets_issued >= before.tickets_issued
+    and if before.is_valid() { after.is_valid() and may_follow(before, after) }
 }

@@ -132,7 +132,7 @@ proof fn new_row_is_distinct(before: State, after: State, key: HistoryKey, index
 
 pub proof fn plan_keeps_valid(before: State, after: State, name: Name) {
   require is_plan(before, after, name)
-  claim if before.is_valid() { after.is_valid() }
+  claim if before.is_valid() { after.is_valid() and may_follow(before, after) }
 
   if before.is_valid() and after.record(name) is some(ship) {
     prove before.is_valid_for(name)
@@ -145,7 +145,7 @@ pub proof fn plan_keeps_valid(before: State, after: State, name: Name) {
 
 pub proof fn dispatch_keeps_valid(before: State, after: State, name: Name, job: Job) {
   require is_dispatch(before, after, name, job)
-  claim if before.is_valid() { after.is_valid() }
+  claim if before.is_valid() { after.is_valid() and may_follow(before, after) }
 
   if before.is_valid() and before.record(name) is some(was) and after.record(name) is some(now) {
     prove before.is_valid_for(name)
@@ -170,7 +170,7 @@ pub proof fn confirmation_keeps_valid(
   stamp: Stamp,
 ) {
   require is_confirmation(before, after, name, index, stamp)
-  claim if before.is_valid() { after.is_valid() }
+  claim if before.is_valid() { after.is_valid() and may_follow(before, after) }
 
   if before.is_valid() and before.record(name) is some(was) and after.record(name) is some(now) {
     prove before.is_valid_for(name)
@@ -184,7 +184,7 @@ pub proof fn confirmation_keeps_valid(
 
 pub proof fn abort_keeps_valid(before: State, after: State, name: Name, index: Int) {
   require is_abort(before, after, name, index)
-  claim if before.is_valid() { after.is_valid() }
+  claim if before.is_valid() { after.is_valid() and may_follow(before, after) }
 
   if before.is_valid() and before.record(name) is some(was) and after.record(name) is some(now) {
     prove before.is_valid_for(name)
@@ -196,7 +196,7 @@ pub proof fn abort_keeps_valid(before: State, after: State, name: Name, index: I
 
 pub proof fn drop_keeps_valid(before: State, after: State, name: Name) {
   require is_drop(before, after, name)
-  claim if before.is_valid() { after.is_valid() }
+  claim if before.is_valid() { after.is_valid() and may_follow(before, after) }
 
   if before.is_valid() {
     fewer_stay_distinct(before, after, name, none)
