@@ -1,4 +1,6 @@
 // Checks what a planner sent, and works out the plan that the cranes will follow (R2 to R4).
+part plan_rules, proofs/plans
+
 import ./moves { BoxId, Move, Route }
 import ./refusal { Fault, Refusal }
 import ./stability { Axis, Limits, Moments }
@@ -22,20 +24,64 @@ pub data Plan {
 pub fn check(proposal: Proposal) -> Plan {
   claim if succeeds { stability.is_safe(result.start, result.limits, []) }
   claim if succeeds { is_moment_of_stow(result.start, proposal.stow) }
-
-  var stow = check_stow(proposal.stow), moves = List<Move>(), box_ids = Map<Text, BoxId>()
-  for index, entry in proposal.moves {
-    (weight, route) = stow.play(entry) catch fault { fail Refusal.bad_move(index + 1, fault) }
-    next_id = box_ids.size
-    moves.push(Move { box: box_ids.get_or_insert(entry.box, next_id), weight, route })
+  claim if succeeds {
+    result.limits == proposal.limits and result.gap == proposal.gap
   }
 
+  claim if succeeds { are_played(proposal, result.moves, result.box_names) }
+
+  // It's refused exactly if it has a fault, and the first one is named.
+  spec has_good_stow = is_good_stow(proposal.stow, proposal.stow.size)
+  claim if not has_good_stow {
+    fails Refusal.bad_stow(number, fault) and is_first_stow_fault(proposal.stow, number, fault)
+  } else if not are_good_moves(proposal, proposal.moves.size) {
+    fails Refusal.bad_move(number, fault) and is_first_move_fault(proposal, number, fault)
+  } else if stability.unstable_axis(moments_of(proposal.stow), proposal.limits, []) is some(first) {
+    fails Refusal.unstable(axis) and axis == first
+  } else {
+    succeeds
+  }
+
+  (moves, box_names) = play_moves(proposal, check_stow(proposal))
   start = moments_of(proposal.stow)
   if stability.unstable_axis(start, proposal.limits, []) is some(axis) {
     fail Refusal.unstable(axis)
   }
 
-  Plan { limits: proposal.limits, gap: proposal.gap, start, moves, box_names: box_ids.keys() }
+  Plan { limits: proposal.limits, gap: proposal.gap, start, moves, box_names }
+}
+
+// Returns the moves, and the names of their boxes.
+fn play_moves(proposal: Proposal, take stow: Stow) -> (List<Move>, List<Text>) {
+  proved require stow.is_after(proposal, 0)
+  claim if succeeds {
+    are_good_moves(proposal, proposal.moves.size) and are_played(proposal, result.0, result.1)
+  } else {
+    fails Refusal.bad_move(number, fault) and is_first_move_fault(proposal, number, fault)
+  }
+
+  var moves = List<Move>(), box_ids = Map<Text, BoxId>()
+  for index, entry in proposal.moves {
+    invariant stow.is_after(proposal, index) and are_good_moves(proposal, index)
+    invariant moves.size == index
+    invariant every i, move in moves { is_played(proposal, i, move) }
+    invariant every i, move in moves { box_ids.get(proposal.moves[i].box) == move.box }
+    invariant every id, known in box_ids.entry_list() { known.value == id }
+
+    spec before = stow
+    (weight, route) = stow.play(entry) catch fault {
+      proof fault_is_found(proposal, index, before)
+      fail Refusal.bad_move(index + 1, fault)
+    }
+
+    next_id = box_ids.size
+    move = Move { box: box_ids.get_or_insert(entry.box, next_id), weight, route }
+    proof fault_is_found(proposal, index, before)
+    proof play_goes_on(proposal, index, before, stow, move)
+    moves.push(move)
+  }
+
+  (moves, box_ids.keys())
 }
 
 // Whether these moments are the sums over the stow's boxes (R1).
@@ -60,7 +106,7 @@ fn moments_of(stow: [StowEntry]) -> Moments {
 
 // The boxes that are aboard at one point in a plan.
 type Stow { boxes: Map<Text, Stowed> = Map(), filled: Set<Slot> = Set() }
-data Stowed { weight: Weight, slot: Slot }
+pub data Stowed { weight: Weight, slot: Slot }
 
 fn Stow.put(edit self, box: Name, weight: Weight, slot: Slot) {
   @boxes[box] = Stowed { weight, slot }
@@ -71,12 +117,29 @@ fn is_floating(slot: Slot, filled: Set<Slot>) -> Bool {
   slot.below() is some(below) and not filled.has(below)
 }
 
-fn check_stow(entries: [StowEntry]) -> Stow {
+fn check_stow(proposal: Proposal) -> Stow {
+  claim if succeeds {
+    is_good_stow(proposal.stow, proposal.stow.size) and result.is_after(proposal, 0)
+  } else {
+    fails Refusal.bad_stow(number, fault) and is_first_stow_fault(proposal.stow, number, fault)
+  }
+
+  entries = proposal.stow
+
   // A box may rest on one that comes later in the list.
   all_slots = Set.of(entries.map(entry => entry.slot))
 
   var stow = Stow {}
   for index, entry in entries {
+    invariant is_good_stow(entries, index) and stow.is_consistent()
+    invariant every i in 0..index {
+      stow.boxes.get(entries[i].box) == Stowed { weight: entries[i].weight, slot: entries[i].slot }
+    }
+
+    invariant every box, _ in stow.boxes {
+      any i in 0..index { entries[i].box == box }
+    }
+
     number = index + 1
     if stow.boxes.has(entry.box) { fail Refusal.bad_stow(number, :duplicate) }
     if stow.filled.has(entry.slot) { fail Refusal.bad_stow(number, :occupied) }
@@ -89,6 +152,16 @@ fn check_stow(entries: [StowEntry]) -> Stow {
 
 // Makes one move, and returns its weight and route.
 fn Stow.play(edit self, entry: MoveEntry) -> (Weight, Route) fails Fault {
+  proved require @is_consistent()
+  claim if (old self).fault(entry) is some(first) {
+    fails fault and fault == first
+  } else {
+    succeeds
+  }
+
+  claim if succeeds { @follows(old self, entry, result.0, result.1) }
+  claim if succeeds { @is_consistent() }
+
   match entry.action {
     :discharge => {
       lifted = @lift(entry.box)

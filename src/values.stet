@@ -26,8 +26,21 @@ fn is_name(text: Str) -> Bool {
   1 <= text.size <= 16 and text.bytes.all(c => c is 'a'..='z' | 'A'..='Z' | '0'..='9' | '-')
 }
 
+// Whether one slot is directly above the other.
+pub spec fn is_on(upper: Slot, lower: Slot) -> Bool {
+  upper.stack == lower.stack and upper.tier == lower.tier + 1
+}
+
 // Returns none for the bottom tier.
-pub fn Slot.below(self) -> Slot? { Slot { stack: @stack, tier: try Tier.of(@tier - 1) } }
+pub fn Slot.below(self) -> Slot? {
+  claim every lower: Slot { (result == lower) == is_on(self, lower) }
+
+  Slot { stack: @stack, tier: try Tier.of(@tier - 1) }
+}
 
 // Returns none for the top tier.
-pub fn Slot.above(self) -> Slot? { Slot { stack: @stack, tier: try Tier.of(@tier + 1) } }
+pub fn Slot.above(self) -> Slot? {
+  claim every upper: Slot { (result == upper) == is_on(upper, self) }
+
+  Slot { stack: @stack, tier: try Tier.of(@tier + 1) }
+}

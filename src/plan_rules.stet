@@ -1,0 +1,98 @@
+// R2 and R3, as the claims in plans.stet state them.
+part of plans
+
+// ## The stow
+
+// What's wrong with the entry at this index (R2).
+pub spec fn stow_fault(stow: [StowEntry], index: Int) -> Fault? {
+  entry = try stow.get(index)
+  if any i in 0..index { stow[i].box == entry.box } { return :duplicate }
+  if any i in 0..index { stow[i].slot == entry.slot } { return :occupied }
+  if entry.slot.tier > 1 and not any other in stow { values.is_on(entry.slot, other.slot) } {
+    return :floating
+  }
+
+  none
+}
+
+pub spec fn is_good_stow(stow: [StowEntry], count: Int) -> Bool {
+  every i in 0..count { stow_fault(stow, i) is none }
+}
+
+pub spec fn is_first_stow_fault(stow: [StowEntry], number: Int, fault: Fault) -> Bool {
+  stow_fault(stow, number - 1) == fault and is_good_stow(stow, number - 1)
+}
+
+// ## The moves
+
+// Where a box is after the first `count` moves, or none if it isn't aboard.
+pub spec fn find_box(proposal: Proposal, count: Int, box: Text) -> Stowed? {
+  if count <= 0 {
+    entry = try proposal.stow.first_where(entry => entry.box == box)
+    return Stowed { weight: entry.weight, slot: entry.slot }
+  }
+
+  was = find_box(proposal, count - 1, box)
+  entry = proposal.moves.get(count - 1) else return was
+  if entry.box == box { after_action(was, entry.action) } else { was }
+}
+
+pub spec fn after_action(was: Stowed?, action: Action) -> Stowed? {
+  match action {
+    :discharge => none
+    :load(weight, to) => Stowed { weight, slot: to }
+    :shift(to) => Stowed { weight: (try was).weight, slot: to }
+  }
+}
+
+pub spec fn is_filled(proposal: Proposal, count: Int, slot: Slot) -> Bool {
+  opaque
+  any box: Text { find_box(proposal, count, box)?.slot == slot }
+}
+
+// What's wrong with the move at this index, once those before it have been played (R3).
+pub spec fn move_fault(proposal: Proposal, index: Int) -> Fault? {
+  opaque
+  entry = try proposal.moves.get(index)
+  was = find_box(proposal, index, entry.box)
+  if was is none and entry.action is not :load(_, _) { return :absent }
+  if was is not none and entry.action is :load(_, _) { return :duplicate }
+  if was?.slot.above() is some(above) and is_filled(proposal, index, above) { return :buried }
+
+  to = (try after_action(was, entry.action)).slot
+  if was?.slot.stack == to.stack { return :same_stack }
+  if is_filled(proposal, index, to) { return :occupied }
+  if to.below() is some(below) and not is_filled(proposal, index, below) { return :floating }
+  none
+}
+
+pub spec fn are_good_moves(proposal: Proposal, count: Int) -> Bool {
+  every i in 0..count { move_fault(proposal, i) is none }
+}
+
+// Whether a move takes its box from where the earlier moves left it to where the entry at this
+// index says, and has that box's weight.
+pub spec fn is_played(proposal: Proposal, index: Int, move: Move) -> Bool {
+  opaque
+  entry = proposal.moves.get(index) else return false
+  was = find_box(proposal, index, entry.box)
+  now = after_action(was, entry.action)
+  move.source() == was?.slot
+    and move.target() == now?.slot
+    and (was else now)?.weight == move.weight
+}
+
+// Each entry has its move, and two moves have the same BoxId exactly if they have the same box.
+pub spec fn are_played(proposal: Proposal, moves: [Move], box_names: [Text]) -> Bool {
+  moves.size == proposal.moves.size
+    and (every i, move in moves {
+      is_played(proposal, i, move) and box_names.get(move.box) == proposal.moves[i].box
+    })
+    and every j in 0..box_names.size {
+      every i in 0..j { box_names[i] != box_names[j] }
+    }
+}
+
+pub spec fn is_first_move_fault(proposal: Proposal, number: Int, fault: Fault) -> Bool {
+  move_fault(proposal, number - 1) == fault and are_good_moves(proposal, number - 1)
+}
