@@ -1,0 +1,164 @@
+// Makes random, well-formed requests.
+import random { Rng }
+
+// What one run's requests are drawn from. There are few of each thing, so that requests often meet.
+pub data World {
+  ships: List<Text>,
+  stacks: List<(Int, Int)>,  // Each is a bay and a row.
+  ranges: List<(Int, Int)>,
+  max_weight: Int,
+  max_gap: Int,
+  first_stamp: Int,
+  buried_tiers: Int,  // The first stack stands on this many boxes that never move.
+  fits_limits: Bool,  // Whether a plan's limits are set near its own starting moments.
+}
+
+// Small numbers, which often tie or land exactly on a limit.
+pub fn small_world() -> World {
+  World {
+    ships: ["v", "v", "v2"],
+    stacks: [(-3, 1), (-1, -2), (-1, 0), (0, 2), (1, -1), (3, 0), (3, 1), (5, -1)],
+    ranges: [(-50, 50), (-50, 50), (-3, 0), (-1, 3), (1, 5), (3, 3)],
+    max_weight: 4,
+    max_gap: 3,
+    first_stamp: 1,
+    buried_tiers: 0,
+    fits_limits: false,
+  }
+}
+
+// Any part of the ship, with weights, gaps, tiers and stamps up to the spec's limits.
+pub fn wide_world(edit rng: Rng) -> World {
+  var stacks = Set<(Int, Int)>()
+  while stacks.size < 8 {
+    stacks.add((any_between(edit rng, -50, 50), any_between(edit rng, -15, 15)))
+  }
+
+  bays = stacks.keys().map(stack => stack.0)
+  var ranges: List<(Int, Int)> = [(-50, 50), (-50, 50)]
+  for _ in 0..4 {
+    (a, b) = (pick(edit rng, bays), pick(edit rng, bays))
+    ranges.push((min(a, b), max(a, b)))
+  }
+
+  World {
+    ships: ["v", "v", pick(edit rng, ["V", "v-", "-", "v123456789012345"])],
+    stacks: stacks.keys(),
+    ranges,
+    max_weight: pick(edit rng, [300, 100_000]),
+    max_gap: pick(edit rng, [2, 30, 101]),
+    first_stamp: pick(edit rng, [1, 240, (1 << 32) - 16, max_stamp - 30]),
+    buried_tiers: pick(edit rng, [0, 0, 28]),
+    fits_limits: true,
+  }
+}
+
+const max_stamp = 1_000_000_000_000
+
+fn pick<T: Copy + Owned>(edit rng: Rng, items: [T]) -> T { items[rng.below(items.size)] }
+
+// Half of the time, it's at one of the ends or next to it.
+fn any_between(edit rng: Rng, low: Int, high: Int) -> Int {
+  if rng.below(2) == 0 { return low + rng.below(high - low + 1) }
+  pick(edit rng, [low, low + 1, high - 1, high])
+}
+
+fn list_of(entries: [Text]) -> Text {
+  if entries.is_empty() { "-" } else { entries.join(",") }
+}
+
+fn World.any_weight(self, edit rng: Rng) -> Int { any_between(edit rng, 1, @max_weight) }
+
+// The slot at this height in a stack's pile of boxes that move.
+fn World.slot(self, stack: Int, height: Int) -> (Int, Int, Int) {
+  (bay, row) = @stacks[stack]
+  (bay, row, if stack == 0 { min(@buried_tiers + height, 30) } else { height })
+}
+
+fn World.slot_text(self, stack: Int, height: Int) -> Text {
+  (bay, row, tier) = @slot(stack, height)
+  "{bay}:{row}:{tier}"
+}
+
+data Stowed { name: Text, weight: Int, slot: (Int, Int, Int) }
+
+// Most plans are valid, and the rest have one entry that's made up blindly, or overfill a stack.
+fn World.random_plan(self, edit rng: Rng, ship: Str) -> Text {
+  var piles = List.filled(@stacks.size, List<Int>()), moves = List<Text>()
+  var on_quay = List.filled_by(12, box => box)
+  var aboard = List.filled_by(@buried_tiers, i => Stowed {
+    name: "deep{i}",
+    weight: @max_weight,
+    slot: @slot(0, -i),
+  })
+
+  for _ in 0..rng.below(9) {
+    (box, to) = (on_quay.remove(0), rng.below(@stacks.size))
+    piles[to].push(box)
+    aboard.push(Stowed {
+      name: "b{box}",
+      weight: @any_weight(edit rng),
+      slot: @slot(to, piles[to].size),
+    })
+  }
+
+  for _ in 0..rng.below(24) {
+    (from, to) = (rng.below(@stacks.size), rng.below(@stacks.size))
+    if rng.below(3) > 0 and piles[from].pop() is some(box) {
+      if from == to or rng.below(2) == 0 {
+        on_quay.push(box)
+        moves.push("D:b{box}")
+      } else {
+        piles[to].push(box)
+        moves.push("S:b{box}:{@slot_text(to, piles[to].size)}")
+      }
+    } else if on_quay.pop() is some(box) {
+      piles[to].push(box)
+      moves.push("L:b{box}:{@any_weight(edit rng)}:{@slot_text(to, piles[to].size)}")
+    }
+  }
+
+  var stow = aboard.map(box => "{box.name}:{box.weight}:{box.slot.0}:{box.slot.1}:{box.slot.2}")
+  rng.shuffle(edit stow)
+  (box, at) = (rng.below(12), rng.below(moves.size + 1))
+  slot = @slot_text(rng.below(3), 1 + rng.below(3))
+  match rng.below(12) {
+    0 => stow.insert(rng.below(stow.size + 1), "b{box}:1:{slot}")
+    1 => moves.insert(at, "D:b{box}")
+    2 => moves.insert(at, "L:b{box}:1:{slot}")
+    3 => moves.insert(at, "S:b{box}:{slot}")
+    else => {}
+  }
+
+  limits = @random_limits(edit rng, aboard)
+  "PLAN {ship} {limits} {any_between(edit rng, 1, @max_gap)} {list_of(stow)} {list_of(moves)}"
+}
+
+// They're tight enough to hold some moves back.
+fn World.random_limits(self, edit rng: Rng, aboard: [Stowed]) -> Text {
+  if not @fits_limits {
+    return "{5 + rng.below(20)} {10 + rng.below(40)} {15 + rng.below(40)}"
+  }
+
+  heel = aboard.sum(box => box.weight * box.slot.1).abs() + rng.below(45 * @max_weight)
+  trim = aboard.sum(box => box.weight * box.slot.0).abs() + rng.below(150 * @max_weight)
+  height = aboard.sum(box => box.weight * box.slot.2) + rng.below(30 * @max_weight)
+  "{heel} {trim} {height}"
+}
+
+pub fn World.random_request(self, edit rng: Rng, step: Int, tickets_issued: Int) -> Text {
+  ship = pick(edit rng, @ships)
+  ticket = max(1, tickets_issued + 1 - rng.below(if rng.below(4) == 0 { 20 } else { 5 }))
+  match rng.below(40) {
+    0..=3 => @random_plan(edit rng, ship)
+    4..=19 => {
+      (low, high) = pick(edit rng, @ranges)
+      "NEXT {ship} q{rng.below(5)} {low} {high}"
+    }
+    20..=30 => "DONE {ticket} {min(@first_stamp + step / 5 + rng.below(5), max_stamp)}"
+    31..=33 => "ABORT {ticket}"
+    34..=35 => "TRACE {ship} {1 + rng.below(4)} {1 + rng.below(20)}"
+    36..=37 => "STATUS {ship}"
+    else => "DROP {ship}"
+  }
+}
