@@ -1,6 +1,9 @@
 // These tests run the real main on a simulated network, disk and clock.
+import random { Rng }
 import tasks
-import server/scenarios { kill, power_loss, set_disk_fault, start, wait, write_bytes }
+import server/scenarios { kill, power_loss, send_sigterm, set_disk_fault, start, wait, write_bytes }
+import ./model { Model }
+import ./requests { World }
 
 with scenarios
 
@@ -259,5 +262,47 @@ test "whatever fails, a DROP is all or nothing, and no ticket is used again" {
       if_saved: ["OK 4 10 80 60", "ERR STALE", "MOVE 2 1 B 10 0:1:2 quay 0"],
       if_lost: ["ERR EXISTS", "OK 1 0 0 80 40", "MOVE 2 2 A 20 0:1:1 quay 5"],
     )
+  })
+}
+
+// ## Random traffic against the model (P5 to P7)
+
+fn any_world(edit rng: Rng) -> World {
+  if rng.below(2) == 0 { requests.small_world() } else { requests.wide_world(edit rng) }
+}
+
+fn expect_as_model(edit model: Model, connection: Str, request: Str) {
+  expect (request, send(connection, request)) == (request, model.send(request))
+}
+
+fn expect_same_ships(edit model: Model, connection: Str, world: World) {
+  for ship in Set.of(world.ships) {
+    expect_as_model(edit model, connection, "STATUS {ship}")
+    expect_as_model(edit model, connection, "TRACE {ship} 1 1000")
+  }
+}
+
+test "replies agree with the model across kills, power failures and clean stops" (seed: u64) {
+  set_time_limit(120s)
+  with_server(() => {
+    var rng = random.new(seed), model = Model()
+    world = any_world(edit rng)
+    var step = 0
+    for run in 0..6 {
+      for _ in 0..rng.below(50) {
+        request = world.random_request(edit rng, step, model.tickets_issued())
+        expect_as_model(edit model, "{run}-{rng.below(3)}", request)
+        step += 1
+      }
+
+      match rng.below(3) {
+        0 => kill()
+        1 => power_loss()
+        else => _ = send_sigterm()
+      }
+
+      start([])
+      expect_same_ships(edit model, "reader{run}", world)
+    }
   })
 }
