@@ -1,4 +1,5 @@
 // These tests run the real main on a simulated network, disk and clock.
+import concurrency_check { Call, Timing }
 import random { Rng }
 import tasks
 import server/scenarios { kill, power_loss, send_sigterm, set_disk_fault, start, wait, write_bytes }
@@ -304,5 +305,43 @@ test "replies agree with the model across kills, power failures and clean stops"
       start([])
       expect_same_ships(edit model, "reader{run}", world)
     }
+  })
+}
+
+// Sends each request on a connection of its own, all at once.
+fn send_at_once(lines: [Text]) -> List<Call<Text, Text>> {
+  tasks.map_index(
+    lines.size,
+    i => concurrency_check.call(lines[i], Timing {}, line => send("c{i}", line)),
+  )
+}
+
+fn ticket_in(reply: Str) -> Int? {
+  ["MOVE", ticket, ..] = reply.words().list() else return none
+  ticket.to_int()
+}
+
+test "requests that overlap get the model's replies for some order of them (R19)" (seed: u64) {
+  set_time_limit(120s)
+  with_server(() => {
+    var rng = random.new(seed), rounds = List<List<Call<Text, Text>>>(), tickets_issued = 0
+    world = any_world(edit rng)
+    for round in 0..25 {
+      lines = List.filled_by(4, i => world.random_request(edit rng, 4 * round + i, tickets_issued))
+      calls = send_at_once(lines)
+      for call in calls {
+        reply = call.result else panic("no caller gives up")
+        tickets_issued = max(tickets_issued, ticket_in(reply) else 0)
+      }
+
+      rounds.push(calls)
+    }
+
+    violation = concurrency_check.find_violation(
+      Model(),
+      concurrency_check.merge(rounds),
+      (model, call) => call.result == model.send(call.request),
+    )
+    expect violation?.request is none
   })
 }
