@@ -20,6 +20,11 @@ fn send(connection: Str, request: Str) -> Text {
   send_raw(connection, "{request}\n").trim_suffix("\n")
 }
 
+fn expect_closed_in_silence(connection: Str) {
+  heard = write_bytes(connection, "", 10s)
+  expect heard.is_closed() and heard.bytes().is_empty()
+}
+
 const example_plan =
   "PLAN v 30 1000 1000 2 A:20:0:1:1,B:10:0:1:2,C:20:4:-1:1 D:B,D:A,D:C,L:E:30:8:1:1"
 
@@ -82,6 +87,25 @@ test "a crane keeps its move through a long silence, a closed connection and a r
     start([])
     expect send("b", "NEXT v q1 8 8") == "MOVE 1 1 B 10 0:1:2 quay 0"
     expect send("b", "DONE 1 5") == "OK 1 0 0 80 40"
+  })
+}
+
+test "a connection is closed after an hour of silence, with nothing sent" {
+  with_server(() => {
+    expect send("a", "STATUS v") == "ERR NO_SHIP"
+    wait(61m, jumps: 10)
+    expect_closed_in_silence("a")
+  })
+}
+
+test "a request may pause for up to a minute, and is discarded after that" {
+  with_server(() => {
+    expect write_bytes("a", "PLAN v 0 0 0", 55s).bytes().is_empty()
+    expect send("a", " 1 - -") == "OK 0 0 0 0"
+
+    expect write_bytes("a", "DROP v", 55s).bytes().is_empty()
+    expect_closed_in_silence("a")
+    expect send("b", "STATUS v") == "STATUS COMPLETE 0 0 0 0 0 -"
   })
 }
 
@@ -151,6 +175,15 @@ test "a change that can't be saved is refused, and uses no ticket" {
 
     set_disk_fault(:ok)
     expect send("b", "NEXT v q1 -50 50") == "MOVE 1 1 B 10 0:1:2 quay 0"
+  })
+}
+
+test "a change that may or may not be saved gets no reply, since an ERR says that it wasn't" {
+  with_server(() => {
+    expect send("a", example_plan) == "OK 4 10 80 60"
+    set_disk_fault(:error)
+    heard = write_bytes("a", "NEXT v q1 -50 50\n", 10s)
+    expect heard.is_closed() and heard.bytes().is_empty()
   })
 }
 
