@@ -10,6 +10,7 @@ import server/listener
 
 const max_line_size = 2_097_152
 const boxes = 25_000
+const weight = 100_000
 const cranes = 50
 
 fn main() {
@@ -83,9 +84,12 @@ fn check_line_limit(port: net.Port) {
 }
 
 // The boxes fill 100 bays and 10 rows to 25 tiers, and are discharged from the top down.
+fn slot_of(box: Int) -> (Int, Int, Int) { (box % 100 - 50, box / 100 % 10 - 15, box / 1000 + 1) }
+
 fn plan_largest_ship(port: net.Port) {
   stow = List.filled_by(boxes, i => {
-    "{i.zero_pad(16)}:100000:{i % 100 - 50}:{i / 100 % 10 - 15}:{i / 1000 + 1}"
+    (bay, row, tier) = slot_of(i)
+    "{i.zero_pad(16)}:{weight}:{bay}:{row}:{tier}"
   })
 
   moves = List.filled_by(boxes, i => "D:{(boxes - 1 - i).zero_pad(16)}")
@@ -144,13 +148,18 @@ fn check_all_done_once(port: net.Port, given: [Job]) {
 
   with_connection(port, connection => {
     expect_reply(edit connection, "STATUS v", "STATUS COMPLETE 0 25000 0 0 0 -")
+    var heel = -26_250_000_000, trim = -1_250_000_000, height = 32_500_000_000
     for first in 0..boxes by 1_000 {
       page = ask(edit connection, "TRACE v {first + 1} 1000")
         .trim_prefix("TRACE 25000 ")
         .split(',')
         .list()
       for i, job in jobs[first..first + 1_000] {
-        if not page[i].starts_with("{job.move}:{job.stamp}:") {
+        (bay, row, tier) = slot_of(boxes - job.move)
+        heel -= weight * row
+        trim -= weight * bay
+        height -= weight * tier
+        if page[i] != "{job.move}:{job.stamp}:{heel}:{trim}:{height}" {
           panic("entry {first + i + 1} is wrong")
         }
       }
