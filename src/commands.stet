@@ -129,7 +129,6 @@ fn confirm(edit state: State, ticket: Ticket, stamp: Stamp) -> Text {
 
   match state.ticket_state(ticket) {
     :active(name, index) => {
-      proof stored.valid_for(state, name)
       var ship = state.ship(name)
       key: HistoryKey = (name, stamp, ship.progress.active[index].move)
       ship.confirm(index, stamp)
@@ -171,7 +170,6 @@ fn abort(edit state: State, ticket: Ticket) -> Text {
 
   match state.ticket_state(ticket) {
     :active(name, index) => {
-      proof stored.valid_for(state, name)
       var ship = state.ship(name)
       ship.abort(index)
       state.save_progress(name, ship)

@@ -95,9 +95,7 @@ fn moments_of(stow: [StowEntry]) -> Moments {
   claim is_moment_of_stow(result, stow)
 
   var moments = stability.zero
-  for index, entry in stow {
-    invariant is_moment_of_stow(moments, stow[..index])
-
+  for entry in stow {
     moments = moments.plus(stability.contribution(entry.weight, entry.slot))
   }
 

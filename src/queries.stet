@@ -3,7 +3,7 @@ import ./history { Entry }
 import ./protocol { Query }
 import ./replies
 import ./stability { Axis }
-import ./state as stored { State }
+import ./state { State }
 import ./timeline
 import ./values { Count, Name, Position }
 
@@ -49,7 +49,6 @@ fn whole_history(state: State, name: Name) -> List<Entry> {
   spec stamps = state.stamps(name)
   proof {
     if state.is_valid() {
-      stored.valid_for(state, name)
       timeline.replay_gives_history(entries, confirmations, ship.plan.value, stamps)
       timeline.history_ends_at_record(entries, ship, stamps)
       timeline.history_is_within_limits(entries, ship, stamps)

@@ -374,7 +374,6 @@ pub fn Ship.confirm(edit self, index: Size, stamp: Stamp) {
   @progress.latest_stamp = max(@progress.latest_stamp, stamp)
   _ = @progress.active.remove(index)
 
-  prove under_way(self) == under_way(old self).without(index)
   prove if stays_stable(old self) { stays_stable(self) } by {
     stability.ending_is_safe(
       old @progress.moments,

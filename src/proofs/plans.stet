@@ -47,8 +47,6 @@ spec fn Stow.follows(self, before: Stow, entry: MoveEntry, weight: Weight, route
 proof fn fault_is_found(proposal: Proposal, index: Int, stow: Stow) {
   require 0 <= index < proposal.moves.size and stow.is_after(proposal, index)
   claim move_fault(proposal, index) == stow.fault(proposal.moves[index])
-
-  prove every slot: Slot { is_filled(proposal, index, slot) == stow.filled.has(slot) }
 }
 
 proof fn play_goes_on(proposal: Proposal, index: Int, before: Stow, after: Stow, move: Move) {

@@ -30,9 +30,7 @@ proof fn keys_give_confirmations(
 
   claim timeline.are_confirmations(confirmations, ship.plan.value, state.stamps(name))
 
-  valid_for(state, name)
   stamps = state.stamps(name)
-  prove every key in keys { stamps.get(key.2 - 1) == key.1 }
   prove every i, stamp in stamps {
     if stamp > 0 { keys.has((name, stamp, i + 1)) }
   }
@@ -43,8 +41,6 @@ proof fn rows_give_stamps(state: State, name: Name, stamps: [Floor]) {
   require state.has_rows_for(name, stamps)
   require stamps.size == (state.plans.row(name)?.moves.size else 0)
   claim state.stamps(name) == stamps
-
-  prove every i, stamp in stamps { state.stamp_of(name, i + 1) == stamp }
 }
 
 proof fn untouched_stays_valid(before: State, after: State, name: Name) {
@@ -89,10 +85,6 @@ proof fn fewer_stay_distinct(before: State, after: State, name: Name, index: Int
   } {
     after.done_tickets_are_distinct()
   }
-
-  prove every other: Name {
-    if other != name { after.jobs(other) == before.jobs(other) }
-  }
 }
 
 proof fn new_job_is_distinct(before: State, after: State, name: Name, job: Job, index: Int) {
@@ -104,16 +96,6 @@ proof fn new_job_is_distinct(before: State, after: State, name: Name, job: Job, 
     and after.jobs(name).without(index) == before.jobs(name)
   claim after.jobs_are_distinct()
   claim after.done_tickets_are_distinct()
-
-  prove every other: Name {
-    if other != name { after.jobs(other) == before.jobs(other) }
-  }
-
-  prove every i, each in after.jobs(name) {
-    if i != index {
-      each == before.jobs(name)[if i < index { i } else { i - 1 }]
-    }
-  }
 }
 
 proof fn new_row_is_distinct(before: State, after: State, key: HistoryKey, index: Int) {
@@ -124,10 +106,6 @@ proof fn new_row_is_distinct(before: State, after: State, key: HistoryKey, index
   require after.history.row(key)?.ticket == before.jobs(key.0)[index].ticket
   require after.history.differs_only_at(before.history, key)
   claim after.done_tickets_are_distinct()
-
-  prove every other: Name {
-    if other != key.0 { after.jobs(other) == before.jobs(other) }
-  }
 }
 
 pub proof fn plan_keeps_valid(before: State, after: State, name: Name) {

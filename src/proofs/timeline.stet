@@ -7,22 +7,11 @@ proof fn swing_bounds(job: Job, point: Point, plan: Plan, axis: Axis) {
   spec high = swing(job, point, plan, axis, :high)
   claim low <= 0 <= high
   claim low <= ships.effect_if(job.floor < point.stamp, plan, job.move - 1, axis) <= high
-
-  if plan.moves.get(job.move - 1) is some(move) {
-    prove stability.change_in(:not_begun, move.transfer(), axis) == 0
-    prove stability.change_in(:set_down, move.transfer(), axis) == moves.effect(move, axis)
-  }
 }
 
 proof fn swings_span_zero(jobs: [Job], point: Point, plan: Plan, axis: Axis) {
   claim jobs.sum(job => swing(job, point, plan, axis, :low)) <= 0
   claim jobs.sum(job => swing(job, point, plan, axis, :high)) >= 0
-
-  prove every job in jobs {
-    swing(job, point, plan, axis, :low) <= 0 <= swing(job, point, plan, axis, :high)
-  } by {
-    swing_bounds(job, point, plan, axis)
-  }
 }
 
 // At a point that has every done move before it, the moments are the current ones.
@@ -59,7 +48,6 @@ proof fn all_swing(point: Point, ship: Ship, axis: Axis, side: Side) {
 
   transfers = ships.under_way(ship)
   stability.furthest_is_within(ship.progress.moments, ship.plan.limits, transfers, axis, side)
-  prove total == transfers.sum(transfer => stability.furthest_change(transfer, axis, side))
 }
 
 // A point that has one more move before it gains that move's effect.
@@ -165,13 +153,13 @@ proof fn prefix_adds_up(entries: [Entry], plan: Plan, stamps: [Floor], last: Int
 
   point = point_of(entries[last])
   at = point.move - 1
+
+  // Each entry's point has just one more move before it than the last entry's.
   prefix_is_done(entries, plan, stamps, last)
   if last == 0 {
     one_more_move(plan, point, [], point, stamps, at, axis)
-    prove moment_at(point, plan, [], axis) == plan.start.on(axis)
   } else {
     prefix_adds_up(entries, plan, stamps, last - 1, axis)
-    prefix_is_done(entries, plan, stamps, last - 1)
     one_more_move(plan, point_of(entries[last - 1]), stamps, point, stamps, at, axis)
   }
 }
@@ -198,12 +186,12 @@ pub proof fn replay_gives_history(
 
   claim is_history(entries, plan, stamps)
 
-  prove are_in_order(entries, plan, stamps)
   prove every i, entry in entries {
     every axis: Axis {
       entry.moments.on(axis) == moment_at(point_of(entry), plan, stamps, axis)
     }
   } by {
+    // The same argument serves for each axis.
     prefix_adds_up(entries, plan, stamps, i, :heel)
     prefix_adds_up(entries, plan, stamps, i, :trim)
     prefix_adds_up(entries, plan, stamps, i, :height)
@@ -214,8 +202,6 @@ pub proof fn history_ends_at_record(entries: [Entry], ship: Ship, stamps: [Floor
   require is_valid(ship, stamps) and is_history(entries, ship.plan.value, stamps)
   claim (entries.last()?.moments else ship.plan.start) == ship.progress.moments
   claim (entries.last()?.confirmation.stamp else 0) == ship.progress.latest_stamp
-
-  prove are_in_order(entries, ship.plan.value, stamps)
 
   if entries.last() is some(last) {
     prefix_is_done(entries, ship.plan.value, stamps, entries.size - 1)
@@ -240,7 +226,6 @@ pub proof fn history_is_within_limits(entries: [Entry], ship: Ship, stamps: [Flo
   prove every point: Point, axis: Axis {
     stability.is_within(moment_at(point, ship.plan.value, stamps, axis), ship.plan.limits, axis)
   } by {
-    prove is_stable_at(point, ship, stamps, axis)
     swings_span_zero(ship.progress.active, point, ship.plan.value, axis)
   }
 }
@@ -260,7 +245,6 @@ pub proof fn dispatch_keeps_valid(before: Ship, after: Ship, stamps: [Floor], jo
   require ships.is_dispatch(before.progress, after.progress, job)
   claim is_valid(after, stamps)
 
-  prove agrees(after, stamps)
   prove every index, added in after.progress.active {
     if added == job and after.progress.active.without(index) == before.progress.active {
       history_is_stable(after, stamps)
