@@ -78,6 +78,15 @@ pub State is saved_state.Stored {
 // ## Ships
 
 pub fn State.check_room_for_ship(self, name: Name) {
+  // PLAN's claim and its code both call this, so only this claim would notice a mistake in it.
+  claim if @plans.row(name) is not none {
+    fails Refusal.exists
+  } else if @plans.size() >= 32 {
+    fails Refusal.full
+  } else {
+    succeeds
+  }
+
   if @plans.has(name) { fail Refusal.exists }
   if @plans.size() >= values.max_ships { fail Refusal.full }
 }
