@@ -211,6 +211,18 @@ test "an aborted move goes again under a new ticket, and the old one is stale" {
   ])
 }
 
+test "after the greatest stamp, no later move can be confirmed, but the ship can be dropped" {
+  expect_replies([
+    ("PLAN v 9 9 9 1 - L:A:1:0:0:1,L:B:1:1:0:1", "OK 2 0 0 0"),
+    ("NEXT v q1 0 1", "MOVE 1 1 A 1 quay 0:0:1 0"),
+    ("DONE 1 1000000000000", "OK 1 0 0 0 1"),
+    ("NEXT v q1 0 1", "MOVE 2 2 B 1 quay 1:0:1 1000000000000"),
+    ("DONE 2 1000000000000", "ERR EARLY 1000000000000"),
+    ("ABORT 2", "OK"),
+    ("DROP v", "OK"),
+  ])
+}
+
 test "a box isn't loaded again until it has been discharged, even in another stack" {
   expect_replies([
     ("PLAN v 99 99 99 1 A:5:0:0:1 D:A,L:A:7:9:0:1", "OK 2 0 0 5"),

@@ -314,3 +314,30 @@ pub fn Model.is_history_within_limits(self) -> Bool {
     ship.failing_axis(List.filled_by(done.size, i => ship.moments_after(done[..i + 1]))) is none
   })
 }
+
+// Makes a move with real boxes, and returns false if it can't be made.
+fn try_move(edit aboard: List<Box>, move: Move) -> Bool {
+  found = aboard.first_where(box => box.name == move.box)
+  if (found?.place else []) != move.from { return false }
+  if not move.from.is_empty() and is_filled(aboard, move.from, 1) { return false }
+
+  aboard.retain(box => box.name != move.box)
+  if move.to.is_empty() { return true }
+  if is_filled(aboard, move.to, 0) { return false }
+  if move.to[2] > 1 and not is_filled(aboard, move.to, -1) { return false }
+  aboard.push(Box { name: move.box, weight: move.weight, place: move.to })
+  true
+}
+
+// Whether the history, and then the active moves, can be played with no box buried, floating or in
+// another's slot. This doesn't use R6, so it tests that the blockers are enough.
+pub fn Model.is_work_possible(self) -> Bool {
+  for name, ship in @ships {
+    var aboard = copy ship.stow
+    for number in @done(name) + @active(name).map(ticket => ticket.move).reversed() {
+      if not try_move(edit aboard, ship.moves[number - 1]) { return false }
+    }
+  }
+
+  true
+}

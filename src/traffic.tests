@@ -14,6 +14,7 @@ fn compare_with_model(seed: u64, steps: Int, is_wide: Bool = false) -> List<Text
     reply = send(edit state, request)
     expect (step, request, reply) == (step, request, model.send(request))
     expect model.is_history_within_limits()
+    expect model.is_work_possible()
     replies.push(reply)
   }
 
