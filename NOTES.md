@@ -1,8 +1,8 @@
 # Notes
 
 ## Open questions
-- **Should a stamp far in the future be refused?** SPEC.md takes any stamp past the floor. One from a
-  crane with a wrong clock raises the floor of every later move on that ship, so honest stamps get
+- **Should a stamp far in the future be refused?** SPEC.md takes any stamp past the floor. One from
+  a crane with a wrong clock raises the floor of every later move on that ship, so honest stamps get
   `ERR EARLY` from then on. The only way out is to abort the active moves, drop the ship and plan it
   again. The server follows the spec, since it has no clock to judge a stamp by.
 - **What if a change can't be saved?** SPEC.md has no reply for a full or failing disk, or for

@@ -23,6 +23,7 @@ That prints:
     OK 1 0 0 0 0
 
 ## What's proved
+The spec's four promises:
 - **Blockers (P1).** `moves.first_blocker` gives the least earlier move that isn't done and shares a
   stack or the box, and gives none exactly when there isn't one.
 - **Safety (P2).** `stability.unstable_axis` allows some moves exactly when every choice of not
@@ -32,22 +33,62 @@ That prints:
   blocked, is near no active move and is safe, and gives none exactly when there isn't one.
 - **History (P4).** `history.replay` gives exactly the confirmations that it was given, by stamp and
   then move number, each with the starting moments plus the changes so far.
-- **No harm.** These hold for a new ship's record, and each dispatch, confirmation and abort keeps
-  them: no way of finishing the active moves takes its recorded moments past a limit, no two active
-  moves are closer than the gap, and no active move is done already or has an unfinished blocker.
+
+Of the stored data, for a new server and after every change that the program can make, including any
+command that's added later (valid_state.stet and timeline.stet):
+- **Stability.** A ship's moments are its starting moments with the done moves applied, and no way
+  of finishing its active moves takes them past a limit.
+- **Room to work.** No two active moves on a ship are closer than the gap, and none is done already
+  or has an unfinished blocker. They're kept by rising move number.
+- **Cranes and tickets.** No crane holds two moves, no move is held twice, and no two moves have the
+  same ticket. Each dispatch has a ticket that was never issued before, and its floor is the ship's
+  greatest stamp. There are at most 32 ships.
+- **The history** has one row for each done move and no others, and puts every move after its
+  blockers. Only an active move gets a row, with its own ticket and a stamp past its floor.
+- **Nothing is rewritten.** A plan and a row of the history stay as they are until their ship is
+  dropped, and a ship with an active move isn't dropped.
+
+Of each request, once it's parsed (commands.stet and queries.stet):
+- **PLAN** is accepted exactly if its name is free, there's room, and it passes R2 to R4. Otherwise
+  those checks name its first fault. The saved plan has the stow's moments (R1), and each move has
+  the box, weight, source and target that playing the list gives.
+- **NEXT** gives a free crane the move that P3 chooses, unless the tickets have run out. If there's
+  none, it changes nothing, and names the candidate, reason and other move or axis of R10, or is
+  idle. A crane that holds a move gets that one again, or is refused as busy.
+- **DONE** finishes the move that has its ticket exactly if the stamp is past the floor, and
+  **ABORT** gives that move back. Neither touches another move or ship. Repeats and refusals are as
+  R13, R15 and R16 say.
+- **DROP** removes all of one ship, exactly if it has no active move.
+- **TRACE** works out the done moves in order, each with the right moments. Every entry is within
+  limits, however late its confirmation arrived, and the last has the ship's current moments.
+- **STATUS** works out the state that R17 gives.
+
+### Where the proofs stop
+- They begin after parsing and after a request is passed to its command, and end before the text of
+  the reply.
+- They take the store's word that its tables and indexes work, that changes take effect one at a
+  time, that a refused one is discarded, and that what was saved is what's read back. Nothing checks
+  at startup that the data in DATA is valid.
+- They're about calls that return, so they don't rule out a panic.
+- They show that R6's blockers are respected. That this keeps boxes out of each other's way is only
+  tested.
 
 ## What's checked at run time
-The store refuses a change that would give one crane or one ticket to active moves on two ships, put
-a ticket in the history twice, turn the ticket counter back, or leave more than 32 ships.
+The store also refuses a change that would give one crane or one ticket to active moves on two
+ships, put a ticket in the history twice, turn the ticket counter back, or leave more than 32 ships.
 
 ## What's only tested
-Everything else, including what feeds the proved functions: parsing, checking a plan, working out
-what a box contributes to the moments, saving and reloading a ship's record, tickets, floors, and the
-text of replies.
-- **P5:** src/traffic.tests compares random traffic with a plain model of the spec, and checks that
-  every history entry is within limits.
+Everything else: framing, parsing, `ERR NO_SHIP`, the text of replies, DONE's `position` and
+`later`, STATUS's counts, TRACE's choice of a page, time limits, and saving and reloading.
+- **Parsing:** src/protocol.tests tries every field at both ends of its range and past them, and
+  each byte in every name.
+- **P5:** src/traffic.tests compares random traffic with a plain model of the spec, both with small
+  numbers and all over the ship with numbers up to their limits. It also plays each history with
+  real boxes, none of which may be buried or floating.
 - **P6 and P7:** src/main.tests runs the whole server under races, crashes, power failures and a bad
-  disk. test/run.stet takes the built server through the largest ship, with 50 cranes and a kill.
+  disk. It also compares it with the model across restarts, and with four requests at a time.
+  test/run.stet takes the built server through the largest ship, with 50 cranes and a kill, and
+  checks every entry of its history.
 
 ## How it's built
 - **talk.stet** handles a connection. It makes each command one change to the store, and replies
@@ -56,6 +97,8 @@ text of replies.
 - **commands.stet** and **queries.stet** carry out the requests, on the tables in **state.stet**.
 - **plans.stet**, **moves.stet**, **stability.stet**, **ships.stet** and **history.stet** have the
   rules, as functions on plain values.
+- **valid_state.stet**, **changes.stet**, **timeline.stet** and **plan_rules.stet** have the terms
+  that the claims use, and src/proofs/ has the lemmas. None of that runs.
 
 On a four-core machine, the largest PLAN took 35 ms, a NEXT on that ship under 1 ms, a TRACE of its
 full history 4 ms, and its DROP about 100 ms. With 32 such ships, nearly all complete, the server

@@ -21,8 +21,8 @@ pub spec fn agrees(ship: Ship, stamps: [Floor]) -> Bool {
     and every job in ship.progress.active { job.floor <= latest }
 }
 
-// No move is stamped at or before one of its blockers, so the history never shows a box going
-// through another. An active move's floor is what keeps this true once it's confirmed.
+// No move is stamped at or before one of its blockers. An active move's floor is what keeps
+// this true once it's confirmed.
 pub spec fn blockers_come_first(ship: Ship, stamps: [Floor]) -> Bool {
   plan = ship.plan.moves
   stamps.size == plan.size
