@@ -20,11 +20,6 @@ fn send(connection: Str, request: Str) -> Text {
   send_raw(connection, "{request}\n").trim_suffix("\n")
 }
 
-fn expect_closed_in_silence(connection: Str) {
-  heard = write_bytes(connection, "", 10s)
-  expect heard.is_closed() and heard.bytes().is_empty()
-}
-
 const example_plan =
   "PLAN v 30 1000 1000 2 A:20:0:1:1,B:10:0:1:2,C:20:4:-1:1 D:B,D:A,D:C,L:E:30:8:1:1"
 
@@ -90,22 +85,39 @@ test "a crane keeps its move through a long silence, a closed connection and a r
   })
 }
 
-test "a connection is closed after an hour of silence, with nothing sent" {
+test "a crane that has been silent for hours still gets its reply" {
   with_server(() => {
-    expect send("a", "STATUS v") == "ERR NO_SHIP"
-    wait(61m, jumps: 10)
-    expect_closed_in_silence("a")
+    expect send("a", example_plan) == "OK 4 10 80 60"
+    expect send("a", "NEXT v q1 -50 50") == "MOVE 1 1 B 10 0:1:2 quay 0"
+    wait(3h, jumps: 10)
+    expect send("a", "DONE 1 5") == "OK 1 0 0 80 40"
   })
 }
 
-test "a request may pause for up to a minute, and is discarded after that" {
+test "a request that pauses partway still gets its reply" {
   with_server(() => {
-    expect write_bytes("a", "PLAN v 0 0 0", 55s).bytes().is_empty()
+    expect send_raw("a", "PLAN v 0 0 0") == ""
+    wait(5m)
     expect send("a", " 1 - -") == "OK 0 0 0 0"
+  })
+}
 
-    expect write_bytes("a", "DROP v", 55s).bytes().is_empty()
-    expect_closed_in_silence("a")
-    expect send("b", "STATUS v") == "STATUS COMPLETE 0 0 0 0 0 -"
+// Sends bytes that begin with a change, and reads nothing. A write in a scene also reads until the
+// server pauses, so a slow disk holds the replies back until it has returned.
+fn send_without_reading(connection: Str, bytes: [u8]) {
+  set_disk_fault(:slow(1s))
+  expect write_bytes(connection, bytes, 200ms).bytes().is_empty()
+  set_disk_fault(:ok)
+}
+
+test "a client that is slow to read still gets every reply" {
+  with_server(() => {
+    // These replies are more than a connection can hold.
+    send_without_reading("a", "PLAN v 0 0 0 1 - -\n" + "\n".repeat(10_000))
+    wait(5m)
+    replies = send_raw("a", "")
+    expect replies.count("\n") == 10_001
+    expect replies == "OK 0 0 0 0\n" + "ERR UNKNOWN_COMMAND\n".repeat(10_000)
   })
 }
 
