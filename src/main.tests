@@ -390,3 +390,45 @@ test "requests that overlap get the model's replies for some order of them (R19)
     expect violation?.request is none
   })
 }
+
+// Half of the pauses are long, and those run from a second to about a month.
+fn pause_at_random(edit rng: Rng) {
+  if rng.below(2) == 0 {
+    wait(Duration.from_seconds(1 + rng.below(1 << rng.below(22))), jumps: 3)
+  }
+}
+
+test "replies agree with the model wherever a client pauses, and for however long" (seed: u64) {
+  set_time_limit(120s)
+  with_server(() => {
+    var rng = random.new(seed), model = Model(), unsent = "", expected = ""
+    world = any_world(edit rng)
+    for step in 0..20 {
+      request = world.random_request(edit rng, step, model.tickets_issued())
+      unsent.add(if rng.below(2) == 0 { "{request}\n" } else { "{request}\r\n" })
+      expected.add("{model.send(request)}\n")
+    }
+
+    // It pauses before its first request, between requests and in the middle of them.
+    var heard = send_raw("a", "")
+    while not unsent.is_empty() {
+      pause_at_random(edit rng)
+      size = match rng.below(3) {
+        0 => unsent.find_or_end('\n') + 1
+        else => min(1 + rng.below(200), unsent.size)
+      }
+
+      heard.add(send_raw("a", unsent[..size]))
+      unsent = unsent[size..]
+    }
+
+    expect heard == expected
+
+    // Then it pauses with replies unread, which may be more than a connection can hold.
+    (plan, blanks) = ("PLAN last 0 0 0 1 - -", rng.below(10_000))
+    send_without_reading("a", "{plan}\n" + "\n".repeat(blanks))
+    pause_at_random(edit rng)
+    expect send_raw("a", "") == "{model.send(plan)}\n" + "ERR UNKNOWN_COMMAND\n".repeat(blanks)
+    expect_same_ships(edit model, "a", world)
+  })
+}
