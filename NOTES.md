@@ -12,7 +12,8 @@
   so, but there is no login, and a web page could then post a `DROP` to the port. The listener's
   default is kept, which closes such a connection.
 - **May the libraries use the clock and randomness?** SPEC.md says that the server uses neither. No
-  rule does, but the listener times out silent clients, and the store uses both for its own files.
+  rule does, but the listener uses the clock when it's overloaded or stopping, and the store uses both
+  for its own files.
 - **May the store read more variables than PORT and DATA?** It also looks at its own optional
   settings, such as DATA_THERE and BACKUP_SENT, and may read the folder that the latter names.
 
@@ -27,6 +28,7 @@
 
 ## Other rules
 - A CR before the LF counts toward a line's 2,097,152 bytes.
-- A connection is closed after an hour of silence between requests, or a minute of silence within
-  one. The crane keeps its move.
+- A client may pause for any length of time, in sending or in reading. While its unread replies fill
+  the connection, the server reads no more of its requests, so a client that sends megabytes of them
+  has to read as it goes.
 - The server won't start without PORT. Without DATA, it uses the folder `data`.

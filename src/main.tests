@@ -121,6 +121,19 @@ test "a client that is slow to read still gets every reply" {
   })
 }
 
+test "clients that have stalled don't hold up a stop" {
+  with_server(() => {
+    expect send("idle", "STATUS v") == "ERR NO_SHIP"
+    expect send_raw("sending", "PLAN w 0 0") == ""
+    send_without_reading("reading", "PLAN v 0 0 0 1 - -\n" + "\n".repeat(10_000))
+    wait(5m)
+
+    began = Clock.monotonic()
+    send_sigterm()
+    expect not scenarios.program_is_running() and Clock.monotonic() - began <= 5s
+  })
+}
+
 test "a connection that begins as HTTP is closed, so a web page can't send commands" {
   with_server(() => {
     expect send("planner", example_plan) == "OK 4 10 80 60"

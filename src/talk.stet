@@ -12,10 +12,12 @@ import ./state { database }
 
 const max_line_size = 2_097_152
 
-// A crane may be silent for as long as a move takes, or a break.
+// SPEC.md puts no time limit on a client. Every client is on this machine, so the system closes the
+// connection of one that dies.
 pub const options: listener.Options = listener.Options {
-  idle_timeout: 1h,
-  read_timeout: 1m,
+  idle_timeout: forever,
+  read_timeout: forever,
+  write_timeout: forever,
   shutdown_timeout: 4s,
 }
 
