@@ -32,6 +32,14 @@ fn add_ship(edit state: State, name: Name, proposal: Proposal) -> Text {
     stored.is_plan(old state, state, name)
       and state.record(name) is some(ship)
       and identical(ship.plan.value, plans.check(proposal))
+      and result == replies.planned(ship.plan.value)
+  }
+
+  // Otherwise it's told its first fault: EXISTS, then FULL, and then what those checks found.
+  claim if (old state).check_room_for_ship(name) fails no_room {
+    fails told and told == no_room
+  } else if plans.check(proposal) fails fault {
+    fails told and told == fault
   }
 
   state.check_room_for_ship(name)
