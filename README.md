@@ -57,7 +57,7 @@ Of each request, once it's parsed (commands.stet and queries.stet):
   idle. A crane that holds a move gets that one again, or is refused as busy.
 - **DONE** finishes the move that has its ticket exactly if the stamp is past the floor, and
   **ABORT** gives that move back. Neither touches another move or ship. Repeats and refusals are as
-  R13, R15 and R16 say.
+  R13, R15 and R16 say. DONE reports the moments that the ship then has.
 - **DROP** removes all of one ship, exactly if it has no active move.
 - **TRACE** works out the done moves in order, each with the right moments. Every entry is within
   limits, however late its confirmation arrived, and the last has the ship's current moments.

@@ -135,6 +135,15 @@ fn confirm(edit state: State, ticket: Ticket, stamp: Stamp) -> Text {
     }
   }
 
+  // Its reply has the moments that the ship has now, even on a repeat.
+  claim if succeeds
+      and was.is_valid()
+      and was.ticket_state(ticket) returns :active(name, _) | :done(name, _, _) {
+    state.record(name) is some(ship) and any position: Size, later: Size {
+      result == replies.confirmed(position, later, ship.progress.moments)
+    }
+  }
+
   match state.ticket_state(ticket) {
     :active(name, index) => {
       var ship = state.ship(name)
