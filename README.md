@@ -62,6 +62,7 @@ Of each request, once it's parsed (commands.stet and queries.stet):
 - **TRACE** works out the done moves in order, each with the right moments. Every entry is within
   limits, however late its confirmation arrived, and the last has the ship's current moments.
 - **STATUS** works out the state that R17 gives.
+- NEXT, DROP, TRACE and STATUS are refused with `ERR NO_SHIP` if their ship isn't held.
 
 ### Where the proofs stop
 - They begin after parsing and after a request is passed to its command, and end before the text of
@@ -78,7 +79,7 @@ The store also refuses a change that would give one crane or one ticket to activ
 ships, put a ticket in the history twice, turn the ticket counter back, or leave more than 32 ships.
 
 ## What's only tested
-Everything else: framing, parsing, `ERR NO_SHIP`, the text of replies, DONE's `position` and
+Everything else: framing, parsing, the text of replies, DONE's `position` and
 `later`, STATUS's counts, TRACE's choice of a page, slow clients, and saving and reloading.
 - **Parsing:** src/protocol.tests tries every field at both ends of its range and past them, and
   each byte in every name.

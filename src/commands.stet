@@ -52,8 +52,11 @@ fn add_ship(edit state: State, name: Name, proposal: Proposal) -> Text {
 fn next_move(edit state: State, name: Name, crane: Name, range: Bays) -> Text {
   claim if succeeds { stored.keeps_rules(old state, state) }
 
-  // A crane that holds a move gets it again, and no other (R12).
+  // An unknown ship is refused first, even if the crane is busy.
   spec was = old state
+  claim if was.is_valid() and was.record(name) is none { fails Refusal.no_ship }
+
+  // A crane that holds a move gets it again, and no other (R12).
   claim if was.record(name) is some(ship) and was.job_of_crane(crane) is some((held_on, job)) {
     if held_on == name {
       succeeds and result == replies.move(ship, job) and identical(state, was)
@@ -201,6 +204,8 @@ fn abort(edit state: State, ticket: Ticket) -> Text {
 
 fn drop_ship(edit state: State, name: Name) -> Text {
   claim if succeeds { stored.keeps_rules(old state, state) }
+
+  claim if (old state).is_valid() and (old state).record(name) is none { fails Refusal.no_ship }
 
   // A ship is dropped exactly if it has no active move (R18).
   claim if (old state).record(name) is some(ship) {

@@ -1,6 +1,7 @@
 // The requests that only read.
 import ./history { Entry }
 import ./protocol { Query }
+import ./refusal { Refusal }
 import ./replies
 import ./stability { Axis }
 import ./state { State }
@@ -9,6 +10,15 @@ import ./values { Count, Name, Position }
 
 // Returns the reply.
 pub fn run(state: State, query: Query) -> Text {
+  // It's refused exactly if its ship isn't held.
+  spec asked = match query {
+    :trace(name, _, _) | :status(name) => name
+  }
+
+  claim if state.is_valid() {
+    if state.record(asked) is none { fails Refusal.no_ship } else { succeeds }
+  }
+
   match query {
     :trace(name, first, count) => read_history(state, name, first, count)
     :status(name) => replies.status(state.ship(name))
