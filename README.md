@@ -42,7 +42,7 @@ command that's added later (valid_state.stet and timeline.stet):
   or has an unfinished blocker. They're kept by rising move number.
 - **Cranes and tickets.** No crane holds two moves, no move is held twice, and no two moves have the
   same ticket. Each dispatch has a ticket that was never issued before, and its floor is the ship's
-  greatest stamp. There are at most 32 ships.
+  greatest stamp. Tickets start at 1. There are at most 32 ships.
 - **The history** has one row for each done move and no others, and puts every move after its
   blockers. Only an active move gets a row, with its own ticket and a stamp past its floor.
 - **Nothing is rewritten.** A plan and a row of the history stay as they are until their ship is

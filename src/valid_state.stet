@@ -14,7 +14,11 @@ pub spec fn State.is_valid(self) -> Bool {
     and @done_tickets_are_distinct()
 }
 
-pub proof fn new_state_is_valid() { claim State {}.is_valid() }
+// The store starts a new server from the fields' defaults, and doesn't call `State.new`.
+pub proof fn new_state_is_valid() {
+  claim State {}.is_valid()
+  claim State {}.tickets_issued == 0  // So the first ticket is 1 (R11).
+}
 
 // ## Ships
 
