@@ -79,8 +79,8 @@ The store also refuses a change that would give one crane or one ticket to activ
 ships, put a ticket in the history twice, turn the ticket counter back, or leave more than 32 ships.
 
 ## What's only tested
-Everything else: framing, parsing, the text of replies, DONE's `position` and
-`later`, STATUS's counts, TRACE's choice of a page, slow clients, and saving and reloading.
+Everything else: framing, parsing, the text of replies, DONE's `position` and `later`, STATUS's
+counts, TRACE's choice of a page, slow clients, and saving and reloading.
 - **Parsing:** src/protocol.tests tries every field at both ends of its range and past them, and
   each byte in every name.
 - **P5:** src/traffic.tests compares random traffic with a plain model of the spec, both with small
@@ -88,9 +88,8 @@ Everything else: framing, parsing, the text of replies, DONE's `position` and
   real boxes, none of which may be buried or floating.
 - **P6 and P7:** src/main.tests runs the whole server under races, crashes, power failures and a bad
   disk. It also compares it with the model across restarts, with four requests at a time, and with
-  pauses of up to a month.
-  test/run.stet takes the built server through the largest ship, with 50 cranes and a kill, and
-  checks every entry of its history.
+  pauses of up to a month. test/run.stet takes the built server through the largest ship, with 50
+  cranes and a kill, and checks every entry of its history.
 
 ## How it's built
 - **talk.stet** handles a connection. It makes each command one change to the store, and replies
