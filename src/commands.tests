@@ -304,11 +304,49 @@ test "a dropped ship's name is free and its tickets are stale, and a longer name
 }
 
 test "each command has its number of fields" {
-  line = each("NEXT v q 0 0", "DONE 1 1", "ABORT 1", "TRACE v 1 1", "STATUS v", "DROP v")
+  line = each("NEXT v q 0 0", "DONE 1 1", "ABORT 1", "TRACE v 1 1", "STATUS v", "SHOW v", "DROP v")
   (shorter, _) = line.cut_last(' ')
   expect_replies([
     (shorter, "ERR MISSING"),
     ("{shorter} ", "ERR MALFORMED"),
     ("{line} 1", "ERR MALFORMED"),
+  ])
+}
+
+// ## SHOW
+
+test "the stow is shown by bay, then row, then tier, as numbers" {
+  expect_replies([
+    ("SHOW v", "ERR NO_SHIP"),
+    ("PLAN empty 0 0 0 1 - -", "OK 0 0 0 0"),
+    ("SHOW empty", "SHOW 0 - -"),
+    (
+      "PLAN v 99 99 99 1 A:1:10:0:1,B:2:2:1:2,C:3:2:1:1,D:4:2:-1:1,E:5:-1:0:1,F:6:-2:0:1 -",
+      "OK 0 1 11 23",
+    ),
+    ("SHOW v", "SHOW 0 F:6:-2:0:1,E:5:-1:0:1,D:4:2:-1:1,C:3:2:1:1,B:2:2:1:2,A:1:10:0:1 -"),
+  ])
+}
+
+test "a box is shown where its move began, until that move is done" {
+  expect_replies([
+    ("PLAN v 99 99 99 1 A:5:0:0:1 S:A:1:0:1,D:A,L:A:7:2:0:1,L:B:1:9:0:1", "OK 4 0 0 5"),
+    ("NEXT v q1 0 9", "MOVE 1 1 A 5 0:0:1 1:0:1 0"),
+    ("NEXT v q2 0 9", "MOVE 2 4 B 1 quay 9:0:1 0"),
+    (
+      "SHOW v",
+      "SHOW 4 A:5:0:0:1 1:ACTIVE:S:A:1:0:1,2:PENDING:D:A,3:PENDING:L:A:7:2:0:1,4:ACTIVE:L:B:1:9:0:1",
+    ),
+    ("DONE 2 1", "OK 1 0 0 9 6"),
+    ("DONE 1 2", "OK 2 0 0 14 6"),
+    ("SHOW v", "SHOW 4 A:5:1:0:1,B:1:9:0:1 2:PENDING:D:A,3:PENDING:L:A:7:2:0:1"),
+    ("NEXT v q1 0 9", "MOVE 3 2 A 5 1:0:1 quay 2"),
+    ("DONE 3 3", "OK 3 0 0 9 1"),
+    ("NEXT v q1 0 9", "MOVE 4 3 A 7 quay 2:0:1 3"),
+    ("ABORT 4", "OK"),
+    ("SHOW v", "SHOW 4 B:1:9:0:1 3:PENDING:L:A:7:2:0:1"),
+    ("NEXT v q1 0 9", "MOVE 5 3 A 7 quay 2:0:1 3"),
+    ("DONE 5 4", "OK 4 0 0 23 8"),
+    ("SHOW v", "SHOW 4 A:7:2:0:1,B:1:9:0:1 -"),
   ])
 }

@@ -43,6 +43,30 @@ test "the owner's example session, with a power failure for its restart" {
   })
 }
 
+// The last release without SHOW and AMEND wrote this data. It was sent `example_plan`, two NEXTs
+// that gave moves 1 and 3, and `DONE 1 100`.
+const old_files: [(Str, [u8])] = embed "../test/before_amend/"
+
+test "a ship from before stows were kept has no stow, and otherwise works as it did" {
+  scenarios.run(main, autostart: false, () => {
+    for (name, contents) in old_files { scenarios.write_file("data/{name}", contents) }
+    start([])
+    expect send("a", "SHOW v") == "ERR NO_STOW"
+    expect send("a", "STATUS v") == "STATUS WORKING 2 1 0 80 40 3:q2:2"
+    expect send("a", "NEXT v q1 -50 50") == "MOVE 3 2 A 20 0:1:1 quay 100"
+    expect send("a", "DONE 2 50") == "OK 1 1 20 0 20"
+
+    power_loss()
+    start([])
+    expect send("b", "SHOW v") == "ERR NO_STOW"
+    expect send("b", "TRACE v 1 9") == "TRACE 2 3:50:30:0:40,1:100:20:0:20"
+    expect send("b", "ABORT 3") == "OK"
+    expect send("b", "DROP v") == "OK"
+    expect send("b", "PLAN v 0 0 0 1 - -") == "OK 0 0 0 0"
+    expect send("b", "SHOW v") == "SHOW 0 - -"
+  })
+}
+
 // ## Connections
 
 test "a ship survives a power failure" {
@@ -337,6 +361,7 @@ fn expect_as_model(edit model: Model, connection: Str, request: Str) {
 fn expect_same_ships(edit model: Model, connection: Str, world: World) {
   for ship in Set.of(world.ships) {
     expect_as_model(edit model, connection, "STATUS {ship}")
+    expect_as_model(edit model, connection, "SHOW {ship}")
     expect_as_model(edit model, connection, "TRACE {ship} 1 1000")
   }
 }

@@ -3,7 +3,7 @@
 
 // A place is [bay, row, tier], and is empty for the quay. Moments are [heel, trim, height].
 data Box { name: Text, weight: Int, place: List<Int> }
-data Move { box: Text, weight: Int, from: List<Int>, to: List<Int> }
+data Move { entry: Text, box: Text, weight: Int, from: List<Int>, to: List<Int> }
 data Ship { limits: List<Int>, gap: Int, stow: List<Box>, moves: List<Move> }
 
 type Fate = active | done(stamp: Int) | stale
@@ -20,7 +20,7 @@ pub fn Model.send(edit self, line: Str) -> Text {
 }
 
 fn Model.answer(edit self, words: [Str]) -> Text {
-  if words[0] is "NEXT" | "TRACE" | "STATUS" | "DROP" and not @ships.has(words[1]) {
+  if words[0] is "NEXT" | "TRACE" | "STATUS" | "SHOW" | "DROP" and not @ships.has(words[1]) {
     fail Refused { why: "NO_SHIP" }
   }
 
@@ -36,6 +36,7 @@ fn Model.answer(edit self, words: [Str]) -> Text {
     ["ABORT", ticket] => @abort(int(ticket))
     ["TRACE", name, first, count] => @read_history(name, int(first), int(count))
     ["STATUS", name] => @status(name)
+    ["SHOW", name] => @show(name)
     ["DROP", name] => @drop(name)
     else => panic("the request is well formed")
   }
@@ -113,9 +114,9 @@ fn play(edit aboard: List<Box>, entry: Str) -> Move {
 
   to: List<Int> = if kind == "D" { [] } else { parts.last_items(3).map(part => int(part)) }
   move = if found is some(box) {
-    Move { box: name, weight: box.weight, from: box.place, to }
+    Move { entry, box: name, weight: box.weight, from: box.place, to }
   } else {
-    Move { box: name, weight: int(parts[2]), from: [], to }
+    Move { entry, box: name, weight: int(parts[2]), from: [], to }
   }
 
   if kind != "L" and is_filled(aboard, move.from, 1) { fail Refused { why: "BURIED" } }
@@ -292,6 +293,24 @@ fn Model.status(self, name: Str) -> Text {
 
   jobs = listed(active.map(ticket => "{ticket.move}:{ticket.crane}:{ticket.number}"))
   "STATUS {state} {pending.size} {done.size} {joined(ship.moments_after(done), " ")} {jobs}"
+}
+
+fn Model.show(self, name: Str) -> Text {
+  (ship, done, active) = (@ship(name), @done(name), @active(name).map(ticket => ticket.move))
+  var aboard = copy ship.stow
+  for number in done {
+    if not try_move(edit aboard, ship.moves[number - 1]) { panic("the history can be played") }
+  }
+
+  stow = aboard
+    .sorted_by(box => box.place)
+    .map(box => "{box.name}:{box.weight}:{joined(box.place, ":")}")
+  moves = (active + @candidates(name, -50, 50)).sorted().map(number => {
+    state = if active.has(number) { "ACTIVE" } else { "PENDING" }
+    "{number}:{state}:{ship.moves[number - 1].entry}"
+  })
+
+  "SHOW {ship.moves.size} {listed(stow)} {listed(moves)}"
 }
 
 fn Model.drop(edit self, name: Str) -> Text {

@@ -1,6 +1,7 @@
 // Checks what a planner sent, and works out the plan that the cranes will follow (R2 to R4).
 part plan_rules, proofs/plans
 
+import bitset { BitSet }
 import ./moves { BoxId, Move, Route }
 import ./refusal { Fault, Refusal }
 import ./stability { Axis, Limits, Moments }
@@ -17,15 +18,16 @@ pub data Plan {
   limits: Limits,
   gap: Gap,
   start: Moments,
-  moves: List<Move>,      // Move n is at index n - 1.
-  box_names: List<Text>,  // By BoxId.
+  moves: List<Move>,              // Move n is at index n - 1.
+  box_names: List<Text>,          // By BoxId.
+  stow: List<StowEntry>? = none,  // The starting stow. Before there was SHOW, it wasn't saved.
 } where moves.size <= values.max_moves
 
 pub fn check(proposal: Proposal) -> Plan {
   claim if succeeds { stability.is_safe(result.start, result.limits, []) }
   claim if succeeds { is_moment_of_stow(result.start, proposal.stow) }
   claim if succeeds {
-    result.limits == proposal.limits and result.gap == proposal.gap
+    result.limits == proposal.limits and result.gap == proposal.gap and result.stow == proposal.stow
   }
 
   claim if succeeds { are_played(proposal, result.moves, result.box_names) }
@@ -48,7 +50,38 @@ pub fn check(proposal: Proposal) -> Plan {
     fail Refusal.unstable(axis)
   }
 
-  Plan { limits: proposal.limits, gap: proposal.gap, start, moves, box_names }
+  Plan { limits: proposal.limits, gap: proposal.gap, start, moves, box_names, stow: proposal.stow }
+}
+
+pub fn Plan.starting_stow(self) -> [StowEntry] { @stow else fail Refusal.no_stow }
+
+// Returns one of the plan's moves as the planner sent it.
+pub fn Plan.entry_of(self, move: Move) -> MoveEntry {
+  action: Action = match move.route {
+    :discharge(_) => :discharge
+    :load(to) => :load(move.weight, to)
+    :shift(_, to) => :shift(to)
+  }
+
+  MoveEntry { box: @box_names[move.box], action }
+}
+
+// Returns the boxes that are aboard once these moves are done, by bay, then row, then tier (R20).
+// A box's moves are done in the order of their numbers, so the order of the history doesn't matter.
+pub fn Plan.stow_after(self, done: BitSet) -> List<StowEntry> {
+  var aboard = Map.of(@starting_stow(), entry => (entry.box, entry))
+  for index, move in @moves {
+    if not done.has(index + 1) { continue }
+
+    box: Name = @box_names[move.box]
+    if move.target() is some(slot) {
+      aboard[box] = StowEntry { box, weight: move.weight, slot }
+    } else {
+      aboard.swap_remove(box)
+    }
+  }
+
+  aboard.values().sorted_by(entry => (entry.slot.stack.bay, entry.slot.stack.row, entry.slot.tier))
 }
 
 // Returns the moves, and the names of their boxes.

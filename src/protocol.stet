@@ -9,7 +9,10 @@ import ./values {
 
 pub type Request = command(Command) | query(Query)
 
-pub type Query = trace(ship: Name, first: Position, count: Count) | status(ship: Name)
+pub type Query =
+  | trace(ship: Name, first: Position, count: Count)
+  | status(ship: Name)
+  | show(ship: Name)
 
 pub type Command =
   | plan(ship: Name, proposal: Proposal)
@@ -27,6 +30,7 @@ pub fn parse(line: [u8]) -> Request {
     "ABORT" => :command(:abort(parse_ticket(fields(line, 2)[1])))
     "TRACE" => :query(parse_trace(fields(line, 4)))
     "STATUS" => :query(:status(parse_name(fields(line, 2)[1])))
+    "SHOW" => :query(:show(parse_name(fields(line, 2)[1])))
     "DROP" => :command(:drop(parse_name(fields(line, 2)[1])))
     else => fail Refusal.unknown_command
   }

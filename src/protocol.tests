@@ -39,6 +39,7 @@ const name_fields: List<Text> = [
   "NEXT v ? 0 0",
   "TRACE ? 1 1",
   "STATUS ?",
+  "SHOW ?",
   "DROP ?",
 ]
 

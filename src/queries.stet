@@ -10,19 +10,31 @@ import ./values { Count, Name, Position }
 
 // Returns the reply.
 pub fn run(state: State, query: Query) -> Text {
-  // It's refused exactly if its ship isn't held.
+  // It's refused exactly if its ship isn't held, or if it's a SHOW and the stow wasn't kept.
   spec asked = match query {
-    :trace(name, _, _) | :status(name) => name
+    :trace(name, _, _) | :status(name) | :show(name) => name
   }
 
   claim if state.is_valid() {
-    if state.record(asked) is none { fails Refusal.no_ship } else { succeeds }
+    if state.record(asked) is none {
+      fails Refusal.no_ship
+    } else if query is :show(_) and state.record(asked)?.plan.stow is none {
+      fails Refusal.no_stow
+    } else {
+      succeeds
+    }
   }
 
   match query {
     :trace(name, first, count) => read_history(state, name, first, count)
     :status(name) => replies.status(state.ship(name))
+    :show(name) => show(state, name)
   }
+}
+
+fn show(state: State, name: Name) -> Text {
+  ship = state.ship(name)
+  replies.shown(ship.plan.moves.size, ship.plan.stow_after(ship.progress.done), ship.open_moves())
 }
 
 fn read_history(state: State, name: Name, first: Position, count: Count) -> Text {

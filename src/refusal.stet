@@ -9,6 +9,7 @@ pub type Refusal =
   | malformed
   | too_many
   | no_ship
+  | no_stow
   | no_ticket
   | exists
   | full
@@ -32,6 +33,7 @@ pub fn Refusal.reply(self) -> Text {
     :malformed => "ERR MALFORMED"
     :too_many => "ERR TOO_MANY"
     :no_ship => "ERR NO_SHIP"
+    :no_stow => "ERR NO_STOW"
     :no_ticket => "ERR NO_TICKET"
     :exists => "ERR EXISTS"
     :full => "ERR FULL"

@@ -1,8 +1,8 @@
 // The text of each reply that has fields, apart from the refusals in refusal.stet.
 import ./history { Entry }
 import ./moves { MoveNumber }
-import ./plans { Plan }
-import ./ships { Job, Obstacle, Ship }
+import ./plans { Plan, StowEntry }
+import ./ships { Job, Obstacle, OpenMove, Ship }
 import ./stability { Moments }
 import ./values { Slot }
 
@@ -38,6 +38,25 @@ pub fn status(ship: Ship) -> Text {
   active = list_text(progress.active.map(job => "{job.move}:{job.crane}:{job.ticket}"))
   state = ship.status().name.upper_ascii()
   "STATUS {state} {pending} {done} {moments_text(progress.moments)} {active}"
+}
+
+pub fn shown(last: Size, stow: [StowEntry], open: [OpenMove]) -> Text {
+  "SHOW {last} {list_text(stow.map(stow_entry_text))} {list_text(open.map(open_move_text))}"
+}
+
+fn stow_entry_text(entry: StowEntry) -> Text {
+  "{entry.box}:{entry.weight}:{place_text(entry.slot)}"
+}
+
+fn open_move_text(open: OpenMove) -> Text {
+  box = open.entry.box
+  move = match open.entry.action {
+    :discharge => "D:{box}"
+    :load(weight, to) => "L:{box}:{weight}:{place_text(to)}"
+    :shift(to) => "S:{box}:{place_text(to)}"
+  }
+
+  "{open.number}:{if open.is_active { "ACTIVE" } else { "PENDING" }}:{move}"
 }
 
 fn entry_text(entry: Entry) -> Text {

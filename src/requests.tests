@@ -149,7 +149,7 @@ fn World.random_limits(self, edit rng: Rng, aboard: [Stowed]) -> Text {
 pub fn World.random_request(self, edit rng: Rng, step: Int, tickets_issued: Int) -> Text {
   ship = pick(edit rng, @ships)
   ticket = max(1, tickets_issued + 1 - rng.below(if rng.below(4) == 0 { 20 } else { 5 }))
-  match rng.below(40) {
+  match rng.below(42) {
     0..=3 => @random_plan(edit rng, ship)
     4..=19 => {
       (low, high) = pick(edit rng, @ranges)
@@ -159,6 +159,7 @@ pub fn World.random_request(self, edit rng: Rng, step: Int, tickets_issued: Int)
     31..=33 => "ABORT {ticket}"
     34..=35 => "TRACE {ship} {1 + rng.below(4)} {1 + rng.below(20)}"
     36..=37 => "STATUS {ship}"
+    38..=39 => "SHOW {ship}"
     else => "DROP {ship}"
   }
 }

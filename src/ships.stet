@@ -3,7 +3,7 @@ part proofs/ships
 
 import bitset { BitSet }
 import ./moves { Bays, Footprint, Move, MoveNumber }
-import ./plans { Plan }
+import ./plans { MoveEntry, Plan }
 import ./refusal { Refusal }
 import ./stability { Axis, Moments, Transfer }
 import ./values { Floor, Name, Stamp, Ticket }
@@ -296,6 +296,21 @@ pub fn Ship.status(self) -> Status {
   if not @progress.active.is_empty() { return :working }
   if @first_candidate(moves.whole_ship) is none { return :complete }
   if @choose(moves.whole_ship) is none { :stuck } else { :ready }
+}
+
+// A move that's active or pending.
+pub data OpenMove { number: MoveNumber, is_active: Bool, entry: MoveEntry }
+
+// Returns them by rising number (R20).
+pub fn Ship.open_moves(self) -> List<OpenMove> {
+  var open = List<OpenMove>()
+  for index, move in @plan.moves {
+    number = index + 1
+    if @progress.done.has(number) { continue }
+    open.push(OpenMove { number, is_active: not @is_pending(number), entry: @plan.entry_of(move) })
+  }
+
+  open
 }
 
 // ## Changes
