@@ -69,26 +69,40 @@ pub spec fn shares_stack_or_box(a: Move, b: Move) -> Bool {
 }
 
 // Whether move `other` is a blocker of move `number`, and isn't done.
-pub spec fn blocks(moves: [Move], done: BitSet, other: Int, number: Int) -> Bool {
+pub spec fn blocks(
+  moves: [Move],
+  done: BitSet,
+  cancelled: BitSet,
+  other: Int,
+  number: Int,
+) -> Bool {
   1 <= other < number <= moves.size
     and not done.has(other)
+    and not cancelled.has(other)
     and shares_stack_or_box(moves[other - 1], moves[number - 1])
 }
 
-// Move n is at index n - 1 of `moves`, and `done` has the numbers of the done moves.
-pub fn first_blocker(moves: [Move], done: BitSet, number: MoveNumber) -> MoveNumber? {
+// Move n is at index n - 1 of `moves`, and `done` and `cancelled` have move numbers.
+pub fn first_blocker(
+  moves: [Move],
+  done: BitSet,
+  cancelled: BitSet,
+  number: MoveNumber,
+) -> MoveNumber? {
   require number <= moves.size
 
   // **P1.** It gives the least blocker that isn't done, and none exactly when there isn't one.
-  claim (result is none) == every other in 1..number { not blocks(moves, done, other, number) }
+  claim (result is none)
+    == every other in 1..number { not blocks(moves, done, cancelled, other, number) }
   claim if result is some(least) {
-    blocks(moves, done, least, number)
-      and every other in 1..least { not blocks(moves, done, other, number) }
+    blocks(moves, done, cancelled, least, number)
+      and every other in 1..least { not blocks(moves, done, cancelled, other, number) }
   }
 
   move = moves[number - 1]
   for other in 1..number {
-    if not done.has(other) and moves[other - 1].conflicts_with(move) { return other }
+    if done.has(other) or cancelled.has(other) { continue }
+    if moves[other - 1].conflicts_with(move) { return other }
   }
 
   none

@@ -11,11 +11,15 @@ test "a move waits for the least unfinished move that shares a stack or its box"
     move(1, :shift(slot(9, 0), slot(0, 0))),
     move(4, :load(slot(0, 0))),
   ]
-  expect first_blocker(moves, BitSet.of([]), 4) is none
-  expect first_blocker(moves, BitSet.of([]), 5) == 2
-  expect first_blocker(moves, BitSet.of([2]), 5) == 3
-  expect first_blocker(moves, BitSet.of([2, 3]), 5) == 4
-  expect first_blocker(moves, BitSet.of([2, 3, 4]), 5) is none
+  expect first_blocker(moves, BitSet.of([]), BitSet(), 4) is none
+  expect first_blocker(moves, BitSet.of([]), BitSet(), 5) == 2
+  expect first_blocker(moves, BitSet.of([2]), BitSet(), 5) == 3
+  expect first_blocker(moves, BitSet.of([2, 3]), BitSet(), 5) == 4
+  expect first_blocker(moves, BitSet.of([2, 3, 4]), BitSet(), 5) is none
+
+  // A cancelled move blocks nothing.
+  expect first_blocker(moves, BitSet(), BitSet.of([2]), 5) == 3
+  expect first_blocker(moves, BitSet.of([3]), BitSet.of([2, 4]), 5) is none
 }
 
 test "a shift's span covers the bays between its ends" {

@@ -13,7 +13,8 @@ pub data StowEntry { box: Name, weight: Weight, slot: Slot }
 pub data MoveEntry { box: Name, action: Action }
 pub type Action = discharge | load(weight: Weight, to: Slot) | shift(to: Slot)
 
-// A plan that has passed its checks. It never changes.
+// A plan that has passed its checks. An amendment may add moves or cancel them, but a numbered move
+// never changes.
 pub data Plan {
   limits: Limits,
   gap: Gap,
@@ -21,6 +22,7 @@ pub data Plan {
   moves: List<Move>,              // Move n is at index n - 1.
   box_names: List<Text>,          // By BoxId.
   stow: List<StowEntry>? = none,  // The starting stow. Before there was SHOW, it wasn't saved.
+  cancelled: BitSet = BitSet(),   // The numbers of the cancelled moves, which stay in `moves`.
 } where moves.size <= values.max_moves
 
 pub fn check(proposal: Proposal) -> Plan {

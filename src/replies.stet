@@ -34,7 +34,7 @@ pub fn history_page(total: Size, entries: [Entry]) -> Text {
 pub fn status(ship: Ship) -> Text {
   progress = ship.progress
   done = progress.done.count()
-  pending = ship.plan.moves.size - done - progress.active.size
+  pending = ship.pending_count()
   active = list_text(progress.active.map(job => "{job.move}:{job.crane}:{job.ticket}"))
   state = ship.status().name.upper_ascii()
   "STATUS {state} {pending} {done} {moments_text(progress.moments)} {active}"

@@ -11,7 +11,7 @@ import ./values { Floor, Name, Stamp, Ticket }
 // An active move.
 pub data Job { move: MoveNumber, crane: Name, ticket: Ticket, floor: Floor }
 
-// All that changes as the cranes work. A move that's neither done nor active is pending.
+// All that changes as the cranes work. A move that isn't done, active or cancelled is pending.
 pub data Progress {
   done: BitSet,       // The numbers of the done moves.
   active: List<Job>,  // By rising move number, as `is_in_order` says.
@@ -49,18 +49,29 @@ pub fn Ship.move(self, number: MoveNumber) -> Move {
 
 // ## The rules, as the claims state them
 
-pub spec fn is_candidate(ship: Ship, number: Int, range: Bays) -> Bool {
+// Whether a move is active or pending.
+pub spec fn is_open(ship: Ship, number: Int) -> Bool {
   1 <= number <= ship.plan.moves.size
     and not ship.progress.done.has(number)
-    and (every job in ship.progress.active { job.move != number })
+    and not ship.plan.cancelled.has(number)
+}
+
+pub spec fn is_pending(ship: Ship, number: Int) -> Bool {
+  is_open(ship, number) and every job in ship.progress.active { job.move != number }
+}
+
+pub spec fn is_candidate(ship: Ship, number: Int, range: Bays) -> Bool {
+  is_pending(ship, number)
     and range.low <= ship.move(number).span().low
     and ship.move(number).span().high <= range.high
 }
 
+pub spec fn blocks(ship: Ship, other: Int, number: Int) -> Bool {
+  moves.blocks(ship.plan.moves, ship.progress.done, ship.plan.cancelled, other, number)
+}
+
 pub spec fn is_blocked(ship: Ship, number: Int) -> Bool {
-  any other in 1..number {
-    moves.blocks(ship.plan.moves, ship.progress.done, other, number)
-  }
+  any other in 1..number { blocks(ship, other, number) }
 }
 
 pub spec fn are_near(ship: Ship, a: Move, b: Move) -> Bool {
@@ -95,9 +106,7 @@ pub spec fn is_in_order(jobs: [Job]) -> Bool {
 
 // Whether `other` is the lowest-numbered blocker of a move that isn't done.
 pub spec fn is_first_blocker(ship: Ship, number: Int, other: Int) -> Bool {
-  moves.blocks(ship.plan.moves, ship.progress.done, other, number) and every lower in 1..other {
-    not moves.blocks(ship.plan.moves, ship.progress.done, lower, number)
-  }
+  blocks(ship, other, number) and every lower in 1..other { not blocks(ship, lower, number) }
 }
 
 // Whether `other` is the lowest-numbered active move that a move is near.
@@ -146,11 +155,9 @@ pub spec fn cranes_are_apart(ship: Ship) -> Bool {
   }
 }
 
-// No crane holds a move that's done already, or that has an unfinished move in its way.
+// No crane holds a move that's done or cancelled, or that has an unfinished move in its way.
 pub spec fn ways_are_clear(ship: Ship) -> Bool {
-  every job in ship.progress.active {
-    not ship.progress.done.has(job.move) and not is_blocked(ship, job.move)
-  }
+  every job in ship.progress.active { is_open(ship, job.move) and not is_blocked(ship, job.move) }
 }
 
 // The total effect of the done moves on one moment.
@@ -194,12 +201,11 @@ pub fn Ship.choose(self, range: Bays) -> MoveNumber? {
     invariant every number in 1..=index { not can_go(self, number, range) }
     invariant every later: Move {
       unfinished.overlaps(later) == any earlier in 1..=index {
-        not @progress.done.has(earlier)
-          and moves.shares_stack_or_box(@plan.moves[earlier - 1], later)
+        is_open(self, earlier) and moves.shares_stack_or_box(@plan.moves[earlier - 1], later)
       }
     }
 
-    if @progress.done.has(index + 1) { continue }
+    if not @is_open(index + 1) { continue }
 
     // An active move is near itself, so it's never chosen again.
     if range.contains(move.span())
@@ -253,8 +259,16 @@ pub fn Ship.first_candidate(self, range: Bays) -> MoveNumber? {
   none
 }
 
+fn Ship.is_open(self, number: MoveNumber) -> Bool {
+  not @progress.done.has(number) and not @plan.cancelled.has(number)
+}
+
 fn Ship.is_pending(self, number: MoveNumber) -> Bool {
-  not @progress.done.has(number) and @progress.active.all(job => job.move != number)
+  @is_open(number) and @progress.active.all(job => job.move != number)
+}
+
+pub fn Ship.pending_count(self) -> Int {
+  @plan.moves.size - @plan.cancelled.count() - @progress.done.count() - @progress.active.size
 }
 
 // Returns the first reason that a pending move can't go.
@@ -274,7 +288,7 @@ pub fn Ship.obstacle(self, number: MoveNumber) -> Obstacle? {
     is_first_obstacle(self, number, obstacle)
   }
 
-  if moves.first_blocker(@plan.moves, @progress.done, number) is some(other) {
+  if moves.first_blocker(@plan.moves, @progress.done, @plan.cancelled, number) is some(other) {
     return :blocked(other)
   }
 
@@ -287,7 +301,7 @@ pub fn Ship.obstacle(self, number: MoveNumber) -> Obstacle? {
 pub type Status = complete | working | ready | stuck
 
 pub fn Ship.status(self) -> Status {
-  spec is_complete = every number in 1..=@plan.moves.size { @progress.done.has(number) }
+  spec is_complete = every number in 1..=@plan.moves.size { not is_open(self, number) }
   spec is_ready = any number in 1..=@plan.moves.size { can_go(self, number, moves.whole_ship) }
   claim if ways_are_clear(self) { (result is :complete) == is_complete }
   claim (result is :working) == (@progress.active.size > 0)
@@ -306,7 +320,7 @@ pub fn Ship.open_moves(self) -> List<OpenMove> {
   var open = List<OpenMove>()
   for index, move in @plan.moves {
     number = index + 1
-    if @progress.done.has(number) { continue }
+    if not @is_open(number) { continue }
     open.push(OpenMove { number, is_active: not @is_pending(number), entry: @plan.entry_of(move) })
   }
 

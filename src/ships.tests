@@ -23,3 +23,18 @@ test "a move that can't go is held by its first obstacle" {
   expect ship.obstacle(2) == :blocked(1)
   expect ship.obstacle(4) == :unstable(:heel)
 }
+
+fn with_cancelled(numbers: [Size]) -> Ship {
+  ship = example([])
+  Ship { ..ship, plan: Frozen.of(Plan { ..ship.plan.value, cancelled: BitSet.of(numbers) }) }
+}
+
+test "a cancelled move is never chosen, blocks nothing and isn't counted" {
+  ship = with_cancelled([1, 3])
+  expect ship.choose(moves.whole_ship) == 2
+  expect ship.obstacle(2) is none
+  expect ship.first_candidate(Bays { low: 4, high: 4 }) is none
+  expect ship.pending_count() == 2
+  expect ship.open_moves().map(open => open.number) == [2, 4]
+  expect with_cancelled([1, 2, 3, 4]).status() == :complete
+}

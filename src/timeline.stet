@@ -21,19 +21,25 @@ pub spec fn agrees(ship: Ship, stamps: [Floor]) -> Bool {
     and every job in ship.progress.active { job.floor <= latest }
 }
 
+// Whether the move at index `i` is a blocker of the one at `j` (R6).
+spec fn is_blocker(plan: Plan, i: Int, j: Int) -> Bool {
+  0 <= i < j < plan.moves.size
+    and not plan.cancelled.has(i + 1)
+    and moves.shares_stack_or_box(plan.moves[i], plan.moves[j])
+}
+
 // No move is stamped at or before one of its blockers. An active move's floor is what keeps
 // this true once it's confirmed.
 pub spec fn blockers_come_first(ship: Ship, stamps: [Floor]) -> Bool {
-  plan = ship.plan.moves
-  stamps.size == plan.size
+  stamps.size == ship.plan.moves.size
     and (every j, stamp in stamps {
       every i in 0..j {
-        if stamp > 0 and moves.shares_stack_or_box(plan[i], plan[j]) { 0 < stamps[i] < stamp }
+        if stamp > 0 and is_blocker(ship.plan.value, i, j) { 0 < stamps[i] < stamp }
       }
     })
     and every job in ship.progress.active {
       every i in 0..job.move - 1 {
-        if moves.shares_stack_or_box(plan[i], plan[job.move - 1]) { 0 < stamps[i] <= job.floor }
+        if is_blocker(ship.plan.value, i, job.move - 1) { 0 < stamps[i] <= job.floor }
       }
     }
 }
