@@ -25,15 +25,26 @@ pub spec fn is_first_stow_fault(stow: [StowEntry], number: Int, fault: Fault) ->
 
 // ## The moves
 
+// A stow, and the moves to play on it. Move n is at index n - 1, and is none if it's left out.
+pub spec data Script { stow: List<StowEntry>, moves: List<MoveEntry?> }
+
+pub spec fn Script.entry(self, index: Int) -> MoveEntry? {
+  if 0 <= index < @moves.size { @moves[index] } else { none }
+}
+
+pub spec fn Proposal.script(self) -> Script {
+  Script { stow: @stow, moves: @moves.map(entry => some(entry)) }
+}
+
 // Where a box is after the first `count` moves, or none if it isn't aboard.
-pub spec fn find_box(proposal: Proposal, count: Int, box: Text) -> Stowed? {
+pub spec fn find_box(script: Script, count: Int, box: Text) -> Stowed? {
   if count <= 0 {
-    entry = try proposal.stow.first_where(entry => entry.box == box)
+    entry = try script.stow.first_where(entry => entry.box == box)
     return Stowed { weight: entry.weight, slot: entry.slot }
   }
 
-  was = find_box(proposal, count - 1, box)
-  entry = proposal.moves.get(count - 1) else return was
+  was = find_box(script, count - 1, box)
+  entry = script.entry(count - 1) else return was
   if entry.box == box { after_action(was, entry.action) } else { was }
 }
 
@@ -45,54 +56,58 @@ pub spec fn after_action(was: Stowed?, action: Action) -> Stowed? {
   }
 }
 
-pub spec fn is_filled(proposal: Proposal, count: Int, slot: Slot) -> Bool {
+pub spec fn is_filled(script: Script, count: Int, slot: Slot) -> Bool {
   opaque
-  any box: Text { find_box(proposal, count, box)?.slot == slot }
+  any box: Text { find_box(script, count, box)?.slot == slot }
 }
 
 // What's wrong with the move at this index, once those before it have been played (R3).
-pub spec fn move_fault(proposal: Proposal, index: Int) -> Fault? {
+pub spec fn move_fault(script: Script, index: Int) -> Fault? {
   opaque
-  entry = try proposal.moves.get(index)
-  was = find_box(proposal, index, entry.box)
+  entry = try script.entry(index)
+  was = find_box(script, index, entry.box)
   if was is none and entry.action is not :load(_, _) { return :absent }
   if was is not none and entry.action is :load(_, _) { return :duplicate }
-  if was?.slot.above() is some(above) and is_filled(proposal, index, above) { return :buried }
+  if was?.slot.above() is some(above) and is_filled(script, index, above) { return :buried }
 
   to = (try after_action(was, entry.action)).slot
   if was?.slot.stack == to.stack { return :same_stack }
-  if is_filled(proposal, index, to) { return :occupied }
-  if to.below() is some(below) and not is_filled(proposal, index, below) { return :floating }
+  if is_filled(script, index, to) { return :occupied }
+  if to.below() is some(below) and not is_filled(script, index, below) { return :floating }
   none
 }
 
-pub spec fn are_good_moves(proposal: Proposal, count: Int) -> Bool {
-  every i in 0..count { move_fault(proposal, i) is none }
+pub spec fn are_good_moves(script: Script, count: Int) -> Bool {
+  every i in 0..count { move_fault(script, i) is none }
 }
 
 // Whether a move takes its box from where the earlier moves left it to where the entry at this
 // index says, and has that box's weight.
-pub spec fn is_played(proposal: Proposal, index: Int, move: Move) -> Bool {
+pub spec fn is_played(script: Script, index: Int, move: Move) -> Bool {
   opaque
-  entry = proposal.moves.get(index) else return false
-  was = find_box(proposal, index, entry.box)
+  entry = script.entry(index) else return false
+  was = find_box(script, index, entry.box)
   now = after_action(was, entry.action)
   move.source() == was?.slot
     and move.target() == now?.slot
     and (was else now)?.weight == move.weight
 }
 
-// Each entry has its move, and two moves have the same BoxId exactly if they have the same box.
-pub spec fn are_played(proposal: Proposal, moves: [Move], box_names: [Text]) -> Bool {
-  moves.size == proposal.moves.size
-    and (every i, move in moves {
-      is_played(proposal, i, move) and box_names.get(move.box) == proposal.moves[i].box
-    })
-    and every j in 0..box_names.size {
-      every i in 0..j { box_names[i] != box_names[j] }
+// Each move is its entry, and two moves have the same BoxId exactly if they have the same box.
+pub spec fn are_played(script: Script, moves: [Move], box_names: [Text]) -> Bool {
+  (every i, move in moves {
+    if script.entry(i) is some(entry) {
+      is_played(script, i, move) and box_names.get(move.box) == entry.box
     }
+  }) and are_distinct(box_names)
 }
 
-pub spec fn is_first_move_fault(proposal: Proposal, number: Int, fault: Fault) -> Bool {
-  move_fault(proposal, number - 1) == fault and are_good_moves(proposal, number - 1)
+pub spec fn are_distinct(names: [Text]) -> Bool {
+  every j in 0..names.size {
+    every i in 0..j { names[i] != names[j] }
+  }
+}
+
+pub spec fn is_first_move_fault(script: Script, number: Int, fault: Fault) -> Bool {
+  move_fault(script, number - 1) == fault and are_good_moves(script, number - 1)
 }

@@ -32,27 +32,40 @@ pub fn check(proposal: Proposal) -> Plan {
     result.limits == proposal.limits and result.gap == proposal.gap and result.stow == proposal.stow
   }
 
-  claim if succeeds { are_played(proposal, result.moves, result.box_names) }
+  spec script = proposal.script()
+  claim if succeeds {
+    result.moves.size == proposal.moves.size and are_played(script, result.moves, result.box_names)
+  }
 
   // It's refused exactly if it has a fault, and the first one is named.
   spec has_good_stow = is_good_stow(proposal.stow, proposal.stow.size)
   claim if not has_good_stow {
     fails Refusal.bad_stow(number, fault) and is_first_stow_fault(proposal.stow, number, fault)
-  } else if not are_good_moves(proposal, proposal.moves.size) {
-    fails Refusal.bad_move(number, fault) and is_first_move_fault(proposal, number, fault)
+  } else if not are_good_moves(script, proposal.moves.size) {
+    fails Refusal.bad_move(number, fault) and is_first_move_fault(script, number, fault)
   } else if stability.unstable_axis(moments_of(proposal.stow), proposal.limits, []) is some(first) {
     fails Refusal.unstable(axis) and axis == first
   } else {
     succeeds
   }
 
-  (moves, box_names) = play_moves(proposal, check_stow(proposal))
+  stow = check_stow(proposal.stow, proof_only(script))
   start = moments_of(proposal.stow)
+  var plan = Plan {
+    limits: proposal.limits,
+    gap: proposal.gap,
+    start,
+    moves: [],
+    box_names: [],
+    stow: proposal.stow,
+  }
+
+  plan.add_moves(proposal.moves, stow, proof_only(script))
   if stability.unstable_axis(start, proposal.limits, []) is some(axis) {
     fail Refusal.unstable(axis)
   }
 
-  Plan { limits: proposal.limits, gap: proposal.gap, start, moves, box_names, stow: proposal.stow }
+  plan
 }
 
 pub fn Plan.starting_stow(self) -> [StowEntry] { @stow else fail Refusal.no_stow }
@@ -86,37 +99,68 @@ pub fn Plan.stow_after(self, done: BitSet) -> List<StowEntry> {
   aboard.values().sorted_by(entry => (entry.slot.stack.bay, entry.slot.stack.row, entry.slot.tier))
 }
 
-// Returns the moves, and the names of their boxes.
-fn play_moves(proposal: Proposal, take stow: Stow) -> (List<Move>, List<Text>) {
-  proved require stow.is_after(proposal, 0)
+// Plays some entries on the stow that the plan's moves leave, and adds them to those moves.
+fn Plan.add_moves(edit self, entries: [MoveEntry], take stow: Stow, script: ProofOnly<Script>) {
+  spec first = old @moves.size
+  proved require stow.is_after(script, @moves.size) and are_good_moves(script, @moves.size)
+  proved require are_played(script, @moves, @box_names)
+  proved require every i, entry in entries { script.entry(@moves.size + i) == entry }
   claim if succeeds {
-    are_good_moves(proposal, proposal.moves.size) and are_played(proposal, result.0, result.1)
+    @moves.size == first + entries.size
+      and are_good_moves(script, @moves.size)
+      and are_played(script, @moves, @box_names)
+      and (old @moves).is_prefix_of(@moves)
+      and (old @box_names).is_prefix_of(@box_names)
+      and identical(self, Plan { ..old self, moves: @moves, box_names: @box_names })
   } else {
-    fails Refusal.bad_move(number, fault) and is_first_move_fault(proposal, number, fault)
+    fails Refusal.bad_move(number, fault)
+      and number > first
+      and is_first_move_fault(script, number, fault)
   }
 
-  var moves = List<Move>(), box_ids = Map<Text, BoxId>()
-  for index, entry in proposal.moves {
-    invariant stow.is_after(proposal, index) and are_good_moves(proposal, index)
-    invariant moves.size == index
-    invariant every i, move in moves { is_played(proposal, i, move) }
-    invariant every i, move in moves { box_ids.get(proposal.moves[i].box) == move.box }
+  var moves = copy @moves, box_ids = ids_of(@box_names)
+  for index, entry in entries {
+    invariant moves.size == first + index and @moves.is_prefix_of(moves)
+    invariant stow.is_after(script, moves.size) and are_good_moves(script, moves.size)
+    invariant every i, move in moves {
+      if script.entry(i) is some(sent) {
+        is_played(script, i, move) and box_ids.get(sent.box) == move.box
+      }
+    }
+
     invariant every id, known in box_ids.entry_list() { known.value == id }
+    invariant @box_names.is_prefix_of(box_ids.keys())
 
     spec before = stow
     (weight, route) = stow.play(entry) catch fault {
-      proof fault_is_found(proposal, index, before)
-      fail Refusal.bad_move(index + 1, fault)
+      proof fault_is_found(script, moves.size, entry, before)
+      fail Refusal.bad_move(moves.size + 1, fault)
     }
 
     next_id = box_ids.size
     move = Move { box: box_ids.get_or_insert(entry.box, next_id), weight, route }
-    proof fault_is_found(proposal, index, before)
-    proof play_goes_on(proposal, index, before, stow, move)
+    proof fault_is_found(script, moves.size, entry, before)
+    proof play_goes_on(script, moves.size, entry, before, stow, move)
     moves.push(move)
   }
 
-  (moves, box_ids.keys())
+  @moves = moves
+  @box_names = box_ids.keys()
+}
+
+fn ids_of(box_names: [Text]) -> Map<Text, BoxId> {
+  proved require are_distinct(box_names)
+  claim result.keys() == box_names and every id, known in result.entry_list() { known.value == id }
+
+  var box_ids = Map<Text, BoxId>()
+  for id, name in box_names {
+    invariant box_ids.keys() == box_names[..id]
+    invariant every i, known in box_ids.entry_list() { known.value == i }
+
+    box_ids[name] = id
+  }
+
+  box_ids
 }
 
 // Whether these moments are the sums over the stow's boxes (R1).
@@ -150,14 +194,13 @@ fn is_floating(slot: Slot, filled: Set<Slot>) -> Bool {
   slot.below() is some(below) and not filled.has(below)
 }
 
-fn check_stow(proposal: Proposal) -> Stow {
+fn check_stow(entries: [StowEntry], script: ProofOnly<Script>) -> Stow {
+  proved require script.stow == entries
   claim if succeeds {
-    is_good_stow(proposal.stow, proposal.stow.size) and result.is_after(proposal, 0)
+    is_good_stow(entries, entries.size) and result.is_after(script, 0)
   } else {
-    fails Refusal.bad_stow(number, fault) and is_first_stow_fault(proposal.stow, number, fault)
+    fails Refusal.bad_stow(number, fault) and is_first_stow_fault(entries, number, fault)
   }
-
-  entries = proposal.stow
 
   // A box may rest on one that comes later in the list.
   all_slots = Set.of(entries.map(entry => entry.slot))

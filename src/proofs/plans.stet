@@ -13,8 +13,8 @@ spec fn Stow.is_consistent(self) -> Bool {
 }
 
 // Whether this is the stow after the first `count` moves.
-spec fn Stow.is_after(self, proposal: Proposal, count: Int) -> Bool {
-  @is_consistent() and every box: Text { @boxes.get(box) == find_box(proposal, count, box) }
+spec fn Stow.is_after(self, script: Script, count: Int) -> Bool {
+  @is_consistent() and every box: Text { @boxes.get(box) == find_box(script, count, box) }
 }
 
 // `move_fault`, read from a Stow.
@@ -44,14 +44,20 @@ spec fn Stow.follows(self, before: Stow, entry: MoveEntry, weight: Weight, route
     }
 }
 
-proof fn fault_is_found(proposal: Proposal, index: Int, stow: Stow) {
-  require 0 <= index < proposal.moves.size and stow.is_after(proposal, index)
-  claim move_fault(proposal, index) == stow.fault(proposal.moves[index])
+proof fn fault_is_found(script: Script, index: Int, entry: MoveEntry, stow: Stow) {
+  require script.entry(index) == entry and stow.is_after(script, index)
+  claim move_fault(script, index) == stow.fault(entry)
 }
 
-proof fn play_goes_on(proposal: Proposal, index: Int, before: Stow, after: Stow, move: Move) {
-  require 0 <= index < proposal.moves.size and before.is_after(proposal, index)
-  require after.is_consistent()
-    and after.follows(before, proposal.moves[index], move.weight, move.route)
-  claim after.is_after(proposal, index + 1) and is_played(proposal, index, move)
+proof fn play_goes_on(
+  script: Script,
+  index: Int,
+  entry: MoveEntry,
+  before: Stow,
+  after: Stow,
+  move: Move,
+) {
+  require script.entry(index) == entry and before.is_after(script, index)
+  require after.is_consistent() and after.follows(before, entry, move.weight, move.route)
+  claim after.is_after(script, index + 1) and is_played(script, index, move)
 }
