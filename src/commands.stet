@@ -1,7 +1,7 @@
 // The requests that may change something. Each edits a draft of the State, which is discarded if
 // the request is refused.
 import ./moves { Bays }
-import ./plans { Proposal }
+import ./plans { Amendment, Proposal }
 import ./protocol { Command }
 import ./refusal { Refusal }
 import ./replies
@@ -18,6 +18,7 @@ pub fn run(edit state: State, command: Command) -> Text {
     :next(name, crane, range) => next_move(edit state, name, crane, range)
     :done(ticket, stamp) => confirm(edit state, ticket, stamp)
     :abort(ticket) => abort(edit state, ticket)
+    :amend(name, amendment) => amend_ship(edit state, name, amendment)
     :drop(name) => drop_ship(edit state, name)
   }
 }
@@ -200,6 +201,15 @@ fn abort(edit state: State, ticket: Ticket) -> Text {
   }
 
   "OK"
+}
+
+fn amend_ship(edit state: State, name: Name, amendment: Amendment) -> Text {
+  claim if succeeds { stored.keeps_rules(old state, state) }
+
+  var ship = state.ship(name)
+  ship.amend(amendment)
+  state.save_plan(name, ship)
+  replies.amended(ship)
 }
 
 fn drop_ship(edit state: State, name: Name) -> Text {

@@ -304,7 +304,16 @@ test "a dropped ship's name is free and its tickets are stale, and a longer name
 }
 
 test "each command has its number of fields" {
-  line = each("NEXT v q 0 0", "DONE 1 1", "ABORT 1", "TRACE v 1 1", "STATUS v", "SHOW v", "DROP v")
+  line = each(
+    "NEXT v q 0 0",
+    "DONE 1 1",
+    "ABORT 1",
+    "TRACE v 1 1",
+    "STATUS v",
+    "SHOW v",
+    "AMEND v 0 - -",
+    "DROP v",
+  )
   (shorter, _) = line.cut_last(' ')
   expect_replies([
     (shorter, "ERR MISSING"),
@@ -348,5 +357,104 @@ test "a box is shown where its move began, until that move is done" {
     ("NEXT v q1 0 9", "MOVE 5 3 A 7 quay 2:0:1 3"),
     ("DONE 5 4", "OK 4 0 0 23 8"),
     ("SHOW v", "SHOW 4 A:7:2:0:1,B:1:9:0:1 -"),
+  ])
+}
+
+// ## AMEND
+
+test "the numbers to cancel rise strictly" {
+  cancel = each("2,1", "1,1", "1,3,2", "1,", ",1", "1,,2", "1:2", "-,1", "1,25001")
+  expect_replies([("AMEND v 4 {cancel} -", "ERR MALFORMED")])
+}
+
+test "too many moves comes after a malformed list, and before the ship is looked at" {
+  all = List.filled_by(25_000, i => "{i + 1}").join(",")
+  moves: Text = "D:A" + ",D:A".repeat(24_999)
+  expect_replies([
+    ("AMEND v 25000 {all} -", "ERR NO_SHIP"),
+    ("AMEND v 25000 {all},25000 -", "ERR MALFORMED"),
+    ("AMEND v 24999 - D:A", "ERR NO_SHIP"),
+    ("AMEND v 25000 1 D:A", "ERR TOO_MANY"),
+    ("AMEND v 25000 2,1 D:A", "ERR MALFORMED"),
+    ("AMEND v 25000 - D:A,D", "ERR MALFORMED"),
+    ("AMEND v 0 - {moves}", "ERR NO_SHIP"),
+    ("AMEND v 1 - {moves}", "ERR TOO_MANY"),
+    ("AMEND v 0 - {moves},D:A", "ERR TOO_MANY"),
+    ("AMEND v 0 - {moves},D:A,D", "ERR MALFORMED"),
+  ])
+}
+
+test "only a pending move is cancelled, and a wrong last comes first" {
+  expect_replies([
+    (example_plan, "OK 4 10 80 60"),
+    ("NEXT v q1 -50 50", "MOVE 1 1 B 10 0:1:2 quay 0"),
+    ("NEXT v q2 0 8", "MOVE 2 3 C 20 4:-1:1 quay 0"),
+    ("DONE 1 100", "OK 1 0 0 80 40"),
+    ("AMEND v 3 1 D:Z", "ERR CONFLICT 4"),
+    ("AMEND v 5 - -", "ERR CONFLICT 4"),
+    ("AMEND v 4 1,3 D:Z", "ERR NOT_PENDING 1"),
+    ("AMEND v 4 2,3,5 -", "ERR NOT_PENDING 3"),
+    ("AMEND v 4 4,5 D:E", "ERR NOT_PENDING 5"),
+    ("AMEND v 4 - -", "OK 4 2"),
+    ("AMEND v 4 4 -", "OK 4 1"),
+    ("AMEND v 4 4 -", "ERR NOT_PENDING 4"),
+    ("ABORT 2", "OK"),
+    ("AMEND v 4 2,3 -", "OK 4 0"),
+    ("STATUS v", "STATUS COMPLETE 0 1 0 80 40 -"),
+    ("NEXT v q1 -50 50", "IDLE"),
+    ("DONE 2 200", "ERR STALE"),
+    ("SHOW v", "SHOW 4 A:20:0:1:1,C:20:4:-1:1 -"),
+  ])
+}
+
+test "the first bad move of the amended plan is named, whether it's kept or new" {
+  (moves, amendment, reply) = each(
+    ("L:C:1:1:0:1,D:C", "2 1 D:Z", "ERR BAD_MOVE 2 ABSENT"),
+    ("D:B,L:B:1:1:0:1", "2 1 -", "ERR BAD_MOVE 2 DUPLICATE"),
+    ("D:B,D:A", "2 1 D:B", "ERR BAD_MOVE 2 BURIED"),
+    ("S:B:1:0:1,S:B:0:0:2", "2 1 -", "ERR BAD_MOVE 2 SAME_STACK"),
+    ("D:B,L:C:1:0:0:2", "2 1 -", "ERR BAD_MOVE 2 OCCUPIED"),
+    ("L:C:1:1:0:1,S:B:1:0:2", "2 1 -", "ERR BAD_MOVE 2 FLOATING"),
+    ("S:B:1:0:1,D:B", "2 1 -", "ERR BAD_MOVE 2 CHANGED"),
+    ("D:B,L:B:9:0:0:2,D:B", "3 1,2 -", "ERR BAD_MOVE 3 CHANGED"),
+    ("D:B,L:B:10:0:0:2,D:B", "3 1,2 -", "OK 3 1"),
+    ("S:B:1:0:1,L:C:1:2:0:1,S:B:2:0:2", "3 1,2 -", "ERR BAD_MOVE 3 FLOATING"),
+    ("D:B,D:A", "2 2 D:A,D:A", "ERR BAD_MOVE 4 ABSENT"),
+    ("D:B,D:A", "2 1,2 D:A", "ERR BAD_MOVE 3 BURIED"),
+  )
+
+  var state = State.new()
+  _ = send(edit state, "PLAN v 0 0 30 1 A:10:0:0:1,B:10:0:0:2 {moves}")
+  expect send(edit state, "AMEND v {amendment}") == reply
+}
+
+test "new moves wait for the old ones in their way, but not for cancelled ones" {
+  expect_replies([
+    ("PLAN v 99 99 99 1 A:5:0:0:1,B:1:0:0:2 D:B,D:A", "OK 2 0 0 7"),
+    ("NEXT v q1 0 9", "MOVE 1 1 B 1 0:0:2 quay 0"),
+    ("AMEND v 2 2 S:A:3:0:1", "OK 3 1"),
+    ("STATUS v", "STATUS WORKING 1 0 0 0 7 1:q1:1"),
+    ("NEXT v q1 0 9", "MOVE 1 1 B 1 0:0:2 quay 0"),
+    ("NEXT v q2 0 9", "WAIT 3 BLOCKED 1"),
+    ("NEXT v q2 0 0", "IDLE"),
+    ("DONE 1 4", "OK 1 0 0 0 5"),
+    ("NEXT v q2 0 9", "MOVE 2 3 A 5 0:0:1 3:0:1 4"),
+    ("DONE 2 5", "OK 2 0 0 15 5"),
+    ("STATUS v", "STATUS COMPLETE 0 2 0 15 5 -"),
+    ("AMEND v 3 - L:B:2:3:0:2", "OK 4 1"),
+    ("STATUS v", "STATUS READY 1 2 0 15 5 -"),
+    ("TRACE v 1 9", "TRACE 2 1:4:0:0:5,3:5:0:15:5"),
+  ])
+}
+
+test "an amendment puts a stuck ship back to work, and isn't checked for stability" {
+  expect_replies([
+    ("PLAN s 5 100 100 1 A:10:0:1:1,B:10:0:-1:1 S:A:1:1:1", "OK 1 0 0 20"),
+    ("AMEND s 1 - L:C:100000:9:9:1", "OK 2 2"),
+    ("STATUS s", "STATUS STUCK 2 0 0 0 20 -"),
+    ("AMEND s 2 2 L:C:5:9:1:1", "OK 3 2"),
+    ("NEXT s q 0 9", "MOVE 1 3 C 5 quay 9:1:1 0"),
+    ("DONE 1 1", "OK 1 0 5 45 25"),
+    ("NEXT s q 0 9", "MOVE 2 1 A 10 0:1:1 1:1:1 1"),
   ])
 }

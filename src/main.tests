@@ -23,7 +23,7 @@ fn send(connection: Str, request: Str) -> Text {
 const example_plan =
   "PLAN v 30 1000 1000 2 A:20:0:1:1,B:10:0:1:2,C:20:4:-1:1 D:B,D:A,D:C,L:E:30:8:1:1"
 
-test "the owner's example session, with a power failure for its restart" {
+test "the owner's example session, with a power failure for each restart" {
   with_server(() => {
     expect send("one", example_plan) == "OK 4 10 80 60"
     expect send("one", "NEXT v q1 -50 50") == "MOVE 1 1 B 10 0:1:2 quay 0"
@@ -40,6 +40,18 @@ test "the owner's example session, with a power failure for its restart" {
     expect send("three", "DONE 3 200") == "ERR EARLY 200"
     expect send("three", "PLAN w 100 100 100 1 A:10:0:0:1,B:10:0:0:2 D:A,D:B")
       == "ERR BAD_MOVE 1 BURIED"
+
+    expect send("three", "AMEND v 4 2,4 -") == "ERR NOT_PENDING 2"
+    expect send("three", "AMEND v 4 4 L:F:10:8:1:2") == "ERR BAD_MOVE 5 FLOATING"
+    expect send("three", "AMEND v 4 4 L:E:10:8:1:1,S:E:6:0:1,D:E") == "OK 7 3"
+
+    power_loss()
+    start([])
+    expect send("four", "AMEND v 4 4 L:E:10:8:1:1,S:E:6:0:1,D:E") == "ERR CONFLICT 7"
+    expect send("four", "AMEND v 7 6 -") == "ERR BAD_MOVE 7 CHANGED"
+    expect send("four", "NEXT v q2 -50 50") == "MOVE 4 5 E 10 quay 8:1:1 200"
+    expect send("four", "SHOW v")
+      == "SHOW 7 A:20:0:1:1 2:ACTIVE:D:A,5:ACTIVE:L:E:10:8:1:1,6:PENDING:S:E:6:0:1,7:PENDING:D:E"
   })
 }
 
@@ -52,6 +64,8 @@ test "a ship from before stows were kept has no stow, and otherwise works as it 
     for (name, contents) in old_files { scenarios.write_file("data/{name}", contents) }
     start([])
     expect send("a", "SHOW v") == "ERR NO_STOW"
+    expect send("a", "AMEND v 4 - -") == "ERR NO_STOW"
+    expect send("a", "AMEND v 3 1 D:Z") == "ERR NO_STOW"
     expect send("a", "STATUS v") == "STATUS WORKING 2 1 0 80 40 3:q2:2"
     expect send("a", "NEXT v q1 -50 50") == "MOVE 3 2 A 20 0:1:1 quay 100"
     expect send("a", "DONE 2 50") == "OK 1 1 20 0 20"

@@ -111,3 +111,33 @@ pub spec fn are_distinct(names: [Text]) -> Bool {
 pub spec fn is_first_move_fault(script: Script, number: Int, fault: Fault) -> Bool {
   move_fault(script, number - 1) == fault and are_good_moves(script, number - 1)
 }
+
+// ## Plans and amendments, as scripts
+
+// The entry that the move at this index came from.
+pub spec fn Plan.entry_at(self, index: Int) -> MoveEntry? {
+  move = try @moves.get(index)
+  box = try Name.of(try @box_names.get(move.box))
+  to = move.target() else return MoveEntry { box, action: :discharge }
+  MoveEntry { box, action: if move.source() is none { :load(move.weight, to) } else { :shift(to) } }
+}
+
+// The plan without its cancelled moves.
+pub spec fn Plan.script(self) -> Script {
+  Script {
+    stow: @stow else [],
+    moves: range_list(0, @moves.size)
+      .map(i => if @cancelled.has(i + 1) { none } else { @entry_at(i) }),
+  }
+}
+
+// What R21 plays.
+pub spec fn Plan.amended_script(self, amendment: Amendment) -> Script {
+  kept = range_list(0, @moves.size).map(i => if any number in amendment.cancel { number == i + 1 } {
+    none
+  } else {
+    @script().entry(i)
+  })
+
+  Script { stow: @script().stow, moves: kept + amendment.moves.map(entry => some(entry)) }
+}

@@ -1,11 +1,11 @@
 // Checks what a planner sent, and works out the plan that the cranes will follow (R2 to R4).
-part plan_rules, proofs/plans
+part amendments, plan_rules, proofs/plans
 
 import bitset { BitSet }
-import ./moves { BoxId, Move, Route }
+import ./moves { BoxId, Move, MoveNumber, Route }
 import ./refusal { Fault, Refusal }
 import ./stability { Axis, Limits, Moments }
-import ./values { Gap, Name, Slot, Weight }
+import ./values { Gap, Last, Name, Slot, Weight }
 
 // A plan as the planner sent it.
 pub data Proposal { limits: Limits, gap: Gap, stow: List<StowEntry>, moves: List<MoveEntry> }

@@ -1,10 +1,10 @@
 // Parses a line into a request. It makes checks 2 to 5 of SPEC.md's Failures, in that order.
-import ./moves { Bays }
-import ./plans { MoveEntry, Proposal, StowEntry }
+import ./moves { Bays, MoveNumber }
+import ./plans { Amendment, MoveEntry, Proposal, StowEntry }
 import ./refusal { Refusal }
 import ./stability { Limits }
 import ./values {
-  Bay, Count, Gap, Limit, Name, Position, Row, Slot, Stack, Stamp, Ticket, Tier, Weight,
+  Bay, Count, Gap, Last, Limit, Name, Position, Row, Slot, Stack, Stamp, Ticket, Tier, Weight,
 }
 
 pub type Request = command(Command) | query(Query)
@@ -19,6 +19,7 @@ pub type Command =
   | next(ship: Name, crane: Name, range: Bays)
   | done(ticket: Ticket, stamp: Stamp)
   | abort(ticket: Ticket)
+  | amend(ship: Name, amendment: Amendment)
   | drop(ship: Name)
 
 pub fn parse(line: [u8]) -> Request {
@@ -31,6 +32,7 @@ pub fn parse(line: [u8]) -> Request {
     "TRACE" => :query(parse_trace(fields(line, 4)))
     "STATUS" => :query(:status(parse_name(fields(line, 2)[1])))
     "SHOW" => :query(:show(parse_name(fields(line, 2)[1])))
+    "AMEND" => :command(parse_amend(fields(line, 5)))
     "DROP" => :command(:drop(parse_name(fields(line, 2)[1])))
     else => fail Refusal.unknown_command
   }
@@ -81,6 +83,19 @@ fn parse_trace(words: [Str]) -> Query {
   :trace(parse_name(words[1]), first, count)
 }
 
+fn parse_amend(words: [Str]) -> Command {
+  ship = parse_name(words[1])
+  last = Last.of(parse_integer(words[2])) else fail Refusal.malformed
+
+  // A list that has more entries than there are move numbers isn't rising.
+  cancel = parse_list(words[3], values.max_moves, parse_move_number) else fail Refusal.malformed
+  if not plans.is_rising(cancel) { fail Refusal.malformed }
+
+  moves = parse_list(words[4], values.max_moves, parse_move_entry) else fail Refusal.too_many
+  if last + moves.size > values.max_moves { fail Refusal.too_many }
+  :amend(ship, Amendment { last, cancel, moves })
+}
+
 // Returns none if there are more than `max_size` entries. The rest are still parsed, but not kept,
 // since MALFORMED comes before TOO_MANY.
 fn parse_list<T: Owned>(
@@ -120,6 +135,11 @@ fn parse_move_entry(parts: [Str]) -> MoveEntry {
     }
     else => fail Refusal.malformed
   }
+}
+
+fn parse_move_number(parts: [Str]) -> MoveNumber {
+  [number] = parts else fail Refusal.malformed
+  MoveNumber.of(parse_integer(number)) else fail Refusal.malformed
 }
 
 fn parse_slot(bay: Str, row: Str, tier: Str) -> Slot {

@@ -27,6 +27,9 @@ const integer_fields: List<(Text, Int, Int)> = [
   ("ABORT ?", 1, trillion),
   ("TRACE v ? 1", 1, trillion),
   ("TRACE v 1 ?", 1, 1_000),
+  ("AMEND v ? - -", 0, 25_000),
+  ("AMEND v 0 ? -", 1, 25_000),
+  ("AMEND v 0 - L:A:?:0:0:1", 1, 100_000),
 ]
 
 const name_fields: List<Text> = [
@@ -40,6 +43,8 @@ const name_fields: List<Text> = [
   "TRACE ? 1 1",
   "STATUS ?",
   "SHOW ?",
+  "AMEND ? 0 - -",
+  "AMEND v 0 - D:?",
   "DROP ?",
 ]
 
@@ -59,7 +64,11 @@ test "every integer has just one form" {
     "", "-", "+1", "01", "-01", "00", "-0", "--1", "1x", "1.0", "1_0", "\t1", "1\r",
     "18446744073709551617",
   ] {
-    expect parse(fill(template, bad)) fails :malformed
+    if bad == "-" and template == "AMEND v 0 ? -" {
+      expect parse(fill(template, bad)) succeeds  // It's the empty list.
+    } else {
+      expect parse(fill(template, bad)) fails :malformed
+    }
   }
 }
 

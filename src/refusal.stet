@@ -1,6 +1,7 @@
 // Why a request was refused. A refused request changes nothing.
+import ./moves { MoveNumber }
 import ./stability { Axis }
-import ./values { Floor }
+import ./values { Floor, Last }
 
 pub type Refusal =
   | too_long
@@ -17,13 +18,15 @@ pub type Refusal =
   | early(Floor)
   | conflict
   | stale
+  | wrong_last(Last)  // It has the ship's own.
+  | not_pending(MoveNumber)
   | bad_stow(number: Int, fault: Fault)
   | bad_move(number: Int, fault: Fault)
   | unstable(Axis)
   | unavailable  // The change couldn't be saved.
 
 // What's wrong with one entry of a plan.
-pub type Fault = absent | duplicate | buried | same_stack | occupied | floating
+pub type Fault = absent | duplicate | buried | same_stack | occupied | floating | changed
 
 pub fn Refusal.reply(self) -> Text {
   match self {
@@ -41,6 +44,8 @@ pub fn Refusal.reply(self) -> Text {
     :early(floor) => "ERR EARLY {floor}"
     :conflict => "ERR CONFLICT"
     :stale => "ERR STALE"
+    :wrong_last(last) => "ERR CONFLICT {last}"
+    :not_pending(number) => "ERR NOT_PENDING {number}"
     :bad_stow(number, fault) => "ERR BAD_STOW {number} {fault.name.upper_ascii()}"
     :bad_move(number, fault) => "ERR BAD_MOVE {number} {fault.name.upper_ascii()}"
     :unstable(axis) => "ERR UNSTABLE {axis.name.upper_ascii()}"

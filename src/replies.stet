@@ -8,6 +8,8 @@ import ./values { Slot }
 
 pub fn planned(plan: Plan) -> Text { "OK {plan.moves.size} {moments_text(plan.start)}" }
 
+pub fn amended(ship: Ship) -> Text { "OK {ship.plan.moves.size} {ship.pending_count()}" }
+
 pub fn move(ship: Ship, job: Job) -> Text {
   move = ship.move(job.move)
   box = ship.plan.box_names[move.box]

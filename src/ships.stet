@@ -3,7 +3,7 @@ part proofs/ships
 
 import bitset { BitSet }
 import ./moves { Bays, Footprint, Move, MoveNumber }
-import ./plans { MoveEntry, Plan }
+import ./plans { Amendment, MoveEntry, Plan }
 import ./refusal { Refusal }
 import ./stability { Axis, Moments, Transfer }
 import ./values { Floor, Name, Stamp, Ticket }
@@ -437,4 +437,16 @@ pub fn Ship.abort(edit self, index: Size) {
       :not_begun,
     )
   }
+}
+
+// Cancels some pending moves, and adds new ones (R21).
+pub fn Ship.amend(edit self, amendment: Amendment) {
+  last = @plan.moves.size
+  if @plan.stow is none { fail Refusal.no_stow }
+  if amendment.last != last { fail Refusal.wrong_last(last) }
+  for number in amendment.cancel {
+    if number > last or not @is_pending(number) { fail Refusal.not_pending(number) }
+  }
+
+  @plan = Frozen.of(@plan.amended(amendment))
 }

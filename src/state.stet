@@ -11,8 +11,8 @@ import ./ships { Job, Progress, Ship }
 import ./timeline
 import ./values { Floor, Name, Stamp, Ticket }
 
-// A change writes the whole of each row that it touches. So a ship's plan, which is large and never
-// changes, is in a different table from its progress.
+// A change writes the whole of each row that it touches. So a ship's plan, which is large and
+// seldom changes, is in a different table from its progress.
 pub type State {
   plans: store.Table<Name, Frozen<Plan>> = store.Table(),
   progress: store.Table<Name, Progress, store.InMemory, JobIndexes> = store.Table(),
@@ -102,13 +102,14 @@ pub fn State.remove_ship(edit self, name: Name) {
   _ = @history.remove_range(:under(name))
 }
 
-// Returns a copy. To keep an edit of it, call `save_progress`.
+// Returns a copy. To keep an edit of it, call `save_progress` or `save_plan`.
 pub fn State.ship(self, name: Name) -> Ship {
   plan = @plans.get(name) else fail Refusal.no_ship
   Ship { plan, progress: @progress.get(name) else panic("every plan has its progress") }
 }
 
 pub fn State.save_progress(edit self, name: Name, ship: Ship) { @progress.put(name, ship.progress) }
+pub fn State.save_plan(edit self, name: Name, ship: Ship) { @plans.put(name, ship.plan) }
 
 // ## Cranes and tickets
 

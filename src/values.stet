@@ -15,6 +15,7 @@ pub type Limit = Int where 0 <= it <= 1_000_000_000_000
 pub type Gap = Int where 1 <= it <= 101                     // In bays.
 pub type Position = Int where 1 <= it <= 1_000_000_000_000  // In a history.
 pub type Count = Int where 1 <= it <= 1_000
+pub type Last = Int where 0 <= it <= max_moves  // A move's number, or 0 for no moves.
 pub type Ticket = Int where 1 <= it <= 1_000_000_000_000
 pub type Stamp = Int where 1 <= it <= 1_000_000_000_000
 pub type Floor = Int where 0 <= it <= 1_000_000_000_000  // A stamp, or 0 for an empty history.
