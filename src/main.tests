@@ -388,7 +388,8 @@ test "replies agree with the model across kills, power failures and clean stops"
     var step = 0
     for run in 0..6 {
       for _ in 0..rng.below(50) {
-        request = world.random_request(edit rng, step, model.tickets_issued())
+        request =
+          world.random_request(edit rng, step, model.tickets_issued(), ship => model.shown(ship))
         expect_as_model(edit model, "{run}-{rng.below(3)}", request)
         step += 1
       }
@@ -424,7 +425,15 @@ test "requests that overlap get the model's replies for some order of them (R19)
     var rng = random.new(seed), rounds = List<List<Call<Text, Text>>>(), tickets_issued = 0
     world = any_world(edit rng)
     for round in 0..25 {
-      lines = List.filled_by(4, i => world.random_request(edit rng, 4 * round + i, tickets_issued))
+      lines = List.filled_by(
+        4,
+        i => world.random_request(
+          edit rng,
+          4 * round + i,
+          tickets_issued,
+          ship => send("planner", "SHOW {ship}"),
+        ),
+      )
       calls = send_at_once(lines)
       for call in calls {
         reply = call.result else panic("no caller gives up")
@@ -456,7 +465,8 @@ test "replies agree with the model wherever a client pauses, and for however lon
     var rng = random.new(seed), model = Model(), unsent = "", expected = ""
     world = any_world(edit rng)
     for step in 0..20 {
-      request = world.random_request(edit rng, step, model.tickets_issued())
+      request =
+        world.random_request(edit rng, step, model.tickets_issued(), ship => model.shown(ship))
       unsent.add(if rng.below(2) == 0 { "{request}\n" } else { "{request}\r\n" })
       expected.add("{model.send(request)}\n")
     }

@@ -4,7 +4,14 @@
 // A place is [bay, row, tier], and is empty for the quay. Moments are [heel, trim, height].
 data Box { name: Text, weight: Int, place: List<Int> }
 data Move { entry: Text, box: Text, weight: Int, from: List<Int>, to: List<Int> }
-data Ship { limits: List<Int>, gap: Int, stow: List<Box>, moves: List<Move> }
+
+data Ship {
+  limits: List<Int>,
+  gap: Int,
+  stow: List<Box>,
+  moves: List<Move>,
+  cancelled: List<Int> = [],
+}
 
 type Fate = active | done(stamp: Int) | stale
 data Ticket { number: Int, ship: Text, move: Int, crane: Text, floor: Int, fate: Fate }
@@ -20,7 +27,8 @@ pub fn Model.send(edit self, line: Str) -> Text {
 }
 
 fn Model.answer(edit self, words: [Str]) -> Text {
-  if words[0] is "NEXT" | "TRACE" | "STATUS" | "SHOW" | "DROP" and not @ships.has(words[1]) {
+  if words[0] is "NEXT" | "TRACE" | "STATUS" | "SHOW" | "AMEND" | "DROP"
+      and not @ships.has(words[1]) {
     fail Refused { why: "NO_SHIP" }
   }
 
@@ -37,6 +45,8 @@ fn Model.answer(edit self, words: [Str]) -> Text {
     ["TRACE", name, first, count] => @read_history(name, int(first), int(count))
     ["STATUS", name] => @status(name)
     ["SHOW", name] => @show(name)
+    ["AMEND", name, last, cancel, moves] =>
+      @amend(name, int(last), entries_of(cancel).map(word => int(word)), moves)
     ["DROP", name] => @drop(name)
     else => panic("the request is well formed")
   }
@@ -186,7 +196,9 @@ fn Model.why_wait(self, name: Str, number: Int) -> Text? {
   for other in 1..number {
     earlier = ship.moves[other - 1]
     is_blocker = earlier.box == move.box or earlier.stacks().any(stack => move.stacks().has(stack))
-    if is_blocker and not done.has(other) { return "BLOCKED {other}" }
+    if is_blocker and not done.has(other) and not ship.cancelled.has(other) {
+      return "BLOCKED {other}"
+    }
   }
 
   for other in active {
@@ -210,7 +222,7 @@ fn Model.why_wait(self, name: Str, number: Int) -> Text? {
 }
 
 fn Model.candidates(self, name: Str, low: Int, high: Int) -> List<Int> {
-  taken = @done(name) + @active(name).map(ticket => ticket.move)
+  taken = @done(name) + @active(name).map(ticket => ticket.move) + @ship(name).cancelled
   moves = @ship(name).moves
   List
     .filled_by(moves.size, i => i + 1)
@@ -281,7 +293,7 @@ fn Model.read_history(self, name: Str, first: Int, count: Int) -> Text {
 fn Model.status(self, name: Str) -> Text {
   (ship, done, active) = (@ship(name), @done(name), @active(name))
   pending = @candidates(name, -50, 50)
-  state = if done.size == ship.moves.size {
+  state = if done.size + ship.cancelled.size == ship.moves.size {
     "COMPLETE"
   } else if active.size > 0 {
     "WORKING"
@@ -313,6 +325,33 @@ fn Model.show(self, name: Str) -> Text {
   "SHOW {ship.moves.size} {listed(stow)} {listed(moves)}"
 }
 
+fn Model.amend(edit self, name: Str, last: Int, cancel: [Int], moves: Str) -> Text {
+  var ship = @ship(name)
+  if last != ship.moves.size { fail Refused { why: "CONFLICT {ship.moves.size}" } }
+
+  pending = @candidates(name, -50, 50)
+  if cancel.filter(number => not pending.has(number)).min() is some(least) {
+    fail Refused { why: "NOT_PENDING {least}" }
+  }
+
+  ship.cancelled.extend(cancel)
+  var aboard = copy ship.stow
+  entries = ship.moves.map(move => move.entry) + entries_of(moves).map(entry => "{entry}")
+  for i, entry in entries {
+    if ship.cancelled.has(i + 1) { continue }
+
+    move = play(edit aboard, entry) catch e { fail Refused { why: "BAD_MOVE {i + 1} {e.why}" } }
+    if i >= last {
+      ship.moves.push(move)
+    } else if move.from != ship.moves[i].from or move.weight != ship.moves[i].weight {
+      fail Refused { why: "BAD_MOVE {i + 1} CHANGED" }
+    }
+  }
+
+  @ships[name] = ship
+  "OK {ship.moves.size} {@candidates(name, -50, 50).size}"
+}
+
 fn Model.drop(edit self, name: Str) -> Text {
   if @active(name).size > 0 { fail Refused { why: "BUSY" } }
   _ = @ships.swap_remove(name)
@@ -326,6 +365,10 @@ fn Model.drop(edit self, name: Str) -> Text {
 // ## What the tests ask
 
 pub fn Model.tickets_issued(self) -> Int { @tickets.size }
+
+pub fn Model.shown(self, name: Str) -> Text {
+  if @ships.has(name) { @show(name) } else { "ERR NO_SHIP" }
+}
 
 pub fn Model.is_history_within_limits(self) -> Bool {
   @ships.all((name, ship) => {

@@ -146,10 +146,78 @@ fn World.random_limits(self, edit rng: Rng, aboard: [Stowed]) -> Text {
   "{heel} {trim} {height}"
 }
 
-pub fn World.random_request(self, edit rng: Rng, step: Int, tickets_issued: Int) -> Text {
+fn int(word: Str) -> Int { word.to_int() else panic("SHOW's reply is well formed") }
+
+fn parts_of_entries(list: Str) -> List<List<Str>> {
+  if list == "-" { [] } else { list.split(',').map(entry => entry.split(':').list()) }
+}
+
+// The boxes in each stack, from the bottom up.
+type Piles { boxes: Map<(Int, Int), List<Text>> = Map() }
+
+fn Piles.lift(edit self, box: Str) {
+  for _, edit pile in @boxes { pile.retain(other => other != box) }
+}
+
+// Returns the slot where the box lands.
+fn Piles.set_down(edit self, box: Str, stack: (Int, Int)) -> ignorable Text {
+  edit pile = @boxes.get_or_insert(stack, [])
+  pile.push(box)
+  "{stack.0}:{stack.1}:{min(pile.size, 30)}"
+}
+
+// `parts` ends with a slot.
+fn stack_in(parts: [Str]) -> (Int, Int) { (int(parts[parts.size - 3]), int(parts[parts.size - 2])) }
+
+// Amends a ship as a planner would from SHOW's reply, with some mistakes. Cancelling the last few
+// pending moves is always allowed, and cancelling one alone often spoils a later one.
+fn World.random_amendment(self, edit rng: Rng, ship: Str, shown: Str) -> Text {
+  ["SHOW", last_text, stow, open_list] = shown.words().list() else return "AMEND {ship} 0 - -"
+  (last, open) = (int(last_text), parts_of_entries(open_list))
+  pending = open.filter(parts => parts[1] == "PENDING").map(parts => int(parts[0]))
+  cancel: List<Int> = match rng.below(8) {
+    0 => []
+    1 => Set.of([1 + rng.below(last + 1), 1 + rng.below(last + 2)]).keys().sorted()
+    2..=4 => copy pending.last_items(rng.below(pending.size + 1))
+    else => copy pending[rng.below(pending.size + 1)..].first_items(1 + rng.below(2))
+  }
+
+  var piles = Piles {}
+  for parts in parts_of_entries(stow) { piles.set_down(parts[0], stack_in(parts)) }
+  for parts in open.filter(parts => not cancel.has(int(parts[0]))) {
+    piles.lift(parts[3])
+    if parts[2] != "D" { piles.set_down(parts[3], stack_in(parts)) }
+  }
+
+  var moves = List<Text>()
+  for _ in 0..rng.below(6) {
+    (from, to) = (pick(edit rng, @stacks), pick(edit rng, @stacks))
+    top: Text? = piles.boxes.get(from)?.last()
+    if top is some(box) {
+      piles.lift(box)
+      is_discharge = rng.below(2) == 0
+      moves.push(if is_discharge { "D:{box}" } else { "S:{box}:{piles.set_down(box, to)}" })
+    } else {
+      box: Text = "b{rng.below(24)}"
+      moves.push("L:{box}:{@any_weight(edit rng)}:{piles.set_down(box, to)}")
+    }
+  }
+
+  seen = if rng.below(10) == 0 { rng.below(last + 2) } else { last }
+  "AMEND {ship} {seen} {list_of(cancel.map(number => "{number}"))} {list_of(moves)}"
+}
+
+// `show` gives SHOW's reply for a ship.
+pub fn World.random_request(
+  self,
+  edit rng: Rng,
+  step: Int,
+  tickets_issued: Int,
+  show: fn(Str) -> Text,
+) -> Text {
   ship = pick(edit rng, @ships)
   ticket = max(1, tickets_issued + 1 - rng.below(if rng.below(4) == 0 { 20 } else { 5 }))
-  match rng.below(42) {
+  match rng.below(47) {
     0..=3 => @random_plan(edit rng, ship)
     4..=19 => {
       (low, high) = pick(edit rng, @ranges)
@@ -160,6 +228,7 @@ pub fn World.random_request(self, edit rng: Rng, step: Int, tickets_issued: Int)
     34..=35 => "TRACE {ship} {1 + rng.below(4)} {1 + rng.below(20)}"
     36..=37 => "STATUS {ship}"
     38..=39 => "SHOW {ship}"
+    40..=44 => @random_amendment(edit rng, ship, show(ship))
     else => "DROP {ship}"
   }
 }

@@ -5,16 +5,36 @@ import ./model { Model }
 import ./requests
 import ./state { State }
 
+// What SHOW gives, sent as a new plan, has to pass R2 and R3 and have STATUS's moments (P10).
+fn expect_true_show(edit state: State, ship: Str) {
+  (shown, status) = (send(edit state, "SHOW {ship}"), send(edit state, "STATUS {ship}"))
+  if shown == "ERR NO_SHIP" { return }
+
+  ["SHOW", _, stow, open] = shown.words().list() else panic("it's SHOW's reply")
+  entries = if open == "-" { List<Str>() } else { open.split(',').list() }
+  moves = if open == "-" {
+    "-"
+  } else {
+    entries.map(entry => entry.split(':').list()[2..].join(":")).join(",")
+  }
+
+  limits = "1000000000000 1000000000000 1000000000000"
+  expect Model().send("PLAN copy {limits} 1 {stow} {moves}")
+    == "OK {entries.size} {status.words().list()[4..7].join(" ")}"
+}
+
 // Returns the replies.
 fn compare_with_model(seed: u64, steps: Int, is_wide: Bool = false) -> List<Text> {
   var rng = random.new(seed), state = State.new(), model = Model(), replies = List<Text>()
   world = if is_wide { requests.wide_world(edit rng) } else { requests.small_world() }
   for step in 0..steps {
-    request = world.random_request(edit rng, step, model.tickets_issued())
+    request =
+      world.random_request(edit rng, step, model.tickets_issued(), ship => model.shown(ship))
     reply = send(edit state, request)
     expect (step, request, reply) == (step, request, model.send(request))
     expect model.is_history_within_limits()
     expect model.is_work_possible()
+    if request.words().list() is ["AMEND" | "SHOW", ship, ..] { expect_true_show(edit state, ship) }
     replies.push(reply)
   }
 
@@ -43,6 +63,7 @@ test "the random traffic reaches every kind of reply" {
     ("ERR BAD_MOVE", "DUPLICATE"),
     ("ERR BAD_MOVE", "OCCUPIED"),
     ("ERR BAD_MOVE", "FLOATING"),
+    ("ERR BAD_MOVE", "CHANGED"),
     ("WAIT", "HEEL"),
     ("WAIT", "TRIM"),
     ("WAIT", "HEIGHT"),
@@ -52,6 +73,11 @@ test "the random traffic reaches every kind of reply" {
 
   kinds = "ABSENT BURIED SAME_STACK BLOCKED NEAR IDLE EARLY CONFLICT STALE BUSY COMPLETE STUCK"
   for kind in kinds.words() { expect replies.any(reply => reply.contains(kind)) }
+
+  // AMEND's own replies.
+  expect replies.any(reply => reply.starts_with("ERR CONFLICT "))
+  expect replies.any(reply => reply.starts_with("ERR NOT_PENDING "))
+  expect replies.count(reply => reply.words().list() is ["OK", _, _]) > 300
 
   // A confirmation that has two entries after it.
   expect replies.any(reply => reply.words().list() is ["OK", _, "2", _, _, _])
