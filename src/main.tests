@@ -227,6 +227,26 @@ test "of a NEXT and a DROP at once, one wins" {
   })
 }
 
+test "of a NEXT and an AMEND that cancels its move at once, one wins" {
+  with_server(() => {
+    expect send("planner", "PLAN v 9 9 9 1 - L:A:1:0:0:1") == "OK 1 0 0 0"
+    lines = ["NEXT v q 0 0", "AMEND v 1 1 -"]
+    replies = simulate(only: [], () => tasks.map(lines, line => send(line, line)))
+    expect replies == ["MOVE 1 1 A 1 quay 0:0:1 0", "ERR NOT_PENDING 1"]
+      or replies == ["IDLE", "OK 1 0"]
+  })
+}
+
+test "an AMEND that's sent on several connections at once adds its moves once" {
+  with_server(() => {
+    expect send("planner", "PLAN v 9 9 9 1 - -") == "OK 0 0 0 0"
+    line = "AMEND v 0 - L:A:1:0:0:1,D:A"
+    replies = simulate(only: [], () => tasks.map_index(3, i => send("c{i}", line)))
+    expect replies.sorted() == ["ERR CONFLICT 2", "ERR CONFLICT 2", "OK 2 2"]
+    expect send("planner", "SHOW v") == "SHOW 2 - 1:PENDING:L:A:1:0:0:1,2:PENDING:D:A"
+  })
+}
+
 // ## Crashes and a bad disk (P7)
 
 test "a change that can't be saved is refused, and uses no ticket" {
@@ -343,6 +363,23 @@ test "whatever fails, an ABORT is all or nothing" {
       probes: ["NEXT v q1 0 0", "DONE 1 5"],
       if_saved: ["MOVE 2 1 B 10 0:1:2 quay 0", "ERR STALE"],
       if_lost: ["MOVE 1 1 B 10 0:1:2 quay 0", "OK 1 0 0 80 40"],
+    )
+  })
+}
+
+test "whatever fails, an AMEND is all or nothing" {
+  with_server(() => {
+    expect send("writer", "PLAN v 9 9 9 1 A:1:0:0:1 D:A,L:B:1:1:0:1") == "OK 2 0 0 1"
+    expect send("writer", "NEXT v q1 0 0") == "MOVE 1 1 A 1 0:0:1 quay 0"
+    expect_all_or_nothing(
+      "AMEND v 2 2 L:C:2:1:0:1",
+      "OK 3 1",
+      probes: ["SHOW v", "NEXT v q2 1 1"],
+      if_saved: [
+        "SHOW 3 A:1:0:0:1 1:ACTIVE:D:A,3:PENDING:L:C:2:1:0:1",
+        "MOVE 2 3 C 2 quay 1:0:1 0",
+      ],
+      if_lost: ["SHOW 2 A:1:0:0:1 1:ACTIVE:D:A,2:PENDING:L:B:1:1:0:1", "MOVE 2 2 B 1 quay 1:0:1 0"],
     )
   })
 }

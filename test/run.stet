@@ -17,6 +17,7 @@ fn main() {
   port = settings.port("PORT") else panic("PORT isn't set")
   first_run = start_server(port)
   check_line_limit(port)
+  check_largest_amendments(port)
   plan_largest_ship(port)
 
   // The kill comes while the cranes are at work, and they carry on after the restart.
@@ -61,13 +62,15 @@ fn with_connection<T: Owned, E>(
 
 fn ask(edit connection: listener.Connection, request: Str) -> Text {
   connection.send("{request}\n")
-  connection.read_line(max_line_size).utf8_lossy()
+  connection.read_line(2 * max_line_size).utf8_lossy()
 }
 
 fn expect_reply(edit connection: listener.Connection, request: Str, expected: Str) {
   reply = ask(edit connection, request)
   if reply != expected {
-    panic("{request.first_bytes(40)} got {reply}, and not {expected}")
+    panic(
+      "{request.first_bytes(40)} got {reply.first_bytes(80)}, and not {expected.first_bytes(80)}"
+    )
   }
 }
 
@@ -86,14 +89,43 @@ fn check_line_limit(port: net.Port) {
 // The boxes fill 100 bays and 10 rows to 25 tiers, and are discharged from the top down.
 fn slot_of(box: Int) -> (Int, Int, Int) { (box % 100 - 50, box / 100 % 10 - 15, box / 1000 + 1) }
 
-fn plan_largest_ship(port: net.Port) {
-  stow = List.filled_by(boxes, i => {
+fn stow_entry(box: Int) -> Text {
+  (bay, row, tier) = slot_of(box)
+  "{box.zero_pad(16)}:{weight}:{bay}:{row}:{tier}"
+}
+
+const limits = "1000000000000 1000000000000 1000000000000"
+
+// Adds the most moves that a ship can have to the largest stow, and then cancels them all. The
+// longest SHOW is longer than a request may be.
+fn check_largest_amendments(port: net.Port) {
+  all = List.filled_by(boxes, i => i)
+  stow = all.sorted_by(box => slot_of(box)).map(stow_entry).join(",")
+  loads = all.map(i => {
     (bay, row, tier) = slot_of(i)
-    "{i.zero_pad(16)}:{weight}:{bay}:{row}:{tier}"
+    "L:new{i.zero_pad(13)}:{weight}:{bay}:{-row}:{tier}"
   })
 
+  pending = all.map(i => "{i + 1}:PENDING:{loads[i]}").join(",")
+  with_connection(port, connection => {
+    plan = "PLAN w {limits} 1 {all.map(stow_entry).join(",")} -"
+    expect_reply(edit connection, plan, "OK 0 -26250000000 -1250000000 32500000000")
+    expect_reply(edit connection, "AMEND w 0 - {loads.join(",")}", "OK 25000 25000")
+    expect_reply(edit connection, "SHOW w", "SHOW 25000 {stow} {pending}")
+    expect_reply(edit connection, "AMEND w 25000 1 -", "ERR BAD_MOVE 1001 FLOATING")
+    expect_reply(edit connection, "AMEND w 25000 - -", "OK 25000 25000")
+    expect_reply(
+      edit connection,
+      "AMEND w 25000 {all.map(i => "{i + 1}").join(",")} -",
+      "OK 25000 0",
+    )
+    expect_reply(edit connection, "SHOW w", "SHOW 25000 {stow} -")
+  })
+}
+
+fn plan_largest_ship(port: net.Port) {
+  stow = List.filled_by(boxes, stow_entry)
   moves = List.filled_by(boxes, i => "D:{(boxes - 1 - i).zero_pad(16)}")
-  limits = "1000000000000 1000000000000 1000000000000"
   with_connection(
     port,
     connection => expect_reply(
@@ -148,6 +180,8 @@ fn check_all_done_once(port: net.Port, given: [Job]) {
 
   with_connection(port, connection => {
     expect_reply(edit connection, "STATUS v", "STATUS COMPLETE 0 25000 0 0 0 -")
+    expect_reply(edit connection, "SHOW v", "SHOW 25000 - -")
+    expect_reply(edit connection, "AMEND v 25000 - -", "OK 25000 0")
     var heel = -26_250_000_000, trim = -1_250_000_000, height = 32_500_000_000
     for first in 0..boxes by 1_000 {
       page = ask(edit connection, "TRACE v {first + 1} 1000")
