@@ -27,5 +27,5 @@ None.
   has to read as it goes.
 - An AMEND that adds no moves leaves `last` as it was. So if it's resent it gets `ERR NOT_PENDING`,
   and another planner's AMEND gets no `ERR CONFLICT` because of it.
-- SHOW's reply may be longer than a request may be, and its stow may have more boxes than PLAN takes.
+- SHOW's reply may be 2 MB long, and its stow may have 50,000 boxes, which is more than PLAN takes.
 - The server won't start without PORT. Without DATA, it uses the folder `data`.

@@ -62,7 +62,7 @@ fn with_connection<T: Owned, E>(
 
 fn ask(edit connection: listener.Connection, request: Str) -> Text {
   connection.send("{request}\n")
-  connection.read_line(2 * max_line_size).utf8_lossy()
+  connection.read_line(max_line_size).utf8_lossy()
 }
 
 fn expect_reply(edit connection: listener.Connection, request: Str, expected: Str) {
@@ -96,8 +96,7 @@ fn stow_entry(box: Int) -> Text {
 
 const limits = "1000000000000 1000000000000 1000000000000"
 
-// Adds the most moves that a ship can have to the largest stow, and then cancels them all. The
-// longest SHOW is longer than a request may be.
+// Adds the most moves that a ship can have to the largest stow, and then cancels them all.
 fn check_largest_amendments(port: net.Port) {
   all = List.filled_by(boxes, i => i)
   stow = all.sorted_by(box => slot_of(box)).map(stow_entry).join(",")
