@@ -83,6 +83,18 @@ pub spec fn is_abort(before: State, after: State, name: Name, index: Int) -> Boo
     and after.tickets_issued == before.tickets_issued
 }
 
+// AMEND has changed one ship's plan, and no job, ticket, history or moment (P8).
+pub spec fn is_amendment(before: State, after: State, name: Name) -> Bool {
+  was = before.record(name) else return false
+  now = after.record(name) else return false
+  (if ships.is_sound(was) { ships.is_amendment(was, now) and ships.is_sound(now) })
+    and after.plans.size() == before.plans.size()
+    and touches_only(before, after, name)
+    and identical(after.progress, before.progress)
+    and identical(after.history, before.history)
+    and after.tickets_issued == before.tickets_issued
+}
+
 // DROP has removed all the rows of a ship that had no active move.
 pub spec fn is_drop(before: State, after: State, name: Name) -> Bool {
   before.jobs(name).is_empty()

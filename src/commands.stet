@@ -206,9 +206,25 @@ fn abort(edit state: State, ticket: Ticket) -> Text {
 fn amend_ship(edit state: State, name: Name, amendment: Amendment) -> Text {
   claim if succeeds { stored.keeps_rules(old state, state) }
 
-  var ship = state.ship(name)
-  ship.amend(amendment)
+  spec was = old state
+  claim if was.is_valid() and was.record(name) is none { fails Refusal.no_ship }
+
+  // It's accepted exactly if R21 allows it, and the amended plan is all that's saved.
+  claim if was.record(name) is some(ship) {
+    if ship.amended(amendment) fails refusal {
+      fails told and told == refusal
+    } else {
+      succeeds
+        and stored.is_amendment(was, state, name)
+        and state.record(name) is some(now)
+        and identical(now, ship.amended(amendment))
+        and result == replies.amended(now)
+    }
+  }
+
+  ship = state.ship(name).amended(amendment)
   state.save_plan(name, ship)
+  proof stored.amendment_keeps_valid(old state, state, name)
   replies.amended(ship)
 }
 

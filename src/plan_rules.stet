@@ -131,13 +131,71 @@ pub spec fn Plan.script(self) -> Script {
   }
 }
 
+pub spec fn Amendment.cancels(self, number: Int) -> Bool {
+  any listed in @cancel { listed == number }
+}
+
+// Whether the new moves' numbers are all unused.
+pub spec fn Plan.can_take(self, amendment: Amendment) -> Bool {
+  every number: Int {
+    if @cancelled.has(number) or amendment.cancels(number) { number <= @moves.size }
+  }
+}
+
 // What R21 plays.
 pub spec fn Plan.amended_script(self, amendment: Amendment) -> Script {
-  kept = range_list(0, @moves.size).map(i => if any number in amendment.cancel { number == i + 1 } {
-    none
-  } else {
-    @script().entry(i)
-  })
+  kept = range_list(0, @moves.size)
+    .map(i => if amendment.cancels(i + 1) { none } else { @script().entry(i) })
 
   Script { stow: @script().stow, moves: kept + amendment.moves.map(entry => some(entry)) }
+}
+
+// What's wrong with the move at this index of an amended plan, which had the moves `kept` (R21).
+pub spec fn amended_fault(script: Script, kept: [Move], index: Int) -> Fault? {
+  if move_fault(script, index) is some(fault) { return fault }
+  if script.entry(index) is not none
+      and kept.get(index) is some(move)
+      and not is_played(script, index, move) {
+    return :changed
+  }
+
+  none
+}
+
+pub spec fn are_good_amended(script: Script, kept: [Move], count: Int) -> Bool {
+  every i in 0..count { amended_fault(script, kept, i) is none }
+}
+
+pub spec fn is_first_amended_fault(
+  script: Script,
+  kept: [Move],
+  number: Int,
+  fault: Fault,
+) -> Bool {
+  amended_fault(script, kept, number - 1) == fault and are_good_amended(script, kept, number - 1)
+}
+
+// The stow passes R2 and has the starting moments. The moves that aren't cancelled pass R3, and
+// each has the weight, source and target that playing them gives. Without a stow, nothing is known.
+pub spec fn Plan.is_playable(self) -> Bool {
+  opaque
+  stow = @stow else return true
+  is_good_stow(stow, stow.size)
+    and is_moment_of_stow(@start, stow)
+    and (every i in 0..@moves.size { @cancelled.has(i + 1) or @entry_at(i) is not none })
+    and are_good_moves(@script(), @moves.size)
+    and are_played(@script(), @moves, @box_names)
+}
+
+// Whether this is an earlier plan with moves added or cancelled, and nothing else changed.
+pub spec fn Plan.extends(self, earlier: Plan) -> Bool {
+  @limits == earlier.limits
+    and @gap == earlier.gap
+    and @start == earlier.start
+    and @stow == earlier.stow
+    and earlier.moves.is_prefix_of(@moves)
+    and earlier.box_names.is_prefix_of(@box_names)
+    and every number: Int {
+      if earlier.cancelled.has(number) { @cancelled.has(number) }
+    }
 }

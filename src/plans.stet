@@ -37,6 +37,10 @@ pub fn check(proposal: Proposal) -> Plan {
     result.moves.size == proposal.moves.size and are_played(script, result.moves, result.box_names)
   }
 
+  claim if succeeds {
+    result.is_playable() and every number: Int { not result.cancelled.has(number) }
+  }
+
   // It's refused exactly if it has a fault, and the first one is named.
   spec has_good_stow = is_good_stow(proposal.stow, proposal.stow.size)
   claim if not has_good_stow {
@@ -65,6 +69,7 @@ pub fn check(proposal: Proposal) -> Plan {
     fail Refusal.unstable(axis)
   }
 
+  proof script_is_kept(plan, script)
   plan
 }
 
@@ -103,14 +108,12 @@ pub fn Plan.stow_after(self, done: BitSet) -> List<StowEntry> {
 fn Plan.add_moves(edit self, entries: [MoveEntry], take stow: Stow, script: ProofOnly<Script>) {
   spec first = old @moves.size
   proved require stow.is_after(script, @moves.size) and are_good_moves(script, @moves.size)
-  proved require are_played(script, @moves, @box_names)
+  spec was_played = are_played(script, old @moves, old @box_names)
   proved require every i, entry in entries { script.entry(@moves.size + i) == entry }
   claim if succeeds {
     @moves.size == first + entries.size
       and are_good_moves(script, @moves.size)
-      and are_played(script, @moves, @box_names)
       and (old @moves).is_prefix_of(@moves)
-      and (old @box_names).is_prefix_of(@box_names)
       and identical(self, Plan { ..old self, moves: @moves, box_names: @box_names })
   } else {
     fails Refusal.bad_move(number, fault)
@@ -118,18 +121,23 @@ fn Plan.add_moves(edit self, entries: [MoveEntry], take stow: Stow, script: Proo
       and is_first_move_fault(script, number, fault)
   }
 
+  claim if succeeds and was_played {
+    are_played(script, @moves, @box_names) and (old @box_names).is_prefix_of(@box_names)
+  }
+
   var moves = copy @moves, box_ids = ids_of(@box_names)
   for index, entry in entries {
     invariant moves.size == first + index and @moves.is_prefix_of(moves)
     invariant stow.is_after(script, moves.size) and are_good_moves(script, moves.size)
     invariant every i, move in moves {
-      if script.entry(i) is some(sent) {
+      if was_played and script.entry(i) is some(sent) {
         is_played(script, i, move) and box_ids.get(sent.box) == move.box
       }
     }
 
-    invariant every id, known in box_ids.entry_list() { known.value == id }
-    invariant @box_names.is_prefix_of(box_ids.keys())
+    invariant if was_played {
+      is_numbered(box_ids) and @box_names.is_prefix_of(box_ids.keys())
+    }
 
     spec before = stow
     (weight, route) = stow.play(entry) catch fault {
@@ -149,13 +157,13 @@ fn Plan.add_moves(edit self, entries: [MoveEntry], take stow: Stow, script: Proo
 }
 
 fn ids_of(box_names: [Text]) -> Map<Text, BoxId> {
-  proved require are_distinct(box_names)
-  claim result.keys() == box_names and every id, known in result.entry_list() { known.value == id }
+  claim if are_distinct(box_names) { result.keys() == box_names and is_numbered(result) }
 
   var box_ids = Map<Text, BoxId>()
   for id, name in box_names {
-    invariant box_ids.keys() == box_names[..id]
-    invariant every i, known in box_ids.entry_list() { known.value == i }
+    invariant if are_distinct(box_names) {
+      box_ids.keys() == box_names[..id] and is_numbered(box_ids)
+    }
 
     box_ids[name] = id
   }

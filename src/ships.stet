@@ -34,6 +34,7 @@ pub spec fn is_untouched(progress: Progress) -> Bool {
 
 pub fn Ship.new(take plan: Plan) -> Ship {
   proved require stability.is_safe(plan.start, plan.limits, [])
+  proved require plan.is_playable() and every number: Int { not plan.cancelled.has(number) }
   claim is_sound(result)
   claim identical(result.plan.value, plan) and is_untouched(result.progress)
 
@@ -178,12 +179,24 @@ pub spec fn has_true_moments(ship: Ship) -> Bool {
   }
 }
 
+// Only the plan's moves are done or cancelled, and none is both.
+pub spec fn has_known_numbers(ship: Ship) -> Bool {
+  every number: Int {
+    (is_done, is_cancelled) = (ship.progress.done.has(number), ship.plan.cancelled.has(number))
+    if is_done or is_cancelled {
+      1 <= number <= ship.plan.moves.size and is_done != is_cancelled
+    }
+  }
+}
+
 pub spec fn is_sound(ship: Ship) -> Bool {
   stays_stable(ship)
     and has_true_moments(ship)
     and cranes_are_apart(ship)
     and ways_are_clear(ship)
     and is_in_order(ship.progress.active)
+    and has_known_numbers(ship)
+    and ship.plan.is_playable()
 }
 
 // ## Choosing
@@ -362,6 +375,17 @@ pub spec fn is_abort(before: Progress, after: Progress, index: Int) -> Bool {
     and identical(after, Progress { ..before, active: after.active })
 }
 
+// The plan has grown, or pending moves have been cancelled, and nothing else has changed (P8).
+pub spec fn is_amendment(before: Ship, after: Ship) -> Bool {
+  identical(after.progress, before.progress)
+    and after.plan.extends(before.plan.value)
+    and every number: Int {
+      if after.plan.cancelled.has(number) {
+        before.plan.cancelled.has(number) or is_pending(before, number)
+      }
+    }
+}
+
 // Makes a move active.
 pub fn Ship.dispatch(edit self, number: MoveNumber, crane: Name, ticket: Ticket) -> Job {
   require number <= @plan.moves.size
@@ -439,8 +463,27 @@ pub fn Ship.abort(edit self, index: Size) {
   }
 }
 
-// Cancels some pending moves, and adds new ones (R21).
-pub fn Ship.amend(edit self, amendment: Amendment) {
+// Returns the ship with some pending moves cancelled, and new ones added (R21).
+pub fn Ship.amended(self, amendment: Amendment) -> Ship {
+  // The refusals come in R21's order, and the last of them is for `Plan.amended` to give.
+  claim if @plan.stow is none {
+    fails Refusal.no_stow
+  } else if amendment.last != @plan.moves.size {
+    fails Refusal.wrong_last(told) and told == @plan.moves.size
+  } else if any number in amendment.cancel { not is_pending(self, number) } {
+    fails Refusal.not_pending(told)
+      and amendment.cancels(told)
+      and not is_pending(self, told)
+      and every number in amendment.cancel { number >= told or is_pending(self, number) }
+  } else if @plan.amended(amendment) fails fault {
+    fails told and told == fault
+  } else {
+    succeeds and identical(result.plan.value, @plan.amended(amendment))
+  }
+
+  claim if succeeds { identical(result.progress, @progress) }
+  claim if succeeds and is_sound(self) { is_amendment(self, result) and is_sound(result) }
+
   last = @plan.moves.size
   if @plan.stow is none { fail Refusal.no_stow }
   if amendment.last != last { fail Refusal.wrong_last(last) }
@@ -448,5 +491,10 @@ pub fn Ship.amend(edit self, amendment: Amendment) {
     if number > last or not @is_pending(number) { fail Refusal.not_pending(number) }
   }
 
-  @plan = Frozen.of(@plan.amended(amendment))
+  ship = Ship { plan: Frozen.of(@plan.amended(amendment)), progress: @progress }
+  proof {
+    if is_sound(self) { amendment_is_sound(self, ship) }
+  }
+
+  ship
 }

@@ -136,17 +136,21 @@ pub spec fn State.done_tickets_are_distinct(self) -> Bool {
 
 pub spec fn may_follow(before: State, after: State) -> Bool {
   opaque
-  plans_are_fixed(before, after)
+  plans_only_grow(before, after)
     and history_is_kept(before, after)
     and new_jobs_are_fresh(before, after)
     and new_rows_were_jobs(before, after)
 }
 
-// A plan never changes, and isn't dropped while it has an active move (R18).
-spec fn plans_are_fixed(before: State, after: State) -> Bool {
+// A plan changes only by an amendment, so a numbered move never does (R21). It isn't dropped while
+// it has an active move (R18).
+spec fn plans_only_grow(before: State, after: State) -> Bool {
   every name: Name {
     before.plans.row(name) is none
       or identical(after.plans.row(name), before.plans.row(name))
+      or (before.record(name) is some(was)
+        and after.record(name) is some(now)
+        and ships.is_amendment(was, now))
       or (after.plans.row(name) is none and before.jobs(name).is_empty())
   }
 }

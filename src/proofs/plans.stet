@@ -61,3 +61,20 @@ proof fn play_goes_on(
   require after.is_consistent() and after.follows(before, entry, move.weight, move.route)
   claim after.is_after(script, index + 1) and is_played(script, index, move)
 }
+
+// Each box's id is its position.
+spec fn is_numbered(box_ids: Map<Text, BoxId>) -> Bool {
+  every id, known in box_ids.entry_list() { known.value == id }
+}
+
+// A plan whose moves came from a script gives that script back.
+proof fn script_is_kept(plan: Plan, script: Script) {
+  require plan.stow == script.stow and plan.moves.size == script.moves.size
+  require are_good_moves(script, plan.moves.size) and are_played(script, plan.moves, plan.box_names)
+  require every i in 0..plan.moves.size { (script.entry(i) is none) == plan.cancelled.has(i + 1) }
+  claim plan.script() == script
+
+  prove every i in 0..plan.moves.size {
+    plan.cancelled.has(i + 1) or plan.entry_at(i) == script.entry(i)
+  }
+}

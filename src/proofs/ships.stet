@@ -27,3 +27,45 @@ proof fn one_more_done(plan: Plan, before: BitSet, after: BitSet, move: Int) {
     )
   }
 }
+
+proof fn amendment_is_sound(before: Ship, after: Ship) {
+  require is_sound(before) and is_amendment(before, after) and after.plan.is_playable()
+  claim is_sound(after)
+
+  prove under_way(after) == under_way(before)
+  prove every axis: Axis {
+    done_effect(after.plan.value, after.progress.done, axis)
+      == done_effect(before.plan.value, before.progress.done, axis)
+  } by {
+    new_moves_add_nothing(
+      before.plan.value,
+      after.plan.value,
+      axis,
+      i => before.progress.done.has(i + 1),
+      i => after.progress.done.has(i + 1),
+    )
+  }
+}
+
+// A total of effects stays the same when a plan grows, if none of the new moves counts.
+pub proof fn new_moves_add_nothing(
+  before: Plan,
+  after: Plan,
+  axis: Axis,
+  counted: fn(Int) -> Bool,
+  counts: fn(Int) -> Bool,
+) {
+  require before.moves.is_prefix_of(after.moves)
+  require every i in 0..after.moves.size { counts(i) == (i < before.moves.size and counted(i)) }
+  claim range_list(0, after.moves.size).sum(i => effect_if(counts(i), after, i, axis))
+    == range_list(0, before.moves.size).sum(i => effect_if(counted(i), before, i, axis))
+
+  sum_same(
+    range_list(0, before.moves.size),
+    i => effect_if(counts(i), after, i, axis),
+    i => effect_if(counted(i), before, i, axis),
+  )
+  prove range_list(before.moves.size, after.moves.size)
+      .sum(i => effect_if(counts(i), after, i, axis))
+    == 0
+}

@@ -172,6 +172,18 @@ pub proof fn abort_keeps_valid(before: State, after: State, name: Name, index: I
   }
 }
 
+pub proof fn amendment_keeps_valid(before: State, after: State, name: Name) {
+  require is_amendment(before, after, name)
+  claim if before.is_valid() { after.is_valid() and may_follow(before, after) }
+
+  if before.is_valid() and before.record(name) is some(was) and after.record(name) is some(now) {
+    prove before.is_valid_for(name)
+    stamps = range_list(0, now.plan.moves.size).map(i => Floor(before.stamps(name).get(i) else 0))
+    timeline.amendment_keeps_valid(was, now, before.stamps(name), stamps)
+    only_one_needs_proof(before, after, name, stamps)
+  }
+}
+
 pub proof fn drop_keeps_valid(before: State, after: State, name: Name) {
   require is_drop(before, after, name)
   claim if before.is_valid() { after.is_valid() and may_follow(before, after) }

@@ -120,6 +120,41 @@ proof fn dispatch_is_stable(
   if point.stamp > after.progress.latest_stamp { future_is_stable(point, after, stamps, axis) }
 }
 
+proof fn amendment_is_stable(
+  point: Point,
+  before: Ship,
+  after: Ship,
+  was: [Floor],
+  now: [Floor],
+  axis: Axis,
+) {
+  require is_stable_at(point, before, was, axis) and identical(after.progress, before.progress)
+  require after.plan.extends(before.plan.value) and was.size == before.plan.moves.size
+  require now.size == after.plan.moves.size
+    and every i, stamp in now { stamp == (was.get(i) else 0) }
+  claim is_stable_at(point, after, now, axis)
+
+  (earlier, plan) = (before.plan.value, after.plan.value)
+  ships.new_moves_add_nothing(
+    earlier,
+    plan,
+    axis,
+    i => is_done_by(point, was, i),
+    i => is_done_by(point, now, i),
+  )
+  prove moment_at(point, plan, now, axis) == moment_at(point, earlier, was, axis)
+  sum_same(
+    after.progress.active,
+    job => swing(job, point, plan, axis, :low),
+    job => swing(job, point, earlier, axis, :low),
+  )
+  sum_same(
+    after.progress.active,
+    job => swing(job, point, plan, axis, :high),
+    job => swing(job, point, earlier, axis, :high),
+  )
+}
+
 // ## From `history.replay` to a ship's history
 
 // Whether these entries have the done moves, in order.
@@ -283,5 +318,17 @@ pub proof fn abort_keeps_valid(before: Ship, after: Ship, stamps: [Floor], index
 
   prove every point: Point, axis: Axis { is_stable_at(point, after, stamps, axis) } by {
     ending_is_stable(point, before, stamps, after, stamps, index, axis)
+  }
+}
+
+// The new moves have no stamps.
+pub proof fn amendment_keeps_valid(before: Ship, after: Ship, was: [Floor], now: [Floor]) {
+  require is_valid(before, was) and ships.is_sound(after) and ships.is_amendment(before, after)
+  require now.size == after.plan.moves.size
+    and every i, stamp in now { stamp == (was.get(i) else 0) }
+  claim was.size <= now.size and is_valid(after, now)
+
+  prove every point: Point, axis: Axis { is_stable_at(point, after, now, axis) } by {
+    amendment_is_stable(point, before, after, was, now, axis)
   }
 }
