@@ -10,6 +10,7 @@ import ./refusal { Refusal }
 import ./ships { Job, Progress, Ship }
 import ./timeline
 import ./values { Floor, Name, Stamp, Ticket }
+import ./work
 
 // A change writes the whole of each row that it touches. So a ship's plan, which is large and
 // seldom changes, is in a different table from its progress.

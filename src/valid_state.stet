@@ -81,6 +81,17 @@ pub spec fn State.is_valid_for(self, name: Name) -> Bool {
     }
 }
 
+// **P9.** However a ship was amended, no crane holds a move whose box is absent or buried, or whose
+// target is filled or has nothing under it.
+pub proof fn jobs_are_possible(state: State, name: Name, ship: Ship) {
+  require state.is_valid() and state.record(name) is some(held) and identical(held, ship)
+  require ship.plan.stow is not none
+  claim every job in ship.progress.active { work.is_possible(ship, ship.move(job.move)) } by {
+    boxes_are_known(state, name)
+    work.unblocked_is_possible(ship, job.move)
+  }
+}
+
 // ## Cranes and tickets
 
 pub spec fn State.jobs(self, name: Name) -> [Job] {

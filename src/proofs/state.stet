@@ -5,6 +5,14 @@ pub proof fn valid_for(state: State, name: Name) {
   claim if state.is_valid() { state.is_valid_for(name) }
 }
 
+pub proof fn boxes_are_known(state: State, name: Name) {
+  claim if state.is_valid() and state.record(name) is some(ship) and ship.plan.stow is not none {
+    work.is_known(ship)
+  }
+
+  valid_for(state, name)
+}
+
 proof fn keys_give_confirmations(
   state: State,
   name: Name,
