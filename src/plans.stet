@@ -86,24 +86,6 @@ pub fn Plan.entry_of(self, move: Move) -> MoveEntry {
   MoveEntry { box: @box_names[move.box], action }
 }
 
-// Returns the boxes that are aboard once these moves are done, by bay, then row, then tier (R20).
-// A box's moves are done in the order of their numbers, so the order of the history doesn't matter.
-pub fn Plan.stow_after(self, done: BitSet) -> List<StowEntry> {
-  var aboard = Map.of(@starting_stow(), entry => (entry.box, entry))
-  for index, move in @moves {
-    if not done.has(index + 1) { continue }
-
-    box: Name = @box_names[move.box]
-    if move.target() is some(slot) {
-      aboard[box] = StowEntry { box, weight: move.weight, slot }
-    } else {
-      aboard.swap_remove(box)
-    }
-  }
-
-  aboard.values().sorted_by(entry => (entry.slot.stack.bay, entry.slot.stack.row, entry.slot.tier))
-}
-
 // Plays some entries on the stow that the plan's moves leave, and adds them to those moves.
 fn Plan.add_moves(edit self, entries: [MoveEntry], take stow: Stow, script: ProofOnly<Script>) {
   spec first = old @moves.size

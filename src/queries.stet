@@ -3,10 +3,12 @@ import ./history { Entry }
 import ./protocol { Query }
 import ./refusal { Refusal }
 import ./replies
+import ./showing
 import ./stability { Axis }
-import ./state { State }
+import ./state as stored { State }
 import ./timeline
 import ./values { Count, Name, Position }
+import ./work
 
 // Returns the reply.
 pub fn run(state: State, query: Query) -> Text {
@@ -33,8 +35,17 @@ pub fn run(state: State, query: Query) -> Text {
 }
 
 fn show(state: State, name: Name) -> Text {
+  // The claims of `showing` hold for the ship that it reports.
+  claim if succeeds and state.is_valid() {
+    state.record(name) is some(ship)
+      and work.is_known(ship)
+      and result
+        == replies.shown(ship.plan.moves.size, showing.current_stow(ship), showing.open_moves(ship))
+  }
+
   ship = state.ship(name)
-  replies.shown(ship.plan.moves.size, ship.plan.stow_after(ship.progress.done), ship.open_moves())
+  proof stored.boxes_are_known(state, name)
+  replies.shown(ship.plan.moves.size, showing.current_stow(ship), showing.open_moves(ship))
 }
 
 fn read_history(state: State, name: Name, first: Position, count: Count) -> Text {

@@ -2,7 +2,8 @@
 import ./history { Entry }
 import ./moves { MoveNumber }
 import ./plans { Plan, StowEntry }
-import ./ships { Job, Obstacle, OpenMove, Ship }
+import ./ships { Job, Obstacle, Ship }
+import ./showing { OpenMove }
 import ./stability { Moments }
 import ./values { Slot }
 

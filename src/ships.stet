@@ -3,7 +3,7 @@ part proofs/ships
 
 import bitset { BitSet }
 import ./moves { Bays, Footprint, Move, MoveNumber }
-import ./plans { Amendment, MoveEntry, Plan }
+import ./plans { Amendment, Plan }
 import ./refusal { Refusal }
 import ./stability { Axis, Moments, Transfer }
 import ./values { Floor, Name, Stamp, Ticket }
@@ -272,11 +272,11 @@ pub fn Ship.first_candidate(self, range: Bays) -> MoveNumber? {
   none
 }
 
-fn Ship.is_open(self, number: MoveNumber) -> Bool {
+pub fn Ship.is_open(self, number: MoveNumber) -> Bool {
   not @progress.done.has(number) and not @plan.cancelled.has(number)
 }
 
-fn Ship.is_pending(self, number: MoveNumber) -> Bool {
+pub fn Ship.is_pending(self, number: MoveNumber) -> Bool {
   @is_open(number) and @progress.active.all(job => job.move != number)
 }
 
@@ -323,21 +323,6 @@ pub fn Ship.status(self) -> Status {
   if not @progress.active.is_empty() { return :working }
   if @first_candidate(moves.whole_ship) is none { return :complete }
   if @choose(moves.whole_ship) is none { :stuck } else { :ready }
-}
-
-// A move that's active or pending.
-pub data OpenMove { number: MoveNumber, is_active: Bool, entry: MoveEntry }
-
-// Returns them by rising number (R20).
-pub fn Ship.open_moves(self) -> List<OpenMove> {
-  var open = List<OpenMove>()
-  for index, move in @plan.moves {
-    number = index + 1
-    if not @is_open(number) { continue }
-    open.push(OpenMove { number, is_active: not @is_pending(number), entry: @plan.entry_of(move) })
-  }
-
-  open
 }
 
 // ## Changes

@@ -1,4 +1,5 @@
 import ./protocol
+import ./showing
 
 // The first example of SPEC.md, with these moves active.
 fn example(active: [MoveNumber]) -> Ship {
@@ -35,6 +36,6 @@ test "a cancelled move is never chosen, blocks nothing and isn't counted" {
   expect ship.obstacle(2) is none
   expect ship.first_candidate(Bays { low: 4, high: 4 }) is none
   expect ship.pending_count() == 2
-  expect ship.open_moves().map(open => open.number) == [2, 4]
+  expect showing.open_moves(ship).map(open => open.number) == [2, 4]
   expect with_cancelled([1, 2, 3, 4]).status() == :complete
 }

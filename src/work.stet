@@ -2,7 +2,7 @@
 part proofs/work
 
 import ./moves { Move }
-import ./plans { Script, Stowed }
+import ./plans { Script, StowEntry, Stowed }
 import ./ships { Ship }
 import ./values { Slot }
 
@@ -47,4 +47,33 @@ pub spec fn was_done_in_order(ship: Ship) -> Bool {
 // What the claims about a ship's boxes depend on. It's true of every stored ship that has a stow.
 pub spec fn is_known(ship: Ship) -> Bool {
   ship.plan.stow is not none and ships.is_sound(ship) and was_done_in_order(ship)
+}
+
+// ## What SHOW reports
+
+// Whether this list has just the boxes that are aboard now, each with its weight and slot.
+pub spec fn is_current_stow(ship: Ship, stow: [StowEntry]) -> Bool {
+  (every entry in stow {
+    find_box(ship, entry.box) == Stowed { weight: entry.weight, slot: entry.slot }
+  })
+    and every box: Text {
+      if find_box(ship, box) is not none {
+        any entry in stow { entry.box == box }
+      }
+    }
+}
+
+// A stow, with just the active and pending moves.
+pub spec fn open_script(ship: Ship, stow: [StowEntry]) -> Script {
+  Script {
+    stow,
+    moves: range_list(0, ship.plan.moves.size)
+      .map(i => if ships.is_open(ship, i + 1) { ship.plan.entry_at(i) } else { none }),
+  }
+}
+
+// Played in order on this stow, the open moves pass R3, and keep their weights, sources and
+// targets.
+pub spec fn can_finish_from(ship: Ship, stow: [StowEntry]) -> Bool {
+  plans.are_good_amended(open_script(ship, stow), ship.plan.moves, ship.plan.moves.size)
 }

@@ -246,7 +246,131 @@ proof fn good_move_has_room(script: Script, index: Int, move: Move) {
   claim if move.target()?.below() is some(below) { plans.is_filled(script, index, below) }
 }
 
+// ## Playing what's left
+
+// Whether a script has the moves that are left, on the stow that the done ones give.
+spec fn Split.has_rest(self, rest: Script) -> Bool {
+  (every i: Int {
+    rest.entry(i) == if @is_left(i) { @whole.entry(i) } else { none }
+  })
+    and every box: Text {
+      plans.find_box(rest, 0, box) == plans.find_box(@done, @moves.size, box)
+    }
+}
+
+// A box stays where it is until its last done move has been passed.
+proof fn early_box_waits(split: Split, rest: Script, count: Int, box: Text) {
+  require split.is_valid() and split.has_rest(rest) and count >= 0
+  claim every early in count..split.moves.size {
+    if moves_box(split.done, early, box) {
+      plans.find_box(rest, count, box) == plans.find_box(split.done, split.moves.size, box)
+    }
+  } by {
+    done_move_is_as_planned(split, early, box)
+    box_stays(rest, 0, count, box)
+  }
+}
+
+// From then on, it's where the plan has it.
+proof fn box_catches_up(split: Split, rest: Script, count: Int, box: Text) {
+  require split.is_valid() and split.has_rest(rest) and 0 <= count <= split.moves.size
+  require every i in count..split.moves.size { not moves_box(split.done, i, box) }
+  decreases count
+  claim plans.find_box(rest, count, box) == plans.find_box(split.whole, count, box)
+
+  box_stays(split.done, count, split.moves.size, box)
+  if count > 0 and moves_box(split.done, count - 1, box) {
+    done_move_is_as_planned(split, count - 1, box)
+    box_stays(rest, 0, count, box)
+  } else if count > 0 {
+    box_catches_up(split, rest, count - 1, box)
+  }
+}
+
+proof fn rest_looks_as_planned(split: Split, rest: Script, index: Int, box: Text) {
+  require split.is_valid() and split.has_rest(rest) and split.is_left(index)
+  claim look_alike(
+    plans.find_box(rest, index, box),
+    plans.find_box(split.whole, index, box),
+    split.moves[index],
+  )
+
+  if any i in index..split.moves.size { moves_box(split.done, i, box) } {
+    early_box_waits(split, rest, index, box)
+    early_box_looks_alike(split, index, box)
+  } else {
+    box_catches_up(split, rest, index, box)
+  }
+}
+
+// A move depends only on its own box and its own stacks.
+proof fn move_plays_alike(a: Script, b: Script, index: Int, entry: plans.MoveEntry, move: Move) {
+  require a.entry(index) == entry and b.entry(index) == entry
+  require plans.move_fault(b, index) is none and plans.is_played(b, index, move)
+  require plans.find_box(a, index, entry.box) == plans.find_box(b, index, entry.box)
+  require every slot: Slot {
+    if moves.touches(move, slot.stack) {
+      plans.is_filled(a, index, slot) == plans.is_filled(b, index, slot)
+    }
+  }
+
+  claim plans.move_fault(a, index) is none and plans.is_played(a, index, move)
+}
+
+proof fn left_move_is_good(split: Split, rest: Script, index: Int) {
+  require split.is_valid() and split.has_rest(rest)
+  claim plans.amended_fault(rest, split.moves, index) is none
+
+  if rest.entry(index) is some(entry) {
+    move = split.moves[index]
+    prove every box: Text {
+      look_alike(plans.find_box(rest, index, box), plans.find_box(split.whole, index, box), move)
+    } by {
+      rest_looks_as_planned(split, rest, index, box)
+    }
+
+    stacks_agree(rest, index, split.whole, index, move)
+    own_box_is_not_early(split, index, entry.box)
+    box_catches_up(split, rest, index, entry.box)
+    move_plays_alike(rest, split.whole, index, entry, move)
+  }
+}
+
 // ## What the other modules use
+
+pub proof fn rest_is_playable(ship: Ship, stow: [StowEntry]) {
+  require is_known(ship) and is_current_stow(ship, stow)
+  claim can_finish_from(ship, stow)
+
+  (split, rest) = (split_of(ship), open_script(ship, stow))
+  split_is_valid(ship)
+  prove split.has_rest(rest)
+  prove every i in 0..split.moves.size { plans.amended_fault(rest, split.moves, i) is none } by {
+    left_move_is_good(split, rest, i)
+  }
+}
+
+// Among the done moves alone, each still takes its box from its source to its target.
+pub proof fn box_follows_done_move(ship: Ship, index: Int) {
+  require is_known(ship) and 0 <= index < ship.plan.moves.size
+
+  spec script = done_script(ship)
+  spec move = ship.plan.moves[index]
+  claim (script.entry(index) is not none) == ship.progress.done.has(index + 1)
+  claim if script.entry(index) is some(entry) {
+    ship.plan.box_names.get(move.box) == entry.box
+      and plans.find_box(script, index, entry.box)
+        == move.source().map(slot => Stowed { weight: move.weight, slot })
+      and plans.find_box(script, index + 1, entry.box)
+        == move.target().map(slot => Stowed { weight: move.weight, slot })
+  }
+
+  split_is_valid(ship)
+  if script.entry(index) is some(entry) {
+    done_move_is_as_planned(split_of(ship), index, entry.box)
+    box_follows_move(split_of(ship), index, entry.box)
+  }
+}
 
 pub proof fn unblocked_is_possible(ship: Ship, number: Int) {
   require is_known(ship) and ships.is_open(ship, number) and not ships.is_blocked(ship, number)
