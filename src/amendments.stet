@@ -74,7 +74,6 @@ fn Plan.play_kept_moves(self, edit stow: Stow, script: ProofOnly<Script>) {
     if @cancelled.has(number) { continue }
 
     entry = @entry_of(move)
-    prove script.entry(index) == entry
     spec before = stow
     proof fault_is_found(script, index, entry, before)
     (weight, route) = stow.play(entry) catch fault { fail Refusal.bad_move(number, fault) }

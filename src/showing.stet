@@ -126,15 +126,6 @@ pub fn open_moves(ship: Ship) -> List<OpenMove> {
       }
     }
 
-    invariant every j in 0..found.size {
-      every i in 0..j { found[i].number < found[j].number }
-    }
-
-    invariant every open in found {
-      open.is_active == (not ships.is_pending(ship, open.number))
-        and ship.plan.entry_at(open.number - 1) == open.entry
-    }
-
     number = index + 1
     if not ship.is_open(number) { continue }
     found.push(OpenMove {

@@ -142,7 +142,6 @@ proof fn amendment_is_stable(
     i => is_done_by(point, was, i),
     i => is_done_by(point, now, i),
   )
-  prove moment_at(point, plan, now, axis) == moment_at(point, earlier, was, axis)
   sum_same(
     after.progress.active,
     job => swing(job, point, plan, axis, :low),

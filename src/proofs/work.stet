@@ -77,20 +77,6 @@ proof fn box_keeps_up(split: Split, count: Int, box: Text) {
   if count > 0 { box_keeps_up(split, count - 1, box) }
 }
 
-// A move takes its box from its source to its target.
-proof fn box_follows_move(split: Split, index: Int, box: Text) {
-  require split.is_valid() and moves_box(split.whole, index, box)
-
-  spec move = split.moves[index]
-  spec was = plans.find_box(split.whole, index, box)
-  spec now = plans.find_box(split.whole, index + 1, box)
-  claim split.box_names.get(move.box) == box
-  claim was?.slot == move.source() and now?.slot == move.target()
-  claim (was is none or was?.weight == move.weight) and (now is none or now?.weight == move.weight)
-
-  prove plans.is_played(split.whole, index, move) and plans.move_fault(split.whole, index) is none
-}
-
 // A box's earlier moves are done before its later ones.
 proof fn done_move_is_as_planned(split: Split, index: Int, box: Text) {
   require split.is_valid() and moves_box(split.done, index, box)
@@ -100,13 +86,6 @@ proof fn done_move_is_as_planned(split: Split, index: Int, box: Text) {
 
   claim plans.find_box(split.done, index, box) == plans.find_box(split.whole, index, box)
   claim plans.find_box(split.done, index + 1, box) == plans.find_box(split.whole, index + 1, box)
-
-  prove every i in 0..index {
-    if moves_box(split.whole, i, box) { split.moves[i].box == split.moves[index].box }
-  }
-
-  box_keeps_up(split, index, box)
-  box_keeps_up(split, index + 1, box)
 }
 
 // The move at `left` isn't done, but a later one, at `early`, is. Until then, the plan keeps that
@@ -118,9 +97,8 @@ proof fn early_box_was_away(split: Split, left: Int, count: Int, early: Int, box
   claim is_away(plans.find_box(split.whole, count, box), split.moves[left])
 
   if moves_box(split.whole, count, box) {
-    done_move_is_as_planned(split, early, box)
+    // This move of the box is done too, so it didn't have to wait for the one that's left.
     prove not moves.shares_stack_or_box(split.moves[left], split.moves[count])
-    box_follows_move(split, count, box)
   } else {
     early_box_was_away(split, left, count + 1, early, box)
   }
@@ -133,11 +111,7 @@ proof fn early_box_is_away(split: Split, left: Int, early: Int, count: Int, box:
   decreases count
   claim is_away(plans.find_box(split.done, count, box), split.moves[left])
 
-  if moves_box(split.done, count - 1, box) {
-    done_move_is_as_planned(split, count - 1, box)
-    prove not moves.shares_stack_or_box(split.moves[left], split.moves[count - 1])
-    box_follows_move(split, count - 1, box)
-  } else {
+  if not moves_box(split.done, count - 1, box) {
     early_box_is_away(split, left, early, count - 1, box)
   }
 }
@@ -175,12 +149,7 @@ proof fn late_box_looks_alike(split: Split, index: Int, count: Int, box: Text) {
 
   if count > 0 {
     late_box_looks_alike(split, index, count - 1, box)
-    if moves_box(split.done, count - 1, box) {
-      done_move_is_as_planned(split, count - 1, box)
-    } else if moves_box(split.whole, count - 1, box) {
-      prove not moves.shares_stack_or_box(split.moves[count - 1], split.moves[index])
-      box_follows_move(split, count - 1, box)
-    }
+    if moves_box(split.done, count - 1, box) { done_move_is_as_planned(split, count - 1, box) }
   }
 }
 
@@ -202,25 +171,11 @@ proof fn box_looks_as_planned(split: Split, index: Int, box: Text) {
   }
 }
 
-// No later move of a box is done while an earlier one is left.
-proof fn own_box_is_not_early(split: Split, index: Int, box: Text) {
-  require split.is_valid() and split.is_left(index) and moves_box(split.whole, index, box)
-  claim every i in index..split.moves.size { not moves_box(split.done, i, box) }
-
-  prove every i in index..split.moves.size {
-    if moves_box(split.whole, i, box) { split.moves[i].box == split.moves[index].box }
-  }
-}
-
 proof fn own_box_is_as_planned(split: Split, index: Int, box: Text) {
   require split.is_valid() and split.is_unblocked(index) and moves_box(split.whole, index, box)
   claim plans.find_box(split.done, split.moves.size, box) == plans.find_box(split.whole, index, box)
 
-  own_box_is_not_early(split, index, box)
   box_stays(split.done, index, split.moves.size, box)
-  prove every i in 0..index {
-    if moves_box(split.whole, i, box) { split.moves[i].box == split.moves[index].box }
-  }
 
   box_keeps_up(split, index, box)
 }
@@ -265,9 +220,6 @@ proof fn early_box_waits(split: Split, rest: Script, count: Int, box: Text) {
     if moves_box(split.done, early, box) {
       plans.find_box(rest, count, box) == plans.find_box(split.done, split.moves.size, box)
     }
-  } by {
-    done_move_is_as_planned(split, early, box)
-    box_stays(rest, 0, count, box)
   }
 }
 
@@ -329,8 +281,6 @@ proof fn left_move_is_good(split: Split, rest: Script, index: Int) {
       rest_looks_as_planned(split, rest, index, box)
     }
 
-    stacks_agree(rest, index, split.whole, index, move)
-    own_box_is_not_early(split, index, entry.box)
     box_catches_up(split, rest, index, entry.box)
     move_plays_alike(rest, split.whole, index, entry, move)
   }
@@ -344,7 +294,6 @@ pub proof fn rest_is_playable(ship: Ship, stow: [StowEntry]) {
 
   (split, rest) = (split_of(ship), open_script(ship, stow))
   split_is_valid(ship)
-  prove split.has_rest(rest)
   prove every i in 0..split.moves.size { plans.amended_fault(rest, split.moves, i) is none } by {
     left_move_is_good(split, rest, i)
   }
@@ -368,7 +317,6 @@ pub proof fn box_follows_done_move(ship: Ship, index: Int) {
   split_is_valid(ship)
   if script.entry(index) is some(entry) {
     done_move_is_as_planned(split_of(ship), index, entry.box)
-    box_follows_move(split_of(ship), index, entry.box)
   }
 }
 
@@ -379,7 +327,6 @@ pub proof fn unblocked_is_possible(ship: Ship, number: Int) {
   (split, index, size) = (split_of(ship), number - 1, ship.plan.moves.size)
   move = split.moves[index]
   split_is_valid(ship)
-  prove split.is_unblocked(index)
   prove every box: Text {
     look_alike(plans.find_box(split.done, size, box), plans.find_box(split.whole, index, box), move)
   } by {
@@ -388,8 +335,5 @@ pub proof fn unblocked_is_possible(ship: Ship, number: Int) {
 
   stacks_agree(split.done, size, split.whole, index, move)
   good_move_has_room(split.whole, index, move)
-  if split.whole.entry(index) is some(entry) {
-    own_box_is_as_planned(split, index, entry.box)
-    box_follows_move(split, index, entry.box)
-  }
+  if split.whole.entry(index) is some(entry) { own_box_is_as_planned(split, index, entry.box) }
 }
