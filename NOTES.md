@@ -24,7 +24,8 @@ None.
 - A CR before the LF counts toward a line's 2,097,152 bytes.
 - A client may pause for any length of time, in sending or in reading. While its unread replies fill
   the connection, the server reads no more of its requests, so a client that sends megabytes of them
-  has to read as it goes.
+  has to read as it goes. But while memory is short, a client that stops reading a large reply, such
+  as a large ship's SHOW, is cut off after 2 seconds.
 - An AMEND that adds no moves leaves `last` as it was. So if it's resent it gets `ERR NOT_PENDING`,
   and another planner's AMEND gets no `ERR CONFLICT` because of it.
 - SHOW's reply may be 2 MB long, and its stow may have 50,000 boxes, which is more than PLAN takes.

@@ -2,8 +2,8 @@
 
 A planner uploads a ship's stow and its container moves, and quay cranes ask for work. The server
 holds each move back until the boxes in its way are clear, the cranes have room, and the ship stays
-stable however the moves under way finish. SPEC.md has the protocol, and NOTES.md has what it left
-open.
+stable however the moves under way finish. The planner can see a working ship with SHOW, and cancel
+or add moves with AMEND. SPEC.md has the protocol, and NOTES.md has what it left open.
 
 ## Running it
 
@@ -22,10 +22,14 @@ That prints:
     MOVE 1 1 A 20 0:1:1 quay 0
     OK 1 0 0 0 0
 
+It opens the data of a release from before SHOW and AMEND, whose ships get `ERR NO_STOW` from those
+two. That release won't start on the data once this one has planned a ship, so take a copy first if
+you may need to go back.
+
 ## What's proved
-The spec's four promises:
-- **Blockers (P1).** `moves.first_blocker` gives the least earlier move that isn't done and shares a
-  stack or the box, and gives none exactly when there isn't one.
+The spec's promises:
+- **Blockers (P1).** `moves.first_blocker` gives the least earlier move that isn't done or cancelled
+  and shares a stack or the box, and gives none exactly when there isn't one.
 - **Safety (P2).** `stability.unstable_axis` allows some moves exactly when every choice of not
   begun, lifted or set down leaves all three moments within limits. Otherwise it names the first
   axis that fails.
@@ -33,36 +37,48 @@ The spec's four promises:
   blocked, is near no active move and is safe, and gives none exactly when there isn't one.
 - **History (P4).** `history.replay` gives exactly the confirmations that it was given, by stamp and
   then move number, each with the starting moments plus the changes so far.
+- **Amending (P8).** An accepted AMEND changes one ship's plan, and no active move, ticket, history
+  or moments. That a refused one changes nothing rests on the store, as for any refusal.
+- **Real boxes (P9).** On a ship whose stow was kept, however it was amended, each active move's box
+  is at its source with nothing on it, and its target is empty with something under it.
+- **Showing (P10).** SHOW's stow has just the boxes that are aboard, by bay, row and tier, and has
+  the ship's current moments. Its moves are just the active and pending ones, by rising number and
+  each with its state. Played on that stow, they pass R3 and keep their weights, sources and targets.
 
 Of the stored data, for a new server and after every change that the program can make, including any
 command that's added later (valid_state.stet and timeline.stet):
 - **Stability.** A ship's moments are its starting moments with the done moves applied, and no way
   of finishing its active moves takes them past a limit.
-- **Room to work.** No two active moves on a ship are closer than the gap, and none is done already
-  or has an unfinished blocker. They're kept by rising move number.
+- **Room to work.** No two active moves on a ship are closer than the gap, and none is done or
+  cancelled, or has an unfinished blocker. They're kept by rising move number.
+- **Plans.** If a ship's stow was kept, it passes R2, and the moves that aren't cancelled pass R3.
 - **Cranes and tickets.** No crane holds two moves, no move is held twice, and no two moves have the
   same ticket. Each dispatch has a ticket that was never issued before, and its floor is the ship's
   greatest stamp. Tickets start at 1. There are at most 32 ships.
 - **The history** has one row for each done move and no others, and puts every move after its
   blockers. Only an active move gets a row, with its own ticket and a stamp past its floor.
-- **Nothing is rewritten.** A plan and a row of the history stay as they are until their ship is
-  dropped, and a ship with an active move isn't dropped.
+- **Nothing is rewritten.** A numbered move and a row of the history stay as they are until their
+  ship is dropped, and a ship with an active move isn't dropped. A plan changes only by gaining
+  moves or having pending ones cancelled, and a cancelled move stays cancelled.
 
 Of each request, once it's parsed (commands.stet and queries.stet):
 - **PLAN** is accepted exactly if its name is free, there's room, and it passes R2 to R4. Otherwise
-  those checks name its first fault. The saved plan has the stow's moments (R1), and each move has
-  the box, weight, source and target that playing the list gives.
+  those checks name its first fault. The saved plan has the stow and its moments (R1), and each
+  move has the box, weight, source and target that playing the list gives.
 - **NEXT** gives a free crane the move that P3 chooses, unless the tickets have run out. If there's
   none, it changes nothing, and names the candidate, reason and other move or axis of R10, or is
   idle. A crane that holds a move gets that one again, or is refused as busy.
 - **DONE** finishes the move that has its ticket exactly if the stamp is past the floor, and
   **ABORT** gives that move back. Neither touches another move or ship. Repeats and refusals are as
   R13, R15 and R16 say. DONE reports the moments that the ship then has.
+- **AMEND** is accepted exactly if R21 allows it, and otherwise gets R21's first refusal. It cancels
+  just the moves that it lists, and adds the ones that it sent, numbered from `last` + 1.
 - **DROP** removes all of one ship, exactly if it has no active move.
 - **TRACE** works out the done moves in order, each with the right moments. Every entry is within
   limits, however late its confirmation arrived, and the last has the ship's current moments.
 - **STATUS** works out the state that R17 gives.
-- NEXT, DROP, TRACE and STATUS are refused with `ERR NO_SHIP` if their ship isn't held.
+- **SHOW** is refused with `ERR NO_STOW` exactly if its ship is held and has no stow.
+- NEXT, AMEND, DROP, TRACE, STATUS and SHOW are refused with `ERR NO_SHIP` if their ship isn't held.
 
 ### Where the proofs stop
 - They begin after parsing and after a request is passed to its command, and end before the text of
@@ -71,8 +87,7 @@ Of each request, once it's parsed (commands.stet and queries.stet):
   time, that a refused one is discarded, and that what was saved is what's read back. Nothing checks
   at startup that the data in DATA is valid.
 - They're about calls that return, so they don't rule out a panic.
-- They show that R6's blockers are respected. That this keeps boxes out of each other's way is only
-  tested.
+- For a ship with no stow, they show that R6's blockers are respected, but not P9.
 
 ## What's checked at run time
 The store also refuses a change that would give one crane or one ticket to active moves on two
@@ -80,27 +95,36 @@ ships, put a ticket in the history twice, turn the ticket counter back, or leave
 
 ## What's only tested
 Everything else: framing, parsing, the text of replies, DONE's `position` and `later`, STATUS's
-counts, TRACE's choice of a page, slow clients, and saving and reloading.
+counts, AMEND's count of pending moves, TRACE's choice of a page, slow clients, and saving and
+reloading.
 - **Parsing:** src/protocol.tests tries every field at both ends of its range and past them, and
   each byte in every name.
 - **P5:** src/traffic.tests compares random traffic with a plain model of the spec, both with small
   numbers and all over the ship with numbers up to their limits. It also plays each history with
-  real boxes, none of which may be buried or floating.
+  real boxes, none of which may be buried or floating, and sends what SHOW gives to the model as a
+  new plan.
 - **P6 and P7:** src/main.tests runs the whole server under races, crashes, power failures and a bad
   disk. It also compares it with the model across restarts, with four requests at a time, and with
   pauses of up to a month. test/run.stet takes the built server through the largest ship, with 50
-  cranes and a kill, and checks every entry of its history.
+  cranes and a kill, and checks every entry of its history. It also sends the largest AMEND and SHOW.
+- **Old data:** src/main.tests starts the server on test/before_amend/, which the last release
+  without SHOW and AMEND wrote.
 
 ## How it's built
 - **talk.stet** handles a connection. It makes each command one change to the store, and replies
   once that's on disk. **protocol.stet** parses a line, and **replies.stet** and **refusal.stet**
   write the answer.
 - **commands.stet** and **queries.stet** carry out the requests, on the tables in **state.stet**.
-- **plans.stet**, **moves.stet**, **stability.stet**, **ships.stet** and **history.stet** have the
-  rules, as functions on plain values.
-- **valid_state.stet**, **changes.stet**, **timeline.stet** and **plan_rules.stet** have the terms
-  that the claims use, and src/proofs/ has the lemmas. None of that runs.
+- **plans.stet**, **amendments.stet**, **moves.stet**, **stability.stet**, **ships.stet**,
+  **history.stet** and **showing.stet** have the rules, as functions on plain values.
+- **valid_state.stet**, **changes.stet**, **timeline.stet**, **work.stet** and **plan_rules.stet**
+  have the terms that the claims use, and src/proofs/ has the lemmas. None of that runs.
 
-On a four-core machine, the largest PLAN took 35 ms, a NEXT on that ship under 1 ms, a TRACE of its
-full history 4 ms, and its DROP about 100 ms. With 32 such ships, nearly all complete, the server
-used 160 MB and restarted in about a second.
+On a four-core machine, the largest PLAN took 20 ms, the largest AMEND 27 ms and its SHOW 12 ms. A
+NEXT or a DONE on that ship took about 0.1 ms, a TRACE of its full history 4 ms, and its DROP about
+100 ms. With 32 such ships the server used 180 MB and restarted in about a second. They fit in a
+memory limit of 256 MB, but not in 192.
+
+The stow and the cancelled moves are saved with the plan, so NEXT and DONE don't write them. Each
+AMEND writes the whole plan again, which for the largest ship takes nearly 4 MB of disk until the
+store compacts its log, about a minute after a burst of them.
