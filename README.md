@@ -43,7 +43,8 @@ The spec's promises:
   is at its source with nothing on it, and its target is empty with something under it.
 - **Showing (P10).** SHOW's stow has just the boxes that are aboard, by bay, row and tier, and has
   the ship's current moments. Its moves are just the active and pending ones, by rising number and
-  each with its state. Played on that stow, they pass R3 and keep their weights, sources and targets.
+  each with its state. Played on that stow, they pass R3 and keep their weights, sources and
+  targets.
 
 Of the stored data, for a new server and after every change that the program can make, including any
 command that's added later (valid_state.stet and timeline.stet):
@@ -101,8 +102,8 @@ reloading.
   each byte in every name.
 - **P5:** src/traffic.tests compares random traffic with a plain model of the spec, both with small
   numbers and all over the ship with numbers up to their limits. It also plays each history with
-  real boxes, none of which may be buried or floating, and sends what SHOW gives to the model as a
-  new plan.
+  real boxes, none of which may be buried or floating, and sends what SHOW gives to the model
+  as a new plan.
 - **P6 and P7:** src/main.tests runs the whole server under races, crashes, power failures and a bad
   disk. It also compares it with the model across restarts, with four requests at a time, and with
   pauses of up to a month. test/run.stet takes the built server through the largest ship, with 50
