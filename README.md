@@ -107,7 +107,8 @@ reloading.
 - **P6 and P7:** src/main.tests runs the whole server under races, crashes, power failures and a bad
   disk. It also compares it with the model across restarts, with four requests at a time, and with
   pauses of up to a month. test/run.stet takes the built server through the largest ship, with 50
-  cranes and a kill, and checks every entry of its history. It also sends the largest AMEND and SHOW.
+  cranes and a kill, and checks every entry of its history. It also sends the largest AMEND and
+  SHOW.
 - **Old data:** src/main.tests starts the server on test/before_amend/, which the last release
   without SHOW and AMEND wrote.
 
