@@ -1,7 +1,12 @@
 # Notes
 
 ## Open questions
-None.
+- Should LIMITS take values that the ship already breaks? Its ticket lets any value go up or down
+  while cranes work, and names no refusal for that. But rules 2 and 3 below must always hold, so
+  LIMITS gives `ERR NEAR move other` if two active moves are closer than the new gap, and
+  `ERR UNSTABLE axis` if the ship is outside the new limits or its active moves could take it there
+  (R23). The old values then stay in force, and NEXT goes on dispatching by them. To take such
+  values, those two rules would have to be loosened.
 
 ## Rules that must always hold
 1. No crane is sent for a box, or to a slot, while an earlier move in its way is active or
@@ -19,6 +24,8 @@ None.
 10. SHOW tells the truth: its stow has the moments that STATUS gives, and its moves, played in order
     on that stow, pass R3.
 11. A numbered move never changes, and a cancelled one is never dispatched.
+12. NEXT and STATUS go by the ship's latest accepted limits and gap, also after a restart.
+13. LIMITS alters no move, ticket, history entry or moment, and no other ship.
 
 ## Other rules
 - A CR before the LF counts toward a line's 2,097,152 bytes.
