@@ -6,8 +6,9 @@ import ./protocol { Command }
 import ./refusal { Refusal }
 import ./replies
 import ./ships { Job, Obstacle, Ship }
+import ./stability { Limits }
 import ./state as stored { HistoryKey, State }
-import ./values { Name, Stamp, Ticket }
+import ./values { Gap, Name, Stamp, Ticket }
 
 // Returns the reply.
 pub fn run(edit state: State, command: Command) -> Text {
@@ -19,6 +20,7 @@ pub fn run(edit state: State, command: Command) -> Text {
     :done(ticket, stamp) => confirm(edit state, ticket, stamp)
     :abort(ticket) => abort(edit state, ticket)
     :amend(name, amendment) => amend_ship(edit state, name, amendment)
+    :limits(name, limits, gap) => set_limits(edit state, name, limits, gap)
     :drop(name) => drop_ship(edit state, name)
   }
 }
@@ -226,6 +228,12 @@ fn amend_ship(edit state: State, name: Name, amendment: Amendment) -> Text {
   state.save_plan(name, ship)
   proof stored.amendment_keeps_valid(old state, state, name)
   replies.amended(ship)
+}
+
+fn set_limits(edit state: State, name: Name, limits: Limits, gap: Gap) -> Text {
+  ship = state.ship(name).with_limits(limits, gap)
+  state.save_plan(name, ship)
+  "OK"
 }
 
 fn drop_ship(edit state: State, name: Name) -> Text {

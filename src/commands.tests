@@ -312,6 +312,7 @@ test "each command has its number of fields" {
     "STATUS v",
     "SHOW v",
     "AMEND v 0 - -",
+    "LIMITS v 0 0 0 1",
     "DROP v",
   )
   (shorter, _) = line.cut_last(' ')
@@ -456,5 +457,95 @@ test "an amendment puts a stuck ship back to work, and isn't checked for stabili
     ("NEXT s q 0 9", "MOVE 1 3 C 5 quay 9:1:1 0"),
     ("DONE 1 1", "OK 1 0 5 45 25"),
     ("NEXT s q 0 9", "MOVE 2 1 A 10 0:1:1 1:1:1 1"),
+  ])
+}
+
+// ## LIMITS
+
+test "new limits make a stuck ship ready or a ready one stuck, and touch no other ship" {
+  expect_replies([
+    ("LIMITS s 10 100 100 1", "ERR NO_SHIP"),
+    ("PLAN s 5 100 100 1 A:10:0:1:1,B:10:0:-1:1 S:A:1:1:1", "OK 1 0 0 20"),
+    ("PLAN s2 5 100 100 1 A:10:0:1:1,B:10:0:-1:1 S:A:1:1:1", "OK 1 0 0 20"),
+    ("LIMITS s 10 100 100 1", "OK"),
+    ("LIMITS s 10 100 100 1", "OK"),
+    ("STATUS s", "STATUS READY 1 0 0 0 20 -"),
+    ("STATUS s2", "STATUS STUCK 1 0 0 0 20 -"),
+    ("LIMITS s 10 9 100 1", "OK"),
+    ("STATUS s", "STATUS STUCK 1 0 0 0 20 -"),
+    ("NEXT s q 0 1", "WAIT 1 UNSTABLE TRIM"),
+  ])
+}
+
+test "LIMITS leaves last and the cancelled moves alone, and AMEND keeps the new values" {
+  expect_replies([
+    ("PLAN v 99 99 99 1 - L:A:1:0:0:1,L:B:1:1:0:1", "OK 2 0 0 0"),
+    ("AMEND v 2 2 -", "OK 2 1"),
+    ("LIMITS v 99 99 2 3", "OK"),
+    ("SHOW v", "SHOW 2 - 1:PENDING:L:A:1:0:0:1"),
+    ("AMEND v 2 - L:C:1:2:0:1,L:D:2:3:0:1", "OK 4 3"),
+    ("NEXT v q1 0 0", "MOVE 1 1 A 1 quay 0:0:1 0"),
+    ("NEXT v q2 1 2", "WAIT 3 NEAR 1"),
+    ("NEXT v q2 3 3", "WAIT 4 UNSTABLE HEIGHT"),
+  ])
+}
+
+test "limits that the ship is already outside are refused" {
+  expect_replies([
+    ("PLAN v 99 99 99 1 A:10:-3:-2:1 -", "OK 0 -20 -30 10"),
+    ("LIMITS v 19 29 9 1", "ERR UNSTABLE HEEL"),
+    ("LIMITS v 20 29 9 1", "ERR UNSTABLE TRIM"),
+    ("LIMITS v 20 30 9 1", "ERR UNSTABLE HEIGHT"),
+    ("LIMITS v 20 30 10 101", "OK"),
+  ])
+}
+
+test "limits that the active moves could break together are refused, and the gap stays too" {
+  expect_replies([
+    ("PLAN v 99 99 99 1 A:10:0:1:1,B:10:0:-1:1 S:A:1:1:1,L:C:3:5:-1:1", "OK 2 0 0 20"),
+    ("NEXT v q1 0 1", "MOVE 1 1 A 10 0:1:1 1:1:1 0"),
+    ("LIMITS v 9 99 99 101", "ERR UNSTABLE HEEL"),
+    ("NEXT v q2 5 5", "MOVE 2 2 C 3 quay 5:-1:1 0"),
+    ("LIMITS v 12 25 23 1", "ERR UNSTABLE HEEL"),
+    ("LIMITS v 13 24 23 1", "ERR UNSTABLE TRIM"),
+    ("LIMITS v 13 25 22 1", "ERR UNSTABLE HEIGHT"),
+    ("LIMITS v 13 25 23 1", "OK"),
+    ("STATUS v", "STATUS WORKING 0 0 0 0 20 1:q1:1,2:q2:2"),
+    ("NEXT v q1 0 1", "MOVE 1 1 A 10 0:1:1 1:1:1 0"),
+    ("ABORT 1", "OK"),
+    ("LIMITS v 3 15 23 101", "OK"),
+    ("DONE 2 1", "OK 1 0 -3 15 23"),
+  ])
+}
+
+test "a gap that two active moves are already inside is refused, before any limit is" {
+  expect_replies([
+    ("PLAN v 99 99 99 1 A:1:9:0:1 L:B:1:0:0:1,S:A:7:0:1,L:C:1:4:0:1", "OK 3 0 9 1"),
+    ("NEXT v q3 4 4", "MOVE 1 3 C 1 quay 4:0:1 0"),
+    ("NEXT v q2 7 9", "MOVE 2 2 A 1 9:0:1 7:0:1 0"),
+    ("NEXT v q1 0 0", "MOVE 3 1 B 1 quay 0:0:1 0"),
+    ("LIMITS v 99 99 99 3", "OK"),
+    ("LIMITS v 99 99 99 4", "ERR NEAR 3 2"),
+    ("LIMITS v 99 99 99 5", "ERR NEAR 3 1"),
+    ("LIMITS v 0 0 0 8", "ERR NEAR 2 1"),
+    ("DONE 1 1", "OK 1 0 0 13 2"),
+    ("LIMITS v 99 99 99 7", "OK"),
+  ])
+}
+
+test "new limits don't apply to the start or the history, even to an entry that arrives late" {
+  expect_replies([
+    ("PLAN v 0 99 35 1 A:5:0:0:1,B:10:1:0:1,C:20:2:0:1 D:A,D:B,D:C", "OK 3 0 50 35"),
+    ("NEXT v q1 0 0", "MOVE 1 1 A 5 0:0:1 quay 0"),
+    ("NEXT v q2 1 1", "MOVE 2 2 B 10 1:0:1 quay 0"),
+    ("NEXT v q3 2 2", "MOVE 3 3 C 20 2:0:1 quay 0"),
+    ("DONE 2 10", "OK 1 0 0 40 25"),
+    ("DONE 3 30", "OK 2 0 0 0 5"),
+    ("LIMITS v 0 0 5 1", "OK"),
+    ("TRACE v 1 9", "TRACE 2 2:10:0:40:25,3:30:0:0:5"),
+    ("DONE 1 20", "OK 2 1 0 0 0"),
+    ("TRACE v 1 9", "TRACE 3 2:10:0:40:25,1:20:0:40:20,3:30:0:0:0"),
+    ("AMEND v 3 - L:A:5:0:0:1", "OK 4 1"),
+    ("NEXT v q1 0 0", "MOVE 4 4 A 5 quay 0:0:1 30"),
   ])
 }

@@ -52,6 +52,18 @@ test "the owner's example session, with a power failure for each restart" {
     expect send("four", "NEXT v q2 -50 50") == "MOVE 4 5 E 10 quay 8:1:1 200"
     expect send("four", "SHOW v")
       == "SHOW 7 A:20:0:1:1 2:ACTIVE:D:A,5:ACTIVE:L:E:10:8:1:1,6:PENDING:S:E:6:0:1,7:PENDING:D:E"
+
+    expect send("four", "PLAN s 5 100 100 1 A:10:0:1:1,B:10:0:-1:1,C:10:3:0:1 S:A:1:1:1,D:C")
+      == "OK 2 0 30 30"
+    expect send("four", "NEXT s q8 0 1") == "WAIT 1 UNSTABLE HEEL"
+    expect send("four", "LIMITS s 10 90 100 3") == "OK"
+
+    power_loss()
+    start([])
+    expect send("five", "NEXT s q8 0 1") == "MOVE 5 1 A 10 0:1:1 1:1:1 0"
+    expect send("five", "NEXT s q9 3 3") == "WAIT 2 NEAR 1"
+    expect send("five", "LIMITS s 10 90 100 2") == "OK"
+    expect send("five", "NEXT s q9 3 3") == "MOVE 6 2 C 10 3:0:1 quay 0"
   })
 }
 
@@ -78,6 +90,21 @@ test "a ship from before stows were kept has no stow, and otherwise works as it 
     expect send("b", "DROP v") == "OK"
     expect send("b", "PLAN v 0 0 0 1 - -") == "OK 0 0 0 0"
     expect send("b", "SHOW v") == "SHOW 0 - -"
+  })
+}
+
+test "a ship with no stow takes new limits, and still has no stow" {
+  scenarios.run(main, autostart: false, () => {
+    for (name, contents) in old_files { scenarios.write_file("data/{name}", contents) }
+    start([])
+    expect send("a", "LIMITS v 19 80 40 5") == "ERR UNSTABLE HEEL"
+    expect send("a", "LIMITS v 20 80 40 5") == "OK"
+
+    power_loss()
+    start([])
+    expect send("b", "NEXT v q1 0 0") == "WAIT 2 NEAR 3"
+    expect send("b", "STATUS v") == "STATUS WORKING 2 1 0 80 40 3:q2:2"
+    expect send("b", "SHOW v") == "ERR NO_STOW"
   })
 }
 

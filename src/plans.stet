@@ -13,8 +13,8 @@ pub data StowEntry { box: Name, weight: Weight, slot: Slot }
 pub data MoveEntry { box: Name, action: Action }
 pub type Action = discharge | load(weight: Weight, to: Slot) | shift(to: Slot)
 
-// A plan that has passed its checks. An amendment may add moves or cancel them, but a numbered move
-// never changes.
+// A plan that has passed its checks. An amendment may add moves or cancel them, and LIMITS may
+// replace its limits and gap, but a numbered move never changes.
 pub data Plan {
   limits: Limits,
   gap: Gap,

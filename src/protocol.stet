@@ -20,6 +20,7 @@ pub type Command =
   | done(ticket: Ticket, stamp: Stamp)
   | abort(ticket: Ticket)
   | amend(ship: Name, amendment: Amendment)
+  | limits(ship: Name, limits: Limits, gap: Gap)
   | drop(ship: Name)
 
 pub fn parse(line: [u8]) -> Request {
@@ -33,6 +34,7 @@ pub fn parse(line: [u8]) -> Request {
     "STATUS" => :query(:status(parse_name(fields(line, 2)[1])))
     "SHOW" => :query(:show(parse_name(fields(line, 2)[1])))
     "AMEND" => :command(parse_amend(fields(line, 5)))
+    "LIMITS" => :command(parse_new_limits(fields(line, 6)))
     "DROP" => :command(:drop(parse_name(fields(line, 2)[1])))
     else => fail Refusal.unknown_command
   }
@@ -49,13 +51,8 @@ fn fields(line: [u8], count: Int) -> List<Str> {
 
 fn parse_plan(words: [Str]) -> Command {
   ship = parse_name(words[1])
-  limits = Limits {
-    heel: parse_limit(words[2]),
-    trim: parse_limit(words[3]),
-    height: parse_limit(words[4]),
-  }
-
-  gap = Gap.of(parse_integer(words[5])) else fail Refusal.malformed
+  limits = parse_limits(words[2], words[3], words[4])
+  gap = parse_gap(words[5])
   stow = parse_list(words[6], values.max_stow, parse_stow_entry)
   moves = parse_list(words[7], values.max_moves, parse_move_entry)
 
@@ -94,6 +91,10 @@ fn parse_amend(words: [Str]) -> Command {
   moves = parse_list(words[4], values.max_moves, parse_move_entry) else fail Refusal.too_many
   if last + moves.size > values.max_moves { fail Refusal.too_many }
   :amend(ship, Amendment { last, cancel, moves })
+}
+
+fn parse_new_limits(words: [Str]) -> Command {
+  :limits(parse_name(words[1]), parse_limits(words[2], words[3], words[4]), parse_gap(words[5]))
 }
 
 // Returns none if there are more than `max_size` entries. The rest are still parsed, but not kept,
@@ -142,6 +143,10 @@ fn parse_move_number(parts: [Str]) -> MoveNumber {
   MoveNumber.of(parse_integer(number)) else fail Refusal.malformed
 }
 
+fn parse_limits(heel: Str, trim: Str, height: Str) -> Limits {
+  Limits { heel: parse_limit(heel), trim: parse_limit(trim), height: parse_limit(height) }
+}
+
 fn parse_slot(bay: Str, row: Str, tier: Str) -> Slot {
   Slot {
     stack: Stack {
@@ -157,6 +162,7 @@ fn parse_bay(word: Str) -> Bay { Bay.of(parse_integer(word)) else fail Refusal.m
 fn parse_weight(word: Str) -> Weight { Weight.of(parse_integer(word)) else fail Refusal.malformed }
 fn parse_ticket(word: Str) -> Ticket { Ticket.of(parse_integer(word)) else fail Refusal.malformed }
 fn parse_limit(word: Str) -> Limit { Limit.of(parse_integer(word)) else fail Refusal.malformed }
+fn parse_gap(word: Str) -> Gap { Gap.of(parse_integer(word)) else fail Refusal.malformed }
 
 // There's one way to write each integer: no plus sign, no leading zeros and no -0.
 fn parse_integer(word: Str) -> Int {

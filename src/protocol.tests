@@ -30,6 +30,10 @@ const integer_fields: List<(Text, Int, Int)> = [
   ("AMEND v ? - -", 0, 25_000),
   ("AMEND v 0 ? -", 1, 25_000),
   ("AMEND v 0 - L:A:?:0:0:1", 1, 100_000),
+  ("LIMITS v ? 0 0 1", 0, trillion),
+  ("LIMITS v 0 ? 0 1", 0, trillion),
+  ("LIMITS v 0 0 ? 1", 0, trillion),
+  ("LIMITS v 0 0 0 ?", 1, 101),
 ]
 
 const name_fields: List<Text> = [
@@ -45,6 +49,7 @@ const name_fields: List<Text> = [
   "SHOW ?",
   "AMEND ? 0 - -",
   "AMEND v 0 - D:?",
+  "LIMITS ? 0 0 0 1",
   "DROP ?",
 ]
 

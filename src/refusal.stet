@@ -22,6 +22,7 @@ pub type Refusal =
   | not_pending(MoveNumber)
   | bad_stow(number: Int, fault: Fault)
   | bad_move(number: Int, fault: Fault)
+  | near(move: MoveNumber, other: MoveNumber)
   | unstable(Axis)
   | unavailable  // The change couldn't be saved.
 
@@ -48,6 +49,7 @@ pub fn Refusal.reply(self) -> Text {
     :not_pending(number) => "ERR NOT_PENDING {number}"
     :bad_stow(number, fault) => "ERR BAD_STOW {number} {fault.name.upper_ascii()}"
     :bad_move(number, fault) => "ERR BAD_MOVE {number} {fault.name.upper_ascii()}"
+    :near(move, other) => "ERR NEAR {move} {other}"
     :unstable(axis) => "ERR UNSTABLE {axis.name.upper_ascii()}"
     :unavailable => "ERR UNAVAILABLE"
   }

@@ -5,8 +5,8 @@ import bitset { BitSet }
 import ./moves { Bays, Footprint, Move, MoveNumber }
 import ./plans { Amendment, Plan }
 import ./refusal { Refusal }
-import ./stability { Axis, Moments, Transfer }
-import ./values { Floor, Name, Stamp, Ticket }
+import ./stability { Axis, Limits, Moments, Transfer }
+import ./values { Floor, Gap, Name, Stamp, Ticket }
 
 // An active move.
 pub data Job { move: MoveNumber, crane: Name, ticket: Ticket, floor: Floor }
@@ -479,6 +479,25 @@ pub fn Ship.amended(self, amendment: Amendment) -> Ship {
   ship = Ship { plan: Frozen.of(@plan.amended(amendment)), progress: @progress }
   proof {
     if is_sound(self) { amendment_is_sound(self, ship) }
+  }
+
+  ship
+}
+
+// Returns the ship with new limits and a new gap, unless it already breaks them (R23).
+pub fn Ship.with_limits(self, limits: Limits, gap: Gap) -> Ship {
+  ship = Ship { plan: Frozen.of(Plan { ..@plan.value, limits, gap }), progress: @progress }
+
+  // An active move is near itself, and may be near no other.
+  for job in @progress.active {
+    if ship.first_near(ship.move(job.move)) is some(other) and other != job.move {
+      fail Refusal.near(job.move, other)
+    }
+  }
+
+  transfers = @progress.active.map(job => ship.move(job.move).transfer())
+  if stability.unstable_axis(@progress.moments, limits, transfers) is some(axis) {
+    fail Refusal.unstable(axis)
   }
 
   ship
