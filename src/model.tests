@@ -11,7 +11,11 @@ data Ship {
   stow: List<Box>,
   moves: List<Move>,
   cancelled: List<Int> = [],
+  arrivals: List<Arrival> = [],
 }
+
+// An accepted DONE's stamp, and the limits that the ship had when it arrived.
+data Arrival { stamp: Int, limits: List<Int> }
 
 type Fate = active | done(stamp: Int) | stale
 data Ticket { number: Int, ship: Text, move: Int, crane: Text, floor: Int, fate: Fate }
@@ -27,7 +31,7 @@ pub fn Model.send(edit self, line: Str) -> Text {
 }
 
 fn Model.answer(edit self, words: [Str]) -> Text {
-  if words[0] is "NEXT" | "TRACE" | "STATUS" | "SHOW" | "AMEND" | "DROP"
+  if words[0] is "NEXT" | "TRACE" | "STATUS" | "SHOW" | "AMEND" | "LIMITS" | "DROP"
       and not @ships.has(words[1]) {
     fail Refused { why: "NO_SHIP" }
   }
@@ -47,6 +51,8 @@ fn Model.answer(edit self, words: [Str]) -> Text {
     ["SHOW", name] => @show(name)
     ["AMEND", name, last, cancel, moves] =>
       @amend(name, int(last), entries_of(cancel).map(word => int(word)), moves)
+    ["LIMITS", name, heel, trim, height, gap] =>
+      @set_limits(name, [int(heel), int(trim), int(height)], int(gap))
     ["DROP", name] => @drop(name)
     else => panic("the request is well formed")
   }
@@ -82,10 +88,10 @@ fn Ship.moments_after(self, numbers: [Int]) -> List<Int> {
   moments
 }
 
-fn Ship.failing_axis(self, outcomes: [List<Int>]) -> Text? {
-  if outcomes.any(moments => moments[0].abs() > @limits[0]) { return "HEEL" }
-  if outcomes.any(moments => moments[1].abs() > @limits[1]) { return "TRIM" }
-  if outcomes.any(moments => moments[2] > @limits[2]) { return "HEIGHT" }
+fn failing_axis(limits: [Int], outcomes: [List<Int>]) -> Text? {
+  if outcomes.any(moments => moments[0].abs() > limits[0]) { return "HEEL" }
+  if outcomes.any(moments => moments[1].abs() > limits[1]) { return "TRIM" }
+  if outcomes.any(moments => moments[2] > limits[2]) { return "HEIGHT" }
   none
 }
 
@@ -154,7 +160,7 @@ fn Model.plan(edit self, name: Str, limits: List<Int>, gap: Int, stow: Str, move
   }
 
   start = ship.moments_after([])
-  if ship.failing_axis([start]) is some(axis) { fail Refused { why: "UNSTABLE {axis}" } }
+  if failing_axis(limits, [start]) is some(axis) { fail Refused { why: "UNSTABLE {axis}" } }
   @ships[name] = ship
   "OK {ship.moves.size} {joined(start, " ")}"
 }
@@ -202,13 +208,21 @@ fn Model.why_wait(self, name: Str, number: Int) -> Text? {
   }
 
   for other in active {
-    theirs = ship.moves[other - 1].bays()
-    if move.bays().any(a => theirs.any(b => (a - b).abs() < ship.gap)) { return "NEAR {other}" }
+    if ship.are_near(number, other) { return "NEAR {other}" }
   }
 
-  // Try every combination of not begun, lifted and set down.
-  var outcomes: List<List<Int>> = [ship.moments_after(done)]
-  for under_way in (active + [number]).map(other => ship.moves[other - 1]) {
+  "UNSTABLE {try failing_axis(ship.limits, ship.outcomes(done, active + [number]))}"
+}
+
+fn Ship.are_near(self, number: Int, other: Int) -> Bool {
+  theirs = @moves[other - 1].bays()
+  @moves[number - 1].bays().any(a => theirs.any(b => (a - b).abs() < @gap))
+}
+
+// Returns the moments for every combination of not begun, lifted and set down.
+fn Ship.outcomes(self, done: [Int], active: [Int]) -> List<List<Int>> {
+  var outcomes: List<List<Int>> = [@moments_after(done)]
+  for under_way in active.map(number => @moves[number - 1]) {
     for outcome in copy outcomes {
       var moments = copy outcome
       add_box(edit moments, -under_way.weight, under_way.from)
@@ -218,7 +232,7 @@ fn Model.why_wait(self, name: Str, number: Int) -> Text? {
     }
   }
 
-  "UNSTABLE {try ship.failing_axis(outcomes)}"
+  outcomes
 }
 
 fn Model.candidates(self, name: Str, low: Int, high: Int) -> List<Int> {
@@ -267,6 +281,9 @@ fn Model.confirm(edit self, number: Int, stamp: Int) -> Text {
   }
 
   @tickets[number - 1].fate = :done(stamp)
+  edit ship = @ships.get(ticket.ship) else panic("the ship is held")
+  ship.arrivals.push(Arrival { stamp, limits: ship.limits })
+
   done = @done(ticket.ship)
   position = 1 + (done.find(ticket.move) else panic("it's done"))
   "OK {position} {done.size - position} {joined(@ship(ticket.ship).moments_after(done), " ")}"
@@ -352,6 +369,23 @@ fn Model.amend(edit self, name: Str, last: Int, cancel: [Int], moves: Str) -> Te
   "OK {ship.moves.size} {@candidates(name, -50, 50).size}"
 }
 
+fn Model.set_limits(edit self, name: Str, limits: List<Int>, gap: Int) -> Text {
+  ship = Ship { ..@ship(name), limits, gap }
+  active = @active(name).map(ticket => ticket.move)
+  for i, number in active {
+    for other in active[..i] {
+      if ship.are_near(number, other) { fail Refused { why: "NEAR {number} {other}" } }
+    }
+  }
+
+  if failing_axis(limits, ship.outcomes(@done(name), active)) is some(axis) {
+    fail Refused { why: "UNSTABLE {axis}" }
+  }
+
+  @ships[name] = ship
+  "OK"
+}
+
 fn Model.drop(edit self, name: Str) -> Text {
   if @active(name).size > 0 { fail Refused { why: "BUSY" } }
   _ = @ships.swap_remove(name)
@@ -370,11 +404,19 @@ pub fn Model.shown(self, name: Str) -> Text {
   if @ships.has(name) { @show(name) } else { "ERR NO_SHIP" }
 }
 
+// An entry's limits are those that its ship had when its greatest stamp first reached the entry's.
 pub fn Model.is_history_within_limits(self) -> Bool {
-  @ships.all((name, ship) => {
+  for name, ship in @ships {
     done = @done(name)
-    ship.failing_axis(List.filled_by(done.size, i => ship.moments_after(done[..i + 1]))) is none
-  })
+    for i, (stamp, _) in @history(name) {
+      first = ship.arrivals.first_where(arrival => arrival.stamp >= stamp) else panic("it's done")
+      if failing_axis(first.limits, [ship.moments_after(done[..i + 1])]) is not none {
+        return false
+      }
+    }
+  }
+
+  true
 }
 
 // Makes a move with real boxes, and returns false if it can't be made.

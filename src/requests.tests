@@ -207,6 +207,19 @@ fn World.random_amendment(self, edit rng: Rng, ship: Str, shown: Str) -> Text {
   "AMEND {ship} {seen} {list_of(cancel.map(number => "{number}"))} {list_of(moves)}"
 }
 
+// Picks new limits as a plan would for the stow in SHOW's reply. They take no account of the active
+// moves, so some are refused.
+fn World.random_new_limits(self, edit rng: Rng, ship: Str, shown: Str) -> Text {
+  ["SHOW", _, stow, _] = shown.words().list() else return "LIMITS {ship} 0 0 0 1"
+  aboard = parts_of_entries(stow).map(parts => Stowed {
+    name: parts[0],
+    weight: int(parts[1]),
+    slot: (int(parts[2]), int(parts[3]), int(parts[4])),
+  })
+
+  "LIMITS {ship} {@random_limits(edit rng, aboard)} {any_between(edit rng, 1, @max_gap)}"
+}
+
 // `show` gives SHOW's reply for a ship.
 pub fn World.random_request(
   self,
@@ -217,7 +230,7 @@ pub fn World.random_request(
 ) -> Text {
   ship = pick(edit rng, @ships)
   ticket = max(1, tickets_issued + 1 - rng.below(if rng.below(4) == 0 { 20 } else { 5 }))
-  match rng.below(47) {
+  match rng.below(50) {
     0..=3 => @random_plan(edit rng, ship)
     4..=19 => {
       (low, high) = pick(edit rng, @ranges)
@@ -229,6 +242,7 @@ pub fn World.random_request(
     36..=37 => "STATUS {ship}"
     38..=39 => "SHOW {ship}"
     40..=44 => @random_amendment(edit rng, ship, show(ship))
+    45..=47 => @random_new_limits(edit rng, ship, show(ship))
     else => "DROP {ship}"
   }
 }

@@ -23,9 +23,9 @@ fn expect_true_show(edit state: State, ship: Str) {
     == "OK {entries.size} {status.words().list()[4..7].join(" ")}"
 }
 
-// Returns the replies.
-fn compare_with_model(seed: u64, steps: Int, is_wide: Bool = false) -> List<Text> {
-  var rng = random.new(seed), state = State.new(), model = Model(), replies = List<Text>()
+// Returns each request with its reply.
+fn compare_with_model(seed: u64, steps: Int, is_wide: Bool = false) -> List<(Text, Text)> {
+  var rng = random.new(seed), state = State.new(), model = Model(), dialog = List<(Text, Text)>()
   world = if is_wide { requests.wide_world(edit rng) } else { requests.small_world() }
   for step in 0..steps {
     request =
@@ -35,10 +35,10 @@ fn compare_with_model(seed: u64, steps: Int, is_wide: Bool = false) -> List<Text
     expect model.is_history_within_limits()
     expect model.is_work_possible()
     if request.words().list() is ["AMEND" | "SHOW", ship, ..] { expect_true_show(edit state, ship) }
-    replies.push(reply)
+    dialog.push((request, reply))
   }
 
-  replies
+  dialog
 }
 
 test "replies agree with the model, and the history stays within limits" (seed: u64) {
@@ -53,8 +53,9 @@ test "they agree all over the ship, with weights, gaps and stamps up to their li
 test "the random traffic reaches every kind of reply" {
   set_time_limit(120s)
   is_wide = each(false, true)
-  var replies = List<Text>()
-  for seed in 0..40 { replies.append(compare_with_model(u64(seed), 500, is_wide)) }
+  var dialog = List<(Text, Text)>()
+  for seed in 0..40 { dialog.append(compare_with_model(u64(seed), 500, is_wide)) }
+  replies = dialog.map(((_, reply)) => reply)
 
   for (first, last) in [
     ("ERR BAD_STOW", "DUPLICATE"),
@@ -74,10 +75,18 @@ test "the random traffic reaches every kind of reply" {
   kinds = "ABSENT BURIED SAME_STACK BLOCKED NEAR IDLE EARLY CONFLICT STALE BUSY COMPLETE STUCK"
   for kind in kinds.words() { expect replies.any(reply => reply.contains(kind)) }
 
+  // LIMITS may say NEAR too.
+  expect replies.any(reply => reply.starts_with("WAIT") and reply.contains("NEAR"))
+
   // AMEND's own replies.
   expect replies.any(reply => reply.starts_with("ERR CONFLICT "))
   expect replies.any(reply => reply.starts_with("ERR NOT_PENDING "))
   expect replies.count(reply => reply.words().list() is ["OK", _, _]) > 300
+
+  // LIMITS shares most of its replies with other requests.
+  for kind in ["OK", "NO_SHIP", "NEAR", "HEEL", "TRIM", "HEIGHT"] {
+    expect dialog.any(((request, reply)) => request.starts_with("LIMITS") and reply.contains(kind))
+  }
 
   // A confirmation that has two entries after it.
   expect replies.any(reply => reply.words().list() is ["OK", _, "2", _, _, _])
