@@ -274,6 +274,30 @@ test "an AMEND that's sent on several connections at once adds its moves once" {
   })
 }
 
+test "of a NEXT and a LIMITS that forbids its move at once, one wins" {
+  (line, refusal, waiting) = each(
+    ("LIMITS v 9 9 9 2", "ERR NEAR 2 1", "WAIT 2 NEAR 1"),
+    ("LIMITS v 9 9 1 1", "ERR UNSTABLE HEIGHT", "WAIT 2 UNSTABLE HEIGHT"),
+  )
+
+  with_server(() => {
+    expect send("planner", "PLAN v 9 9 9 1 - L:A:1:0:0:1,L:B:1:1:0:1") == "OK 2 0 0 0"
+    expect send("planner", "NEXT v q1 0 0") == "MOVE 1 1 A 1 quay 0:0:1 0"
+    lines = ["NEXT v q2 1 1", line]
+    replies = simulate(only: [], () => tasks.map_index(2, i => send("c{i}", lines[i])))
+    expect replies == ["MOVE 2 2 B 1 quay 1:0:1 0", refusal] or replies == [waiting, "OK"]
+  })
+}
+
+test "of an AMEND and a LIMITS at once, neither undoes the other" {
+  with_server(() => {
+    expect send("planner", "PLAN v 0 0 0 1 - -") == "OK 0 0 0 0"
+    lines = ["AMEND v 0 - L:A:1:0:0:1", "LIMITS v 0 0 1 1"]
+    expect simulate(only: [], () => tasks.map(lines, line => send(line, line))) == ["OK 1 1", "OK"]
+    expect send("planner", "STATUS v") == "STATUS READY 1 0 0 0 0 -"
+  })
+}
+
 // ## Crashes and a bad disk (P7)
 
 test "a change that can't be saved is refused, and uses no ticket" {
@@ -407,6 +431,20 @@ test "whatever fails, an AMEND is all or nothing" {
         "MOVE 2 3 C 2 quay 1:0:1 0",
       ],
       if_lost: ["SHOW 2 A:1:0:0:1 1:ACTIVE:D:A,2:PENDING:L:B:1:1:0:1", "MOVE 2 2 B 1 quay 1:0:1 0"],
+    )
+  })
+}
+
+test "whatever fails, a LIMITS is all or nothing" {
+  with_server(() => {
+    expect send("writer", "PLAN v 9 9 1 1 - L:A:1:0:0:1,L:B:1:1:0:1,L:C:1:2:0:1") == "OK 3 0 0 0"
+    expect send("writer", "NEXT v q1 0 0") == "MOVE 1 1 A 1 quay 0:0:1 0"
+    expect_all_or_nothing(
+      "LIMITS v 9 9 2 2",
+      "OK",
+      probes: ["NEXT v q2 1 1", "NEXT v q2 2 2"],
+      if_saved: ["WAIT 2 NEAR 1", "MOVE 2 3 C 1 quay 2:0:1 0"],
+      if_lost: ["WAIT 2 UNSTABLE HEIGHT", "WAIT 3 UNSTABLE HEIGHT"],
     )
   })
 }

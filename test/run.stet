@@ -20,11 +20,15 @@ fn main() {
   check_largest_amendments(port)
   plan_largest_ship(port)
 
-  // The kill comes while the cranes are at work, and they carry on after the restart.
+  // A LIMITS and the kill come while the cranes are at work, and they carry on after the restart.
   (before, _) = tasks.all(
     () => tasks.map_index(cranes, crane => work(port, crane)),
     () => {
       wait_for_done_moves(port, 2_000)
+      with_connection(
+        port,
+        connection => expect_reply(edit connection, "LIMITS v {limits} 1", "OK"),
+      )
       _ = exec.stop(first_run, :kill, 10s)
     },
   )
@@ -96,7 +100,8 @@ fn stow_entry(box: Int) -> Text {
 
 const limits = "1000000000000 1000000000000 1000000000000"
 
-// Adds the most moves that a ship can have to the largest stow, and then cancels them all.
+// Adds the most moves that a ship can have to the largest stow, changes its limits, and then
+// cancels them all.
 fn check_largest_amendments(port: net.Port) {
   all = List.filled_by(boxes, i => i)
   stow = all.sorted_by(box => slot_of(box)).map(stow_entry).join(",")
@@ -110,6 +115,17 @@ fn check_largest_amendments(port: net.Port) {
     plan = "PLAN w {limits} 1 {all.map(stow_entry).join(",")} -"
     expect_reply(edit connection, plan, "OK 0 -26250000000 -1250000000 32500000000")
     expect_reply(edit connection, "AMEND w 0 - {loads.join(",")}", "OK 25000 25000")
+    expect_reply(
+      edit connection,
+      "LIMITS w 26250000000 1250000000 32499999999 1",
+      "ERR UNSTABLE HEIGHT",
+    )
+    expect_reply(edit connection, "LIMITS w 26250000000 1250000000 32500000000 101", "OK")
+    expect_reply(
+      edit connection,
+      "STATUS w",
+      "STATUS STUCK 25000 0 -26250000000 -1250000000 32500000000 -",
+    )
     expect_reply(edit connection, "SHOW w", "SHOW 25000 {stow} {pending}")
     expect_reply(edit connection, "AMEND w 25000 1 -", "ERR BAD_MOVE 1001 FLOATING")
     expect_reply(edit connection, "AMEND w 25000 - -", "OK 25000 25000")
