@@ -95,6 +95,19 @@ pub spec fn is_amendment(before: State, after: State, name: Name) -> Bool {
     and after.tickets_issued == before.tickets_issued
 }
 
+// LIMITS has changed one ship's limits and gap, and no move, ticket, history or moment (P12).
+pub spec fn is_limit_change(before: State, after: State, name: Name) -> Bool {
+  was = before.record(name) else return false
+  now = after.record(name) else return false
+  ships.is_limit_change(was, now)
+    and (if ships.is_sound(was) { ships.is_sound(now) })
+    and after.plans.size() == before.plans.size()
+    and touches_only(before, after, name)
+    and identical(after.progress, before.progress)
+    and identical(after.history, before.history)
+    and after.tickets_issued == before.tickets_issued
+}
+
 // DROP has removed all the rows of a ship that had no active move.
 pub spec fn is_drop(before: State, after: State, name: Name) -> Bool {
   before.jobs(name).is_empty()

@@ -231,8 +231,27 @@ fn amend_ship(edit state: State, name: Name, amendment: Amendment) -> Text {
 }
 
 fn set_limits(edit state: State, name: Name, limits: Limits, gap: Gap) -> Text {
+  claim if succeeds { stored.keeps_rules(old state, state) }
+
+  spec was = old state
+  claim if was.is_valid() and was.record(name) is none { fails Refusal.no_ship }
+
+  // It's accepted exactly if R23 allows it, and the four values are all that changes.
+  claim if was.record(name) is some(ship) {
+    if ship.with_limits(limits, gap) fails refusal {
+      fails told and told == refusal
+    } else {
+      succeeds
+        and stored.is_limit_change(was, state, name)
+        and state.record(name) is some(now)
+        and now.plan.limits == limits
+        and now.plan.gap == gap
+    }
+  }
+
   ship = state.ship(name).with_limits(limits, gap)
   state.save_plan(name, ship)
+  proof stored.limit_change_keeps_valid(old state, state, name)
   "OK"
 }
 

@@ -4,7 +4,7 @@ import ./protocol { Query }
 import ./refusal { Refusal }
 import ./replies
 import ./showing
-import ./stability { Axis }
+import ./stability { Axis, Limits }
 import ./state as stored { State }
 import ./timeline
 import ./values { Count, Name, Position }
@@ -60,11 +60,14 @@ fn whole_history(state: State, name: Name) -> List<Entry> {
     timeline.is_history(result, ship.plan.value, state.stamps(name))
   }
 
-  // **P5, in part.** Every entry is within limits, whatever order the confirmations arrived in.
-  claim if succeeds and state.is_valid() and state.record(name) is some(ship) {
+  // **P5, in part.** Every entry is within the limits of its time, whatever order the confirmations
+  // arrived in. `stored.points_keep_their_limits` shows that its point is settled within those.
+  claim if succeeds and state.is_valid() {
     every entry in result {
-      every axis: Axis {
-        stability.is_within(entry.moments.on(axis), ship.plan.limits, axis)
+      every limits: Limits, axis: Axis {
+        if state.is_settled(name, timeline.point_of(entry), limits) {
+          stability.is_within(entry.moments.on(axis), limits, axis)
+        }
       }
     }
   }

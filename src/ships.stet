@@ -140,6 +140,20 @@ pub spec fn is_first_obstacle(ship: Ship, number: MoveNumber, obstacle: Obstacle
   }
 }
 
+// Whether `number` is the lowest-numbered active move that's near a lower one, and `other` is the
+// lowest that it's near (R23).
+pub spec fn is_first_near_pair(ship: Ship, number: Int, other: Int) -> Bool {
+  other < number
+    and (any job in ship.progress.active {
+      job.move == number and is_first_near(ship, ship.move(job.move), other)
+    })
+    and every a in ship.progress.active {
+      every b in ship.progress.active {
+        if b.move < a.move < number { not are_near(ship, ship.move(a.move), ship.move(b.move)) }
+      }
+    }
+}
+
 // ## The harm that must never happen
 
 // However the active moves go, the ship stays within its limits.
@@ -371,6 +385,15 @@ pub spec fn is_amendment(before: Ship, after: Ship) -> Bool {
     }
 }
 
+// Nothing has changed but the limits and the gap (P12).
+pub spec fn is_limit_change(before: Ship, after: Ship) -> Bool {
+  identical(after.progress, before.progress) and identical(after.plan.value, Plan {
+    ..before.plan.value,
+    limits: after.plan.limits,
+    gap: after.plan.gap,
+  })
+}
+
 // Makes a move active.
 pub fn Ship.dispatch(edit self, number: MoveNumber, crane: Name, ticket: Ticket) -> Job {
   require number <= @plan.moves.size
@@ -486,6 +509,28 @@ pub fn Ship.amended(self, amendment: Amendment) -> Ship {
 
 // Returns the ship with new limits and a new gap, unless it already breaks them (R23).
 pub fn Ship.with_limits(self, limits: Limits, gap: Gap) -> Ship {
+  // It's refused exactly if the new values would put cranes too close or the ship at risk.
+  spec asked = Ship { plan: Frozen.of(Plan { ..@plan.value, limits, gap }), progress: @progress }
+  claim if is_in_order(@progress.active) {
+    if not cranes_are_apart(asked) {
+      fails Refusal.near(number, other) and is_first_near_pair(asked, number, other)
+    } else if not stays_stable(asked) {
+      fails Refusal.unstable(axis)
+        and stability.is_first_unsafe(axis, @progress.moments, limits, under_way(asked))
+    } else {
+      succeeds
+    }
+  }
+
+  // So it can be resent.
+  claim if is_sound(self) and limits == @plan.limits and gap == @plan.gap { succeeds }
+
+  claim if succeeds {
+    result.plan.limits == limits and result.plan.gap == gap and is_limit_change(self, result)
+  }
+
+  claim if succeeds and is_sound(self) { is_sound(result) }
+
   ship = Ship { plan: Frozen.of(Plan { ..@plan.value, limits, gap }), progress: @progress }
 
   // An active move is near itself, and may be near no other.

@@ -8,7 +8,8 @@ import ./moves { MoveNumber }
 import ./plans { Plan }
 import ./refusal { Refusal }
 import ./ships { Job, Progress, Ship }
-import ./timeline
+import ./stability { Limits }
+import ./timeline { Point }
 import ./values { Floor, Name, Stamp, Ticket }
 import ./work
 

@@ -6,7 +6,7 @@ import ./history { Confirmation, Entry }
 import ./moves { MoveNumber }
 import ./plans { Plan }
 import ./ships { Job, Ship }
-import ./stability { Axis, Side }
+import ./stability { Axis, Limits, Side }
 import ./values { Floor, Stamp }
 
 // The done moves are the ones with stamps, and `latest_stamp` is the greatest stamp, or 0. No floor
@@ -44,7 +44,12 @@ pub spec fn blockers_come_first(ship: Ship, stamps: [Floor]) -> Bool {
     }
 }
 
-// ## The history stays within limits
+pub spec fn is_valid(ship: Ship, stamps: [Floor]) -> Bool {
+  opaque
+  ships.is_sound(ship) and agrees(ship, stamps) and blockers_come_first(ship, stamps)
+}
+
+// ## The history stays within the limits of its time
 
 // A point in a history: just after where this move would come, if it had this stamp.
 pub data Point { stamp: Stamp, move: MoveNumber }
@@ -69,26 +74,39 @@ spec fn swing(job: Job, point: Point, plan: Plan, axis: Axis, side: Side) -> Int
   if job.floor < point.stamp { stability.furthest_change(move.transfer(), axis, side) } else { 0 }
 }
 
-spec fn is_stable_at(point: Point, ship: Ship, stamps: [Floor], axis: Axis) -> Bool {
+// A point is within these limits, with room for the confirmations that may still arrive late.
+spec fn is_stable_at(
+  point: Point,
+  limits: Limits,
+  ship: Ship,
+  stamps: [Floor],
+  axis: Axis,
+) -> Bool {
   opaque
   plan = ship.plan.value
   moment = moment_at(point, plan, stamps, axis)
   lowest = moment + ship.progress.active.sum(job => swing(job, point, plan, axis, :low))
   highest = moment + ship.progress.active.sum(job => swing(job, point, plan, axis, :high))
-  stability.is_within(lowest, plan.limits, axis) and stability.is_within(highest, plan.limits, axis)
+  stability.is_within(lowest, limits, axis) and stability.is_within(highest, limits, axis)
 }
 
-// Every point is within limits, with room for the confirmations that may still arrive late.
-spec fn history_is_stable(ship: Ship, stamps: [Floor]) -> Bool {
-  every point: Point, axis: Axis { is_stable_at(point, ship, stamps, axis) }
+// A point is within these limits for good. No active move can take it outside them, and no later
+// dispatch can be stamped that early.
+pub spec fn is_settled(point: Point, limits: Limits, ship: Ship, stamps: [Floor]) -> Bool {
+  point.stamp <= ship.progress.latest_stamp
+    and every axis: Axis { is_stable_at(point, limits, ship, stamps, axis) }
 }
 
-pub spec fn is_valid(ship: Ship, stamps: [Floor]) -> Bool {
+// A ship's earlier limits aren't stored, so this is a rule for each change: a settled point stays
+// so, and those that the latest stamp now reaches are settled within the limits in force.
+pub spec fn settles_past(before: Ship, was: [Floor], after: Ship, now: [Floor]) -> Bool {
   opaque
-  ships.is_sound(ship)
-    and agrees(ship, stamps)
-    and blockers_come_first(ship, stamps)
-    and history_is_stable(ship, stamps)
+  every point: Point, limits: Limits {
+    is_reached = before.progress.latest_stamp < point.stamp <= after.progress.latest_stamp
+    if is_settled(point, limits, before, was) or (is_reached and limits == before.plan.limits) {
+      is_settled(point, limits, after, now)
+    }
+  }
 }
 
 // ## What TRACE reads

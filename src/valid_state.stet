@@ -151,17 +151,18 @@ pub spec fn may_follow(before: State, after: State) -> Bool {
     and history_is_kept(before, after)
     and new_jobs_are_fresh(before, after)
     and new_rows_were_jobs(before, after)
+    and pasts_are_settled(before, after)
 }
 
-// A plan changes only by an amendment, so a numbered move never does (R21). It isn't dropped while
-// it has an active move (R18).
+// A plan changes only by an amendment or in its limits and gap, so a numbered move never does
+// (R21). It isn't dropped while it has an active move (R18).
 spec fn plans_only_grow(before: State, after: State) -> Bool {
   every name: Name {
     before.plans.row(name) is none
       or identical(after.plans.row(name), before.plans.row(name))
       or (before.record(name) is some(was)
         and after.record(name) is some(now)
-        and ships.is_amendment(was, now))
+        and (ships.is_amendment(was, now) or ships.is_limit_change(was, now)))
       or (after.plans.row(name) is none and before.jobs(name).is_empty())
   }
 }
@@ -196,6 +197,45 @@ spec fn new_rows_were_jobs(before: State, after: State) -> Bool {
       }
     }
   }
+}
+
+// No change, such as new limits or a late confirmation, takes a ship's past outside the limits of
+// its time (R24).
+pub spec fn pasts_are_settled(before: State, after: State) -> Bool {
+  opaque
+  every name: Name { past_is_settled(before, after, name) }
+}
+
+spec fn past_is_settled(before: State, after: State, name: Name) -> Bool {
+  was = before.record(name) else return true
+  now = after.record(name) else return true
+  timeline.settles_past(was, before.stamps(name), now, after.stamps(name))
+}
+
+pub spec fn State.is_settled(self, name: Name, point: Point, limits: Limits) -> Bool {
+  @record(name) is some(ship) and timeline.is_settled(point, limits, ship, @stamps(name))
+}
+
+// **P5, in part.** `run` begins with the change that takes a ship's latest stamp to or past a
+// point. Whatever follows, that point stays within the limits that the ship had then.
+pub proof fn points_keep_their_limits(run: [State], name: Name, point: Point, limits: Limits) {
+  require run.size >= 2
+  require every i in 1..run.size {
+    may_follow(run[i - 1], run[i]) and run[i].record(name) is not none
+  }
+
+  require run[0].record(name) is some(was)
+    and run[1].record(name) is some(now)
+    and was.progress.latest_stamp < point.stamp <= now.progress.latest_stamp
+    and was.plan.limits == limits
+  decreases run.size
+  claim run[run.size - 1].is_settled(name, point, limits)
+
+  if run.size > 2 {
+    points_keep_their_limits(run[..run.size - 1], name, point, limits)
+  }
+
+  prove past_is_settled(run[run.size - 2], run[run.size - 1], name)
 }
 
 // What `State.rules` needs of a change.

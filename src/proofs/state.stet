@@ -53,7 +53,7 @@ proof fn rows_give_stamps(state: State, name: Name, stamps: [Floor]) {
 
 proof fn untouched_stays_valid(before: State, after: State, name: Name) {
   require before.is_valid_for(name) and has_same_rows(before, after, name)
-  claim after.is_valid_for(name)
+  claim after.is_valid_for(name) and past_is_settled(before, after, name)
 
   rows_give_stamps(after, name, before.stamps(name))
 }
@@ -67,11 +67,17 @@ proof fn only_one_needs_proof(before: State, after: State, name: Name, stamps: [
     after.plans.row(name) is none and after.progress.row(name) is none and stamps.is_empty()
   }
 
-  claim after.ships_are_valid()
+  require if before.record(name) is some(was) and after.record(name) is some(now) {
+    timeline.settles_past(was, before.stamps(name), now, stamps)
+  }
+
+  claim after.ships_are_valid() and pasts_are_settled(before, after)
 
   rows_give_stamps(after, name, stamps)
   prove every other: Name {
-    if other != name { after.is_valid_for(other) }
+    if other != name {
+      after.is_valid_for(other) and past_is_settled(before, after, other)
+    }
   } by {
     untouched_stays_valid(before, after, other)
   }
@@ -189,6 +195,17 @@ pub proof fn amendment_keeps_valid(before: State, after: State, name: Name) {
     stamps = range_list(0, now.plan.moves.size).map(i => Floor(before.stamps(name).get(i) else 0))
     timeline.amendment_keeps_valid(was, now, before.stamps(name), stamps)
     only_one_needs_proof(before, after, name, stamps)
+  }
+}
+
+pub proof fn limit_change_keeps_valid(before: State, after: State, name: Name) {
+  require is_limit_change(before, after, name)
+  claim if before.is_valid() { after.is_valid() and may_follow(before, after) }
+
+  if before.is_valid() and before.record(name) is some(was) and after.record(name) is some(now) {
+    prove before.is_valid_for(name)
+    timeline.limit_change_keeps_valid(was, now, before.stamps(name))
+    only_one_needs_proof(before, after, name, before.stamps(name))
   }
 }
 

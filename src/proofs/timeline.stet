@@ -33,7 +33,7 @@ proof fn end_is_current(point: Point, ship: Ship, stamps: [Floor], axis: Axis) {
 // Past the latest stamp, R8 is all that's needed.
 proof fn future_is_stable(point: Point, ship: Ship, stamps: [Floor], axis: Axis) {
   require ships.is_sound(ship) and agrees(ship, stamps) and point.stamp > ship.progress.latest_stamp
-  claim is_stable_at(point, ship, stamps, axis)
+  claim is_stable_at(point, ship.plan.limits, ship, stamps, axis)
 
   end_is_current(point, ship, stamps, axis)
   all_swing(point, ship, axis, :low)
@@ -79,6 +79,7 @@ proof fn one_more_move(
 // The job at `index` ends, having changed the moment at a point by no more than it could swing.
 proof fn ending_is_stable(
   point: Point,
+  limits: Limits,
   before: Ship,
   was: [Floor],
   after: Ship,
@@ -86,7 +87,7 @@ proof fn ending_is_stable(
   index: Int,
   axis: Axis,
 ) {
-  require is_stable_at(point, before, was, axis) and identical(after.plan, before.plan)
+  require is_stable_at(point, limits, before, was, axis) and identical(after.plan, before.plan)
   require 0 <= index < before.progress.active.size
     and after.progress.active == before.progress.active.without(index)
 
@@ -97,7 +98,7 @@ proof fn ending_is_stable(
   require change == 0
     or change == ships.effect_if(job.floor < point.stamp, plan, job.move - 1, axis)
 
-  claim is_stable_at(point, after, now, axis)
+  claim is_stable_at(point, limits, after, now, axis)
 
   swing_bounds(job, point, plan, axis)
   swings_span_zero(after.progress.active, point, plan, axis)
@@ -105,34 +106,36 @@ proof fn ending_is_stable(
 
 proof fn dispatch_is_stable(
   point: Point,
+  limits: Limits,
   before: Ship,
   after: Ship,
   stamps: [Floor],
   index: Int,
   axis: Axis,
 ) {
-  require is_stable_at(point, before, stamps, axis) and identical(after.plan, before.plan)
-  require ships.is_sound(after) and agrees(after, stamps)
+  require is_stable_at(point, limits, before, stamps, axis) and identical(after.plan, before.plan)
+  require point.stamp <= after.progress.latest_stamp
   require after.progress.active.get(index)?.floor == after.progress.latest_stamp
   require after.progress.active.without(index) == before.progress.active
-  claim is_stable_at(point, after, stamps, axis)
-
-  if point.stamp > after.progress.latest_stamp { future_is_stable(point, after, stamps, axis) }
+  claim is_stable_at(point, limits, after, stamps, axis)
 }
 
-proof fn amendment_is_stable(
+proof fn plan_change_is_stable(
   point: Point,
+  limits: Limits,
   before: Ship,
   after: Ship,
   was: [Floor],
   now: [Floor],
   axis: Axis,
 ) {
-  require is_stable_at(point, before, was, axis) and identical(after.progress, before.progress)
-  require after.plan.extends(before.plan.value) and was.size == before.plan.moves.size
+  require is_stable_at(point, limits, before, was, axis)
+    and identical(after.progress, before.progress)
+  require after.plan.start == before.plan.start and before.plan.moves.is_prefix_of(after.plan.moves)
+  require was.size == before.plan.moves.size
   require now.size == after.plan.moves.size
     and every i, stamp in now { stamp == (was.get(i) else 0) }
-  claim is_stable_at(point, after, now, axis)
+  claim is_stable_at(point, limits, after, now, axis)
 
   (earlier, plan) = (before.plan.value, after.plan.value)
   ships.new_moves_add_nothing(
@@ -250,15 +253,19 @@ pub proof fn history_ends_at_record(entries: [Entry], ship: Ship, stamps: [Floor
 }
 
 pub proof fn history_is_within_limits(entries: [Entry], ship: Ship, stamps: [Floor]) {
-  require is_valid(ship, stamps) and is_history(entries, ship.plan.value, stamps)
+  require is_history(entries, ship.plan.value, stamps)
   claim every entry in entries {
-    every axis: Axis {
-      stability.is_within(entry.moments.on(axis), ship.plan.limits, axis)
+    every limits: Limits, axis: Axis {
+      if is_settled(point_of(entry), limits, ship, stamps) {
+        stability.is_within(entry.moments.on(axis), limits, axis)
+      }
     }
   }
 
-  prove every point: Point, axis: Axis {
-    stability.is_within(moment_at(point, ship.plan.value, stamps, axis), ship.plan.limits, axis)
+  prove every point: Point, limits: Limits, axis: Axis {
+    if is_stable_at(point, limits, ship, stamps, axis) {
+      stability.is_within(moment_at(point, ship.plan.value, stamps, axis), limits, axis)
+    }
   } by {
     swings_span_zero(ship.progress.active, point, ship.plan.value, axis)
   }
@@ -268,24 +275,25 @@ pub proof fn new_ship_is_valid(ship: Ship, stamps: [Floor]) {
   require ships.is_sound(ship) and ships.is_untouched(ship.progress)
   require stamps.size == ship.plan.moves.size and every stamp in stamps { stamp == 0 }
   claim is_valid(ship, stamps)
-
-  prove every point: Point, axis: Axis { is_stable_at(point, ship, stamps, axis) } by {
-    future_is_stable(point, ship, stamps, axis)
-  }
 }
 
 pub proof fn dispatch_keeps_valid(before: Ship, after: Ship, stamps: [Floor], job: Job) {
   require is_valid(before, stamps) and ships.is_sound(after) and identical(after.plan, before.plan)
   require ships.is_dispatch(before.progress, after.progress, job)
   claim is_valid(after, stamps)
+  claim settles_past(before, stamps, after, stamps)
 
   prove every index, added in after.progress.active {
     if added == job and after.progress.active.without(index) == before.progress.active {
-      history_is_stable(after, stamps)
+      settles_past(before, stamps, after, stamps)
     }
   } by {
-    prove every point: Point, axis: Axis { is_stable_at(point, after, stamps, axis) } by {
-      dispatch_is_stable(point, before, after, stamps, index, axis)
+    prove every point: Point, limits: Limits, axis: Axis {
+      if is_settled(point, limits, before, stamps) {
+        is_stable_at(point, limits, after, stamps, axis)
+      }
+    } by {
+      dispatch_is_stable(point, limits, before, after, stamps, index, axis)
     }
   }
 }
@@ -302,11 +310,24 @@ pub proof fn confirmation_keeps_valid(
 
   spec at = before.progress.active[index].move - 1
   claim at < stamps.size and stamps[at] == 0 and is_valid(after, stamps.with_item_at(at, stamp))
+  claim settles_past(before, stamps, after, stamps.with_item_at(at, stamp))
+
+  prove every point: Point, axis: Axis {
+    if point.stamp > before.progress.latest_stamp {
+      is_stable_at(point, before.plan.limits, before, stamps, axis)
+    }
+  } by {
+    future_is_stable(point, before, stamps, axis)
+  }
 
   now = stamps.with_item_at(at, stamp)
-  prove every point: Point, axis: Axis { is_stable_at(point, after, now, axis) } by {
+  prove every point: Point, limits: Limits, axis: Axis {
+    if is_stable_at(point, limits, before, stamps, axis) {
+      is_stable_at(point, limits, after, now, axis)
+    }
+  } by {
     one_more_move(before.plan.value, point, stamps, point, now, at, axis)
-    ending_is_stable(point, before, stamps, after, now, index, axis)
+    ending_is_stable(point, limits, before, stamps, after, now, index, axis)
   }
 }
 
@@ -314,9 +335,14 @@ pub proof fn abort_keeps_valid(before: Ship, after: Ship, stamps: [Floor], index
   require is_valid(before, stamps) and ships.is_sound(after) and identical(after.plan, before.plan)
   require ships.is_abort(before.progress, after.progress, index)
   claim is_valid(after, stamps)
+  claim settles_past(before, stamps, after, stamps)
 
-  prove every point: Point, axis: Axis { is_stable_at(point, after, stamps, axis) } by {
-    ending_is_stable(point, before, stamps, after, stamps, index, axis)
+  prove every point: Point, limits: Limits, axis: Axis {
+    if is_stable_at(point, limits, before, stamps, axis) {
+      is_stable_at(point, limits, after, stamps, axis)
+    }
+  } by {
+    ending_is_stable(point, limits, before, stamps, after, stamps, index, axis)
   }
 }
 
@@ -326,8 +352,29 @@ pub proof fn amendment_keeps_valid(before: Ship, after: Ship, was: [Floor], now:
   require now.size == after.plan.moves.size
     and every i, stamp in now { stamp == (was.get(i) else 0) }
   claim was.size <= now.size and is_valid(after, now)
+  claim settles_past(before, was, after, now)
 
-  prove every point: Point, axis: Axis { is_stable_at(point, after, now, axis) } by {
-    amendment_is_stable(point, before, after, was, now, axis)
+  prove every point: Point, limits: Limits, axis: Axis {
+    if is_stable_at(point, limits, before, was, axis) {
+      is_stable_at(point, limits, after, now, axis)
+    }
+  } by {
+    plan_change_is_stable(point, limits, before, after, was, now, axis)
+  }
+}
+
+pub proof fn limit_change_keeps_valid(before: Ship, after: Ship, stamps: [Floor]) {
+  require is_valid(before, stamps)
+    and ships.is_sound(after)
+    and ships.is_limit_change(before, after)
+  claim is_valid(after, stamps)
+  claim settles_past(before, stamps, after, stamps)
+
+  prove every point: Point, limits: Limits, axis: Axis {
+    if is_stable_at(point, limits, before, stamps, axis) {
+      is_stable_at(point, limits, after, stamps, axis)
+    }
+  } by {
+    plan_change_is_stable(point, limits, before, after, stamps, stamps, axis)
   }
 }
