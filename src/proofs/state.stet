@@ -130,7 +130,6 @@ pub proof fn plan_keeps_valid(before: State, after: State, name: Name) {
     prove before.is_valid_for(name)
     stamps = range_list(0, ship.plan.moves.size).map(_ => Floor(0))
     fewer_stay_distinct(before, after, name, none)
-    timeline.new_ship_is_valid(ship, stamps)
     only_one_needs_proof(before, after, name, stamps)
   }
 }

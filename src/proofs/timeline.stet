@@ -120,7 +120,7 @@ proof fn dispatch_is_stable(
   claim is_stable_at(point, limits, after, stamps, axis)
 }
 
-proof fn plan_change_is_stable(
+proof fn amendment_is_stable(
   point: Point,
   limits: Limits,
   before: Ship,
@@ -131,8 +131,7 @@ proof fn plan_change_is_stable(
 ) {
   require is_stable_at(point, limits, before, was, axis)
     and identical(after.progress, before.progress)
-  require after.plan.start == before.plan.start and before.plan.moves.is_prefix_of(after.plan.moves)
-  require was.size == before.plan.moves.size
+  require after.plan.extends(before.plan.value) and was.size == before.plan.moves.size
   require now.size == after.plan.moves.size
     and every i, stamp in now { stamp == (was.get(i) else 0) }
   claim is_stable_at(point, limits, after, now, axis)
@@ -271,12 +270,6 @@ pub proof fn history_is_within_limits(entries: [Entry], ship: Ship, stamps: [Flo
   }
 }
 
-pub proof fn new_ship_is_valid(ship: Ship, stamps: [Floor]) {
-  require ships.is_sound(ship) and ships.is_untouched(ship.progress)
-  require stamps.size == ship.plan.moves.size and every stamp in stamps { stamp == 0 }
-  claim is_valid(ship, stamps)
-}
-
 pub proof fn dispatch_keeps_valid(before: Ship, after: Ship, stamps: [Floor], job: Job) {
   require is_valid(before, stamps) and ships.is_sound(after) and identical(after.plan, before.plan)
   require ships.is_dispatch(before.progress, after.progress, job)
@@ -359,7 +352,7 @@ pub proof fn amendment_keeps_valid(before: Ship, after: Ship, was: [Floor], now:
       is_stable_at(point, limits, after, now, axis)
     }
   } by {
-    plan_change_is_stable(point, limits, before, after, was, now, axis)
+    amendment_is_stable(point, limits, before, after, was, now, axis)
   }
 }
 
@@ -369,12 +362,4 @@ pub proof fn limit_change_keeps_valid(before: Ship, after: Ship, stamps: [Floor]
     and ships.is_limit_change(before, after)
   claim is_valid(after, stamps)
   claim settles_past(before, stamps, after, stamps)
-
-  prove every point: Point, limits: Limits, axis: Axis {
-    if is_stable_at(point, limits, before, stamps, axis) {
-      is_stable_at(point, limits, after, stamps, axis)
-    }
-  } by {
-    plan_change_is_stable(point, limits, before, after, stamps, stamps, axis)
-  }
 }
