@@ -2,8 +2,9 @@
 
 A planner uploads a ship's stow and its container moves, and quay cranes ask for work. The server
 holds each move back until the boxes in its way are clear, the cranes have room, and the ship stays
-stable however the moves under way finish. The planner can see a working ship with SHOW, and cancel
-or add moves with AMEND. SPEC.md has the protocol, and NOTES.md has what it left open.
+stable however the moves under way finish. The planner can see a working ship with SHOW, cancel or
+add moves with AMEND, and change its limits and gap with LIMITS, which refuses values that the ship
+or its active moves already break. SPEC.md has the protocol, and NOTES.md has what it left open.
 
 ## Running it
 
@@ -45,13 +46,16 @@ The spec's promises:
   the ship's current moments. Its moves are just the active and pending ones, by rising number and
   each with its state. Played on that stow, they pass R3 and keep their weights, sources and
   targets.
+- **Changing limits (P11 and P12).** An accepted LIMITS gives one ship the limits and gap that it
+  sent, which are the ones that NEXT and STATUS go by, and changes nothing else. NEXT, DONE, ABORT
+  and AMEND keep those values. That they survive a restart is only tested.
 
 Of the stored data, for a new server and after every change that the program can make, including any
 command that's added later (valid_state.stet and timeline.stet):
 - **Stability.** A ship's moments are its starting moments with the done moves applied, and no way
-  of finishing its active moves takes them past a limit.
-- **Room to work.** No two active moves on a ship are closer than the gap, and none is done or
-  cancelled, or has an unfinished blocker. They're kept by rising move number.
+  of finishing its active moves takes them past its present limits.
+- **Room to work.** No two active moves on a ship are closer than its present gap, and none is done
+  or cancelled, or has an unfinished blocker. They're kept by rising move number.
 - **Plans.** If a ship's stow was kept, it passes R2, and the moves that aren't cancelled pass R3.
 - **Cranes and tickets.** No crane holds two moves, no move is held twice, and no two moves have the
   same ticket. Each dispatch has a ticket that was never issued before, and its floor is the ship's
@@ -60,7 +64,8 @@ command that's added later (valid_state.stet and timeline.stet):
   blockers. Only an active move gets a row, with its own ticket and a stamp past its floor.
 - **Nothing is rewritten.** A numbered move and a row of the history stay as they are until their
   ship is dropped, and a ship with an active move isn't dropped. A plan changes only by gaining
-  moves or having pending ones cancelled, and a cancelled move stays cancelled.
+  moves, having pending ones cancelled or getting new limits and gap, and a cancelled move stays
+  cancelled.
 
 Of each request, once it's parsed (commands.stet and queries.stet):
 - **PLAN** is accepted exactly if its name is free, there's room, and it passes R2 to R4. Otherwise
@@ -74,12 +79,16 @@ Of each request, once it's parsed (commands.stet and queries.stet):
   R13, R15 and R16 say. DONE reports the moments that the ship then has.
 - **AMEND** is accepted exactly if R21 allows it, and otherwise gets R21's first refusal. It cancels
   just the moves that it lists, and adds the ones that it sent, numbered from `last` + 1.
+- **LIMITS** is accepted exactly if R23 allows it, and otherwise gets R23's first refusal. The
+  values that a ship already has are always accepted.
 - **DROP** removes all of one ship, exactly if it has no active move.
-- **TRACE** works out the done moves in order, each with the right moments. Every entry is within
-  limits, however late its confirmation arrived, and the last has the ship's current moments.
+- **TRACE** works out the done moves in order, each with the right moments. The last has the ship's
+  current moments. Every entry is within the limits of its time, as P5 defines them, however late
+  its confirmation arrived. It may be outside later ones.
 - **STATUS** works out the state that R17 gives.
 - **SHOW** is refused with `ERR NO_STOW` exactly if its ship is held and has no stow.
-- NEXT, AMEND, DROP, TRACE, STATUS and SHOW are refused with `ERR NO_SHIP` if their ship isn't held.
+- NEXT, AMEND, LIMITS, DROP, TRACE, STATUS and SHOW are refused with `ERR NO_SHIP` if their ship
+  isn't held.
 
 ### Where the proofs stop
 - They begin after parsing and after a request is passed to its command, and end before the text of
@@ -108,7 +117,7 @@ reloading.
   disk. It also compares it with the model across restarts, with four requests at a time, and with
   pauses of up to a month. test/run.stet takes the built server through the largest ship, with 50
   cranes and a kill, and checks every entry of its history. It also sends the largest AMEND and
-  SHOW.
+  SHOW, and a LIMITS for that ship.
 - **Old data:** src/main.tests starts the server on test/before_amend/, which the last release
   without SHOW and AMEND wrote.
 
@@ -127,6 +136,7 @@ NEXT or a DONE on that ship took about 0.1 ms, a TRACE of its full history 4 ms,
 100 ms. With 32 such ships the server used 180 MB and restarted in about a second. They fit in a
 memory limit of 256 MB, but not in 192.
 
-The stow and the cancelled moves are saved with the plan, so NEXT and DONE don't write them. Each
-AMEND writes the whole plan again, which for the largest ship takes nearly 4 MB of disk until the
-store compacts its log, about a minute after a burst of them.
+The limits, the gap, the stow and the cancelled moves are saved with the plan, so NEXT and DONE
+don't write them. Each AMEND or LIMITS writes the whole plan again, which for the largest ship takes
+up to 4 MB of disk until the store compacts its log, about a minute after a burst of them. A LIMITS
+on that ship takes about half as long as its PLAN.
