@@ -28,76 +28,73 @@ two. That release won't start on the data once this one has planned a ship, so t
 you may need to go back.
 
 ## What's proved
-The spec's promises:
-- **Blockers (P1).** `moves.first_blocker` gives the least earlier move that isn't done or cancelled
-  and shares a stack or the box, and gives none exactly when there isn't one.
-- **Safety (P2).** `stability.unstable_axis` allows some moves exactly when every choice of not
-  begun, lifted or set down leaves all three moments within limits. Otherwise it names the first
-  axis that fails.
-- **Choosing (P3).** `Ship.choose` gives the lowest-numbered pending move in range that isn't
-  blocked, is near no active move and is safe, and gives none exactly when there isn't one.
-- **History (P4).** `history.replay` gives exactly the confirmations that it was given, by stamp and
-  then move number, each with the starting moments plus the changes so far.
-- **Amending (P8).** An accepted AMEND changes one ship's plan, and no active move, ticket, history
-  or moments. That a refused one changes nothing rests on the store, as for any refusal.
-- **Real boxes (P9).** On a ship whose stow was kept, however it was amended, each active move's box
-  is at its source with nothing on it, and its target is empty with something under it.
-- **Showing (P10).** SHOW's stow has just the boxes that are aboard, by bay, row and tier, and has
-  the ship's current moments. Its moves are just the active and pending ones, by rising number and
-  each with its state. Played on that stow, they pass R3 and keep their weights, sources and
-  targets.
-- **Changing limits (P11 and P12).** An accepted LIMITS gives one ship the limits and gap that it
-  sent, which are the ones that NEXT and STATUS go by, and changes nothing else. NEXT, DONE, ABORT
-  and AMEND keep those values. That they survive a restart is only tested.
+R and P numbers are SPEC.md's rules and promises. A ship's moments are its heel, trim and height,
+and a move's blockers are the earlier moves, not cancelled, that share a stack or its box. The gaps
+that these rules share are under "Where the proofs stop".
 
-Of the stored data, for a new server and after every change that the program can make, including any
-command that's added later (valid_state.stet and timeline.stet):
-- **Stability.** A ship's moments are its starting moments with the done moves applied, and no way
-  of finishing its active moves takes them past its present limits.
-- **Room to work.** No two active moves on a ship are closer than its present gap, and none is done
-  or cancelled, or has an unfinished blocker. They're kept by rising move number.
-- **Plans.** If a ship's stow was kept, it passes R2, and the moves that aren't cancelled pass R3.
-- **Cranes and tickets.** No crane holds two moves, no move is held twice, and no two moves have the
-  same ticket. Each dispatch has a ticket that was never issued before, and its floor is the ship's
-  greatest stamp. Tickets start at 1. There are at most 32 ships.
-- **The history** has one row for each done move and no others, and puts every move after its
-  blockers. Only an active move gets a row, with its own ticket and a stamp past its floor.
-- **Nothing is rewritten.** A numbered move and a row of the history stay as they are until their
-  ship is dropped, and a ship with an active move isn't dropped. A plan changes only by gaining
-  moves, having pending ones cancelled or getting new limits and gap, and a cancelled move stays
-  cancelled.
+These hold on a new server, and after every change that the program can make, including any command
+that's added later:
+- **Stability (P2).** A ship's moments are those of its starting stow with the done moves applied.
+  They stay within its present limits, whether each active move is not begun, lifted or set down.
+- **Room to work.** No two active moves on a ship are closer than its present gap. No active move is
+  done or cancelled, or has an unfinished blocker.
+- **Real boxes (P9).** However a ship was amended, its plan can be played from its starting stow. No
+  crane holds a move whose box is absent or buried, or whose target is filled or in mid-air.
+- **Cranes and tickets.** No crane holds two moves, and no move is held twice. Tickets start at 1,
+  and each dispatch gets a new one. There are at most 32 ships.
+- **The history** has each done move once and no others, and puts every move after its blockers. A
+  move gets there only from being active, with a stamp past its floor. The floor is the ship's
+  greatest stamp when the move was dispatched.
+- **Nothing is rewritten.** A numbered move, and a done move's stamp and ticket, stay as they are
+  until their ship is dropped. A plan changes only by gaining moves, having pending ones cancelled
+  or getting new limits and gap. A cancelled move stays cancelled.
 
-Of each request, once it's parsed (commands.stet and queries.stet):
-- **PLAN** is accepted exactly if its name is free, there's room, and it passes R2 to R4. Otherwise
-  those checks name its first fault. The saved plan has the stow and its moments (R1), and each
-  move has the box, weight, source and target that playing the list gives.
-- **NEXT** gives a free crane the move that P3 chooses, unless the tickets have run out. If there's
-  none, it changes nothing, and names the candidate, reason and other move or axis of R10, or is
-  idle. A crane that holds a move gets that one again, or is refused as busy.
-- **DONE** finishes the move that has its ticket exactly if the stamp is past the floor, and
-  **ABORT** gives that move back. Neither touches another move or ship. Repeats and refusals are as
-  R13, R15 and R16 say. DONE reports the moments that the ship then has.
-- **AMEND** is accepted exactly if R21 allows it, and otherwise gets R21's first refusal. It cancels
-  just the moves that it lists, and adds the ones that it sent, numbered from `last` + 1.
-- **LIMITS** is accepted exactly if R23 allows it, and otherwise gets R23's first refusal. The
-  values that a ship already has are always accepted.
+These hold of each request:
+- **PLAN** is accepted exactly if its name is free, there's room, its stow and moves are possible,
+  and it starts within its limits (R2 to R4). Otherwise it names the first fault. The ship gets the
+  stow, limits and gap that were sent, and each move gets the box, weight, source and target that
+  playing the list gives.
+- **NEXT (P1 to P3)** gives a free crane the lowest-numbered pending move in its range that isn't
+  blocked, is near no active move and is safe, unless the tickets have run out. If there's none, it
+  changes nothing, and is idle or gives the right reason to wait (R10). A crane that holds a move
+  gets that one again, or is refused as busy if it asks about another ship.
+- **DONE** finishes the move that has its ticket exactly if the stamp is past the floor, and reports
+  the moments that the ship then has. **ABORT** makes that move pending again. Neither touches
+  another move or ship. Repeats and refusals are as R13, R15 and R16 say.
+- **AMEND (P8)** is accepted exactly if the ship's stow was kept, `last` is right, the moves to
+  cancel are pending, and the amended plan can be played with no kept move changed (R21). Otherwise
+  it names the first fault. It cancels just the moves that it lists, and adds the ones that it sent,
+  numbered from `last` + 1. It alters no active move, ticket, history, moment or other ship.
+- **LIMITS (P11 and P12)** is accepted exactly if the ship and its active moves already keep the new
+  values (R23), so the values that it has are always accepted. Otherwise it names the first fault.
+  It changes those four values and nothing else. NEXT and STATUS go by them until the next accepted
+  LIMITS. That they survive a restart is only tested.
 - **DROP** removes all of one ship, exactly if it has no active move.
-- **TRACE** works out the done moves in order, each with the right moments. The last has the ship's
-  current moments. Every entry is within the limits of its time, as P5 defines them, however late
-  its confirmation arrived. It may be outside later ones.
-- **STATUS** works out the state that R17 gives.
-- **SHOW** is refused with `ERR NO_STOW` exactly if its ship is held and has no stow.
-- NEXT, AMEND, LIMITS, DROP, TRACE, STATUS and SHOW are refused with `ERR NO_SHIP` if their ship
-  isn't held.
+- **TRACE (P4)** works out the done moves by stamp and then move number, each with the right
+  moments. The last has the ship's current moments.
+- **Past limits (part of P5).** Each history entry is within the limits that the ship had when it
+  first accepted a DONE with that stamp or a later one. So an entry may be outside newer limits,
+  even if its own DONE arrived after they were set.
+- **STATUS** works out the right one of COMPLETE, WORKING, READY and STUCK (R17). The rest of its
+  reply is only tested.
+- **SHOW (P10)** has just the boxes that are aboard, by bay, row and tier, and they add up to the
+  ship's current moments. It has just the active and pending moves, by rising number and each with
+  its state. They can be played on that stow, with the same weights, sources and targets. It gives
+  `ERR NO_STOW` exactly if the ship's stow wasn't kept.
+- A request other than PLAN that names a ship that isn't held gets `ERR NO_SHIP`.
 
 ### Where the proofs stop
-- They begin after parsing and after a request is passed to its command, and end before the text of
-  the reply.
-- They take the store's word that its tables and indexes work, that changes take effect one at a
-  time, that a refused one is discarded, and that what was saved is what's read back. Nothing checks
-  at startup that the data in DATA is valid.
-- They're about calls that return, so they don't rule out a panic.
-- For a ship with no stow, they show that R6's blockers are respected, but not P9.
+- **Requests and replies.** Reading a request, passing it to the right command and writing the reply
+  are only tested. That includes putting the right box, weight and slots in a MOVE reply.
+- **Saving.** The proofs trust the store to keep its tables and indexes right, to make one change at
+  a time, to discard a refused one, and to read back what it saved. Nothing checks at startup that
+  the data keeps the rules above. So an old or cut-off copy of DATA can lose work and repeat tickets
+  (R19).
+- **Other failures.** The proofs don't rule out a panic, and a request that they accept is still
+  refused if it can't be saved.
+- **Old ships.** For a ship whose stow wasn't kept, moves are proved to wait for their blockers, but
+  "Real boxes" isn't proved.
+- **Finishing.** A plan that's accepted may still get STUCK.
 
 ## What's checked at run time
 The store also refuses a change that would give one crane or one ticket to active moves on two
@@ -105,8 +102,8 @@ ships, put a ticket in the history twice, turn the ticket counter back, or leave
 
 ## What's only tested
 Everything else: framing, parsing, the text of replies, DONE's `position` and `later`, STATUS's
-counts, AMEND's count of pending moves, TRACE's choice of a page, slow clients, and saving and
-reloading.
+counts, moments and list of active moves, AMEND's count of pending moves, TRACE's choice of a page,
+slow clients, and saving and reloading.
 - **Parsing:** src/protocol.tests tries every field at both ends of its range and past them, and
   each byte in every name.
 - **P5:** src/traffic.tests compares random traffic with a plain model of the spec, both with small
