@@ -1,5 +1,49 @@
 # Reviews
 
+## 2027-01-06, second review, at 2a7c914
+One minor bug, under a memory limit. No reply was wrong, and nothing acknowledged was lost. The code
+is as the first review found it, so that review's bug and six cases are still open.
+
+### Bug: after a restart, 32 of the largest ships no longer fit in 256 MB
+- **Input.** Start on an empty DATA with `STET_MEMORY=256M`. PLAN ships s0 to s31, each with 25,000
+  boxes, 25,000 loads, box names of 16 characters, weights of 100,000, limits of 10^12 and a gap
+  of 1. Stop with SIGTERM, and start again with the same limit. Send
+  `LIMITS s2 1000000000000 1000000000000 1000000000000 2` and `AMEND s2 25000 - -`. Then have one
+  crane work through the ships with NEXT and DONE.
+- **Right answer.** `OK`, `OK 25000 25000`, and a reply to every NEXT and DONE. README.md says that
+  32 such ships "fit in a memory limit of 256 MB". Without the restart they do: those two requests
+  get those replies, and 200,000 moves go through with no failure.
+- **What it did.** The LIMITS and the AMEND had their connections reset, with no reply, on every
+  try. Waiting, restarting again and dropping one ship didn't help. In all five runs a NEXT or a
+  DONE was reset too, the first after 17,000 to 95,000 moves, and 21 times in a run of 150,000. SHOW
+  was sometimes reset, and DROP once. Standard error had the lines "task stopped: Memory" and
+  "compaction failed".
+- **Harm.** An owner who sets the limit by README.md gets a server that works until its first
+  restart. Then cranes still get moves, but the planner can't change a ship's limits or plan.
+  SPEC.md allows a close when a request runs out of memory, so it's README.md's figure that fails,
+  and it takes a server full of the largest ships. With 384 MB, all 800,000 moves went through, and
+  LIMITS, AMEND and SHOW worked after further restarts.
+
+### What was tried, on the built server
+This looked where the first review didn't.
+- Memory limits of 192, 256 and 384 MB, and none, with restarts. At 192 MB the 27th ship didn't fit,
+  which agrees with README.md. With no limit and all 800,000 moves done, the server peaked at 195 MB
+  and restarted in under a second.
+- Floods of costly requests on one connection: TRACE of a full history, the largest SHOW, STATUS of
+  a large STUCK ship, NEXT with 50 active moves and only unstable candidates, repeated DONEs, empty
+  AMENDs and a million empty lines. All were answered, and other callers waited 30 ms at most.
+- Ships whose names begin alike, such as `a`, `a-` and `a0`, with the same stamps, each dropped and
+  planned again across a kill. No history was mixed up, and the old tickets were stale.
+- Disk syncs that fail, are interrupted or take 15 seconds. A change in doubt got no reply, work went
+  on, and STATUS matched the acknowledged moves, both then and after a kill.
+- Six signals in the middle of a long pipeline, clients that close their sending side and read late,
+  one that leaves without reading, each byte at the start of a connection, and a standard error
+  that's full or unread.
+- 25 copies of DATA taken while cranes and a planner worked. Each started, with every move that was
+  confirmed before the copy began.
+
+Not tried: a container's own memory limit, a real power failure, and running for more than minutes.
+
 ## 2027-01-06, at 0c9b556
 One minor bug, in the use of disk. No reply broke SPEC.md.
 
