@@ -211,15 +211,53 @@ test "an aborted move goes again under a new ticket, and the old one is stale" {
   ])
 }
 
-test "after the greatest stamp, no later move can be confirmed, but the ship can be dropped" {
+test "after the last stamp, a ship dispatches nothing until it's dropped and planned again" {
+  expect_replies([
+    ("PLAN y 100 100 100 1 - L:A:10:0:0:1,L:B:10:0:0:2", "OK 2 0 0 0"),
+    ("NEXT y q1 0 0", "MOVE 1 1 A 10 quay 0:0:1 0"),
+    ("DONE 1 1000000000000", "OK 1 0 0 0 10"),
+    ("NEXT y q1 0 0", "ERR FULL"),
+    ("STATUS y", "STATUS STUCK 1 1 0 0 10 -"),
+    ("DONE 1 5", "ERR CONFLICT"),
+    ("SHOW y", "SHOW 2 A:10:0:0:1 2:PENDING:L:B:10:0:0:2"),
+    ("DROP y", "OK"),
+    ("PLAN y 100 100 100 1 A:10:0:0:1 L:B:10:0:0:2", "OK 1 0 0 10"),
+    ("NEXT y q1 0 0", "MOVE 2 1 B 10 quay 0:0:2 0"),
+    ("DONE 2 5", "OK 1 0 0 0 30"),
+  ])
+}
+
+test "the last stamp leaves WAIT, IDLE, active moves and other ships as they were" {
+  expect_replies([
+    ("PLAN v 9 9 9 1 - L:A:1:0:0:1,L:B:1:1:0:1,L:C:1:2:0:1,D:C", "OK 4 0 0 0"),
+    ("PLAN w 9 9 9 1 - L:A:1:0:0:1", "OK 1 0 0 0"),
+    ("NEXT v q1 0 0", "MOVE 1 1 A 1 quay 0:0:1 0"),
+    ("NEXT v q2 1 1", "MOVE 2 2 B 1 quay 1:0:1 0"),
+    ("NEXT v q3 2 2", "MOVE 3 3 C 1 quay 2:0:1 0"),
+    ("DONE 1 1000000000000", "OK 1 0 0 0 1"),
+    ("NEXT v q1 0 0", "IDLE"),
+    ("NEXT v q1 0 2", "WAIT 4 BLOCKED 3"),
+    ("NEXT v q2 0 2", "MOVE 2 2 B 1 quay 1:0:1 0"),
+    ("ABORT 3", "OK"),
+    ("NEXT v q1 0 2", "ERR FULL"),
+    ("STATUS v", "STATUS WORKING 2 1 0 0 1 2:q2:2"),
+    ("DONE 2 7", "OK 1 1 0 1 2"),
+    ("STATUS v", "STATUS STUCK 2 2 0 1 2 -"),
+    ("STATUS w", "STATUS READY 1 0 0 0 0 -"),
+    ("NEXT w q1 0 0", "MOVE 4 1 A 1 quay 0:0:1 0"),
+    ("NEXT v q1 0 2", "ERR BUSY"),
+  ])
+}
+
+test "the stamp before the last refuses nothing, and a ship can be completed at the last" {
   expect_replies([
     ("PLAN v 9 9 9 1 - L:A:1:0:0:1,L:B:1:1:0:1", "OK 2 0 0 0"),
     ("NEXT v q1 0 1", "MOVE 1 1 A 1 quay 0:0:1 0"),
-    ("DONE 1 1000000000000", "OK 1 0 0 0 1"),
-    ("NEXT v q1 0 1", "MOVE 2 2 B 1 quay 1:0:1 1000000000000"),
-    ("DONE 2 1000000000000", "ERR EARLY 1000000000000"),
-    ("ABORT 2", "OK"),
-    ("DROP v", "OK"),
+    ("DONE 1 999999999999", "OK 1 0 0 0 1"),
+    ("STATUS v", "STATUS READY 1 1 0 0 1 -"),
+    ("NEXT v q1 0 1", "MOVE 2 2 B 1 quay 1:0:1 999999999999"),
+    ("DONE 2 1000000000000", "OK 2 0 0 1 2"),
+    ("STATUS v", "STATUS COMPLETE 0 2 0 1 2 -"),
   ])
 }
 

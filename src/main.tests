@@ -64,6 +64,17 @@ test "the owner's example session, with a power failure for each restart" {
     expect send("five", "NEXT s q9 3 3") == "WAIT 2 NEAR 1"
     expect send("five", "LIMITS s 10 90 100 2") == "OK"
     expect send("five", "NEXT s q9 3 3") == "MOVE 6 2 C 10 3:0:1 quay 0"
+
+    expect send("five", "DONE 4 1000000000000") == "OK 3 0 30 80 30"
+    expect send("five", "NEXT v q2 6 6") == "WAIT 7 BLOCKED 6"
+    expect send("five", "NEXT v q2 -50 50") == "ERR FULL"
+
+    power_loss()
+    start([])
+    expect send("six", "NEXT v q1 -50 50") == "MOVE 3 2 A 20 0:1:1 quay 200"
+    expect send("six", "DONE 3 300") == "OK 3 1 10 80 10"
+    expect send("six", "NEXT v q1 -50 50") == "ERR FULL"
+    expect send("six", "STATUS v") == "STATUS STUCK 2 4 10 80 10 -"
   })
 }
 
@@ -105,6 +116,24 @@ test "a ship with no stow takes new limits, and still has no stow" {
     expect send("b", "NEXT v q1 0 0") == "WAIT 2 NEAR 3"
     expect send("b", "STATUS v") == "STATUS WORKING 2 1 0 80 40 3:q2:2"
     expect send("b", "SHOW v") == "ERR NO_STOW"
+  })
+}
+
+// The last release that dispatched after stamp 10^12 wrote this data. Its ship y was amended and
+// given new limits, move 1 was confirmed with that stamp, and move 2 then went to crane q.
+const unconfirmable_files: [(Str, [u8])] = embed "../test/unconfirmable_move/"
+
+test "a move that an older release dispatched after the last stamp is still repeated and aborted" {
+  scenarios.run(main, autostart: false, () => {
+    for (name, contents) in unconfirmable_files { scenarios.write_file("data/{name}", contents) }
+    start([])
+    expect send("a", "SHOW y") == "SHOW 3 A:10:0:0:1 2:ACTIVE:L:B:10:0:0:2"
+    expect send("a", "NEXT y q 0 0") == "MOVE 2 2 B 10 quay 0:0:2 1000000000000"
+    expect send("a", "DONE 2 1000000000000") == "ERR EARLY 1000000000000"
+    expect send("a", "ABORT 2") == "OK"
+    expect send("a", "STATUS y") == "STATUS STUCK 1 1 0 0 10 -"
+    expect send("a", "NEXT y q 0 0") == "ERR FULL"
+    expect send("a", "DROP y") == "OK"
   })
 }
 
