@@ -23,6 +23,12 @@ fn expect_true_show(edit state: State, ship: Str) {
     == "OK {entries.size} {status.words().list()[4..7].join(" ")}"
 }
 
+// It tries the DONE on a copy of the state, so the traffic goes on as if it hadn't.
+fn expect_confirmable(take state: State, reply: Str) {
+  ["MOVE", ticket, ..] = reply.words().list() else return
+  expect send(edit state, "DONE {ticket} 1000000000000").starts_with("OK ")
+}
+
 // Returns each request with its reply.
 fn compare_with_model(seed: u64, steps: Int, is_wide: Bool = false) -> List<(Text, Text)> {
   var rng = random.new(seed), state = State.new(), model = Model(), dialog = List<(Text, Text)>()
@@ -34,6 +40,7 @@ fn compare_with_model(seed: u64, steps: Int, is_wide: Bool = false) -> List<(Tex
     expect (step, request, reply) == (step, request, model.send(request))
     expect model.is_history_within_limits()
     expect model.is_work_possible()
+    expect_confirmable(copy state, reply)
     if request.words().list() is ["AMEND" | "SHOW", ship, ..] { expect_true_show(edit state, ship) }
     dialog.push((request, reply))
   }

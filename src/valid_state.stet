@@ -150,6 +150,7 @@ pub spec fn may_follow(before: State, after: State) -> Bool {
   plans_only_grow(before, after)
     and history_is_kept(before, after)
     and new_jobs_are_fresh(before, after)
+    and new_jobs_can_be_confirmed(before, after)
     and new_rows_were_jobs(before, after)
     and pasts_are_settled(before, after)
 }
@@ -184,6 +185,16 @@ spec fn new_jobs_are_fresh(before: State, after: State) -> Bool {
       before.jobs(name).has(job)
         or (job.ticket > before.tickets_issued
           and before.progress.row(name)?.latest_stamp == job.floor)
+    }
+  }
+}
+
+// No crane is sent on a move unless there's a stamp that DONE would accept for it (R13). An older
+// release may have saved such a job, so this isn't part of `is_valid`.
+spec fn new_jobs_can_be_confirmed(before: State, after: State) -> Bool {
+  every name: Name {
+    every job in after.jobs(name) {
+      before.jobs(name).has(job) or any stamp: Stamp { stamp > job.floor }
     }
   }
 }
