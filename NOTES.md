@@ -13,7 +13,8 @@
    pending.
 2. Two cranes on one ship never work closer together than the gap.
 3. The ship stays within its limits, however the moves under way finish.
-4. A crane is never kept waiting while a move in its range could go.
+4. A crane is never kept waiting while a move in its range could go, unless the tickets or that
+   ship's stamps have run out.
 5. The history shows the work in the order it really happened, with the right moments at each step.
 6. No move is held by two cranes, no crane holds two moves, and no ticket is issued twice.
 7. What the server has acknowledged survives a crash, and a refused request changes nothing.
@@ -26,6 +27,7 @@
 11. A numbered move never changes, and a cancelled one is never dispatched.
 12. NEXT and STATUS go by the ship's latest accepted limits and gap, also after a restart.
 13. LIMITS alters no move, ticket, history entry or moment, and no other ship.
+14. Every move that's dispatched has a stamp that DONE would accept.
 
 ## Other rules
 - A CR before the LF counts toward a line's 2,097,152 bytes.

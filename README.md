@@ -27,6 +27,20 @@ It opens the data of a release from before SHOW and AMEND, whose ships get `ERR 
 two. That release won't start on the data once this one has planned a ship, so take a copy first if
 you may need to go back.
 
+## What a planner has to know
+**A wrong stamp can't be corrected.** DONE takes any stamp past its floor, and every move that's
+dispatched on that ship afterwards needs a greater one. After a stamp of 10^12 there is none, so a
+NEXT that would dispatch gets `ERR FULL`, and STATUS says STUCK in place of READY. To recover:
+1. Stop the ship's cranes, and confirm or abort their active moves.
+2. Read the ship with SHOW, and save its history with TRACE if you need it, since DROP deletes it.
+3. DROP it, and PLAN it again with SHOW's stow and moves, leaving off each `number:PENDING:`. The
+   moves are numbered from 1 again, and the floor is 0.
+
+The limits and gap have to come from your own records, and so does the plan if SHOW gives
+`ERR NO_STOW`. PLAN takes at most 25,000 boxes, so enter any more as the first loads, and confirm
+those yourself. A move that an older release dispatched with a floor of 10^12 can only be aborted,
+so if its box did move, correct the new plan for that.
+
 ## What's proved
 R and P numbers are SPEC.md's rules and promises. A ship's moments are its heel, trim and height,
 and a move's blockers are the earlier moves, not cancelled, that share a stack or its box. The gaps
@@ -42,6 +56,8 @@ that's added later:
   crane holds a move whose box is absent or buried, or whose target is filled or in mid-air.
 - **Cranes and tickets.** No crane holds two moves, and no move is held twice. Tickets start at 1,
   and each dispatch gets a new one. There are at most 32 ships.
+- **Moves can be confirmed (P13).** No move is dispatched unless there's a stamp that DONE would
+  accept for it.
 - **The history** has each done move once and no others, and puts every move after its blockers. A
   move gets there only from being active, with a stamp past its floor. The floor is the ship's
   greatest stamp when the move was dispatched.
@@ -55,9 +71,10 @@ These hold of each request:
   stow, limits and gap that were sent, and each move gets the box, weight, source and target that
   playing the list gives.
 - **NEXT (P1 to P3)** gives a free crane the lowest-numbered pending move in its range that isn't
-  blocked, is near no active move and is safe, unless the tickets have run out. If there's none, it
-  changes nothing, and is idle or gives the right reason to wait (R10). A crane that holds a move
-  gets that one again, or is refused as busy if it asks about another ship.
+  blocked, is near no active move and is safe, or `ERR FULL` in its place exactly if the tickets or
+  the ship's stamps have run out. If there's no such move, it changes nothing, and is idle or gives
+  the right reason to wait (R10). A crane that holds a move gets that one again, or is refused as
+  busy if it asks about another ship.
 - **DONE** finishes the move that has its ticket exactly if the stamp is past the floor, and reports
   the moments that the ship then has. **ABORT** makes that move pending again. Neither touches
   another move or ship. Repeats and refusals are as R13, R15 and R16 say.
@@ -75,8 +92,8 @@ These hold of each request:
 - **Past limits (part of P5).** Each history entry is within the limits that the ship had when it
   first accepted a DONE with that stamp or a later one. So an entry may be outside newer limits,
   even if its own DONE arrived after they were set.
-- **STATUS** works out the right one of COMPLETE, WORKING, READY and STUCK (R17). The rest of its
-  reply is only tested.
+- **STATUS** works out the right one of COMPLETE, WORKING, READY and STUCK (R17 and R25). The rest
+  of its reply is only tested.
 - **SHOW (P10)** has just the boxes that are aboard, by bay, row and tier, and they add up to the
   ship's current moments. It has just the active and pending moves, by rising number and each with
   its state. They can be played on that stow, with the same weights, sources and targets. It gives

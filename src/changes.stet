@@ -37,13 +37,14 @@ spec fn carries_on(was: Ship, now: Ship) -> Bool {
   identical(now.plan, was.plan) and if ships.is_sound(was) { ships.is_sound(now) }
 }
 
-// NEXT has given a free crane one job, under the next ticket (R11).
+// NEXT has given a free crane one job, under the next ticket (R11), with a stamp left for it (R25).
 pub spec fn is_dispatch(before: State, after: State, name: Name, job: Job) -> Bool {
   was = before.record(name) else return false
   now = after.record(name) else return false
   carries_on(was, now)
     and identical(after.plans, before.plans)
     and before.is_free(job.crane)
+    and Stamp.of(job.floor + 1) is not none
     and ships.is_dispatch(was.progress, now.progress, job)
     and touches_only(before, after, name)
     and identical(after.history, before.history)

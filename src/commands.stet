@@ -68,12 +68,13 @@ fn next_move(edit state: State, name: Name, crane: Name, range: Bays) -> Text {
     }
   }
 
-  // A free crane is never kept waiting while a move in its range can go (R9).
+  // A free crane is never kept waiting while a move in its range can go (R9), unless the tickets or
+  // the ship's stamps have run out (R25).
   claim if was.is_valid()
       and was.record(name) is some(ship)
       and was.is_free(crane)
       and ship.choose(range) is some(move) {
-    if Ticket.of(was.tickets_issued + 1) is some(ticket) {
+    if not ship.is_out_of_stamps() and Ticket.of(was.tickets_issued + 1) is some(ticket) {
       job = Job { move, crane, ticket, floor: ship.progress.latest_stamp }
       succeeds and stored.is_dispatch(was, state, name, job) and result == replies.move(ship, job)
     } else {
@@ -105,6 +106,7 @@ fn next_move(edit state: State, name: Name, crane: Name, range: Bays) -> Text {
   }
 
   if ship.choose(range) is some(number) {
+    if ship.is_out_of_stamps() { fail Refusal.full }
     job = ship.dispatch(number, crane, state.issue_ticket())
     state.save_progress(name, ship)
     proof stored.dispatch_keeps_valid(old state, state, name, job)

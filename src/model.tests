@@ -187,6 +187,10 @@ fn Model.history(self, name: Str) -> List<(Int, Int)> {
 
 fn Model.done(self, name: Str) -> List<Int> { @history(name).map(entry => entry.1) }
 
+fn Model.has_last_stamp(self, name: Str) -> Bool {
+  @history(name).any(entry => entry.0 == 1_000_000_000_000)
+}
+
 fn Move.stacks(self) -> List<(Int, Int)> {
   [@from, @to].filter(place => not place.is_empty()).map(place => (place[0], place[1]))
 }
@@ -257,6 +261,8 @@ fn Model.next(edit self, name: Str, crane: Str, low: Int, high: Int) -> Text {
   move = candidates.first_where(number => @why_wait(name, number) is none)
     else return "WAIT {first} {@why_wait(name, first) else ""}"
 
+  if @has_last_stamp(name) { fail Refused { why: "FULL" } }
+
   floor = @history(name).map(entry => entry.0).max() else 0
   ticket = Ticket { number: @tickets.size + 1, ship: name, move, crane, floor, fate: :active }
   @tickets.push(ticket)
@@ -314,7 +320,7 @@ fn Model.status(self, name: Str) -> Text {
     "COMPLETE"
   } else if active.size > 0 {
     "WORKING"
-  } else if pending.any(number => @why_wait(name, number) is none) {
+  } else if not @has_last_stamp(name) and pending.any(number => @why_wait(name, number) is none) {
     "READY"
   } else {
     "STUCK"

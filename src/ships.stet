@@ -215,6 +215,15 @@ pub spec fn is_sound(ship: Ship) -> Bool {
 
 // ## Choosing
 
+// Whether no stamp is past the floor that a dispatch would get, so that its move could never be
+// confirmed (R25).
+pub fn Ship.is_out_of_stamps(self) -> Bool {
+  // NEXT's and STATUS's claims call this too, so only this claim would notice a needless refusal.
+  claim result == (@progress.latest_stamp == 1_000_000_000_000)
+
+  Stamp.of(@progress.latest_stamp + 1) is none
+}
+
 // Returns the move that a free crane with this range should get.
 pub fn Ship.choose(self, range: Bays) -> MoveNumber? {
   // **P3.** It gives the lowest-numbered move that can go, and none exactly when none can.
@@ -329,14 +338,15 @@ pub type Status = complete | working | ready | stuck
 
 pub fn Ship.status(self) -> Status {
   spec is_complete = every number in 1..=@plan.moves.size { not is_open(self, number) }
-  spec is_ready = any number in 1..=@plan.moves.size { can_go(self, number, moves.whole_ship) }
+  spec is_ready = not @is_out_of_stamps()
+    and any number in 1..=@plan.moves.size { can_go(self, number, moves.whole_ship) }
   claim if ways_are_clear(self) { (result is :complete) == is_complete }
   claim (result is :working) == (@progress.active.size > 0)
   claim (result is :ready) == (@progress.active.is_empty() and is_ready)
 
   if not @progress.active.is_empty() { return :working }
   if @first_candidate(moves.whole_ship) is none { return :complete }
-  if @choose(moves.whole_ship) is none { :stuck } else { :ready }
+  if @is_out_of_stamps() or @choose(moves.whole_ship) is none { :stuck } else { :ready }
 }
 
 // ## Changes

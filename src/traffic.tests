@@ -82,6 +82,9 @@ test "the random traffic reaches every kind of reply" {
   kinds = "ABSENT BURIED SAME_STACK BLOCKED NEAR IDLE EARLY CONFLICT STALE BUSY COMPLETE STUCK"
   for kind in kinds.words() { expect replies.any(reply => reply.contains(kind)) }
 
+  // Only the wide traffic runs out of stamps.
+  expect replies.has("ERR FULL") == is_wide
+
   // LIMITS may say NEAR too.
   expect replies.any(reply => reply.starts_with("WAIT") and reply.contains("NEAR"))
 
