@@ -7,10 +7,11 @@ import net
 import settings
 import tasks
 import server/listener
+import ./driver {
+  ask, boxes, expect_reply, limits, load_entry, max_line_size, number_at, slot_of, start_server,
+  stow_entry, weight, with_connection,
+}
 
-const max_line_size = 2_097_152
-const boxes = 25_000
-const weight = 100_000
 const cranes = 50
 
 fn main() {
@@ -39,45 +40,6 @@ fn main() {
   if exec.stop(second_run, :term, 10s) is not :exited(0) { panic("the server didn't stop cleanly") }
 }
 
-fn start_server(port: net.Port) -> exec.Child {
-  program = Env.get("PROGRAM") else panic("PROGRAM isn't set")
-  :started(server) = exec.start(exec.any_program(program), exec.Start { error: :inherit })
-    else panic("the server didn't start")
-  for _ in 0..600 {
-    _ = net.connect("127.0.0.1", port) catch _ {
-      _ = tasks.sleep(100ms)
-      continue
-    }
-
-    return server
-  }
-
-  panic("the server doesn't listen")
-}
-
-fn with_connection<T: Owned, E>(
-  port: net.Port,
-  use: fn(edit listener.Connection) -> T fails E,
-) -> T {
-  socket = net.connect("127.0.0.1", port)
-  var connection = listener.wrap_outgoing(socket.id(), 1m)
-  use(edit connection)
-}
-
-fn ask(edit connection: listener.Connection, request: Str) -> Text {
-  connection.send("{request}\n")
-  connection.read_line(max_line_size).utf8_lossy()
-}
-
-fn expect_reply(edit connection: listener.Connection, request: Str, expected: Str) {
-  reply = ask(edit connection, request)
-  if reply != expected {
-    panic(
-      "{request.first_bytes(40)} got {reply.first_bytes(80)}, and not {expected.first_bytes(80)}"
-    )
-  }
-}
-
 fn check_line_limit(port: net.Port) {
   with_connection(port, connection => {
     longest = "STATUS ".pad_end(max_line_size, 'x')
@@ -90,26 +52,12 @@ fn check_line_limit(port: net.Port) {
   })
 }
 
-// The boxes fill 100 bays and 10 rows to 25 tiers, and are discharged from the top down.
-fn slot_of(box: Int) -> (Int, Int, Int) { (box % 100 - 50, box / 100 % 10 - 15, box / 1000 + 1) }
-
-fn stow_entry(box: Int) -> Text {
-  (bay, row, tier) = slot_of(box)
-  "{box.zero_pad(16)}:{weight}:{bay}:{row}:{tier}"
-}
-
-const limits = "1000000000000 1000000000000 1000000000000"
-
 // Adds the most moves that a ship can have to the largest stow, changes its limits, and then
 // cancels them all.
 fn check_largest_amendments(port: net.Port) {
   all = List.filled_by(boxes, i => i)
   stow = all.sorted_by(box => slot_of(box)).map(stow_entry).join(",")
-  loads = all.map(i => {
-    (bay, row, tier) = slot_of(i)
-    "L:new{i.zero_pad(13)}:{weight}:{bay}:{-row}:{tier}"
-  })
-
+  loads = all.map(load_entry)
   pending = all.map(i => "{i + 1}:PENDING:{loads[i]}").join(",")
   with_connection(port, connection => {
     plan = "PLAN w {limits} 1 {all.map(stow_entry).join(",")} -"
@@ -155,10 +103,6 @@ fn wait_for_done_moves(port: net.Port, count: Int) {
   with_connection(port, connection => {
     while number_at(ask(edit connection, "STATUS v"), 3) < count { _ = tasks.sleep(10ms) }
   })
-}
-
-fn number_at(reply: Str, index: Int) -> Int {
-  reply.split(' ').get(index)?.to_int() else panic("there's no number at {index} in {reply}")
 }
 
 data Job { ticket: Int, move: Int, stamp: Int }

@@ -1,0 +1,72 @@
+// What the scripts share: starting the built server, talking to it, and the largest ship.
+import exec
+import net
+import tasks
+import server/listener
+
+pub const max_line_size = 2_097_152
+pub const boxes = 25_000
+pub const weight = 100_000
+
+pub fn start_server(port: net.Port) -> exec.Child {
+  program = Env.get("PROGRAM") else panic("PROGRAM isn't set")
+  :started(server) = exec.start(exec.any_program(program), exec.Start { error: :inherit })
+    else panic("the server didn't start")
+  for _ in 0..600 {
+    _ = net.connect("127.0.0.1", port) catch _ {
+      _ = tasks.sleep(100ms)
+      continue
+    }
+
+    return server
+  }
+
+  panic("the server doesn't listen")
+}
+
+pub fn with_connection<T: Owned, E>(
+  port: net.Port,
+  use: fn(edit listener.Connection) -> T fails E,
+) -> T {
+  socket = net.connect("127.0.0.1", port)
+  var connection = listener.wrap_outgoing(socket.id(), 1m)
+  use(edit connection)
+}
+
+pub fn ask(edit connection: listener.Connection, request: Str) -> Text {
+  connection.send("{request}\n")
+  connection.read_line(max_line_size).utf8_lossy()
+}
+
+pub fn expect_reply(edit connection: listener.Connection, request: Str, expected: Str) {
+  reply = ask(edit connection, request)
+  if reply != expected {
+    panic(
+      "{request.first_bytes(40)} got {reply.first_bytes(80)}, and not {expected.first_bytes(80)}"
+    )
+  }
+}
+
+pub fn number_at(reply: Str, index: Int) -> Int {
+  reply.split(' ').get(index)?.to_int() else panic("there's no number at {index} in {reply}")
+}
+
+// ## The largest ship
+
+// The boxes fill 100 bays and 10 rows to 25 tiers, and are discharged from the top down.
+pub fn slot_of(box: Int) -> (Int, Int, Int) {
+  (box % 100 - 50, box / 100 % 10 - 15, box / 1000 + 1)
+}
+
+pub fn stow_entry(box: Int) -> Text {
+  (bay, row, tier) = slot_of(box)
+  "{box.zero_pad(16)}:{weight}:{bay}:{row}:{tier}"
+}
+
+// The loads mirror the stow, on the other side of the ship.
+pub fn load_entry(index: Int) -> Text {
+  (bay, row, tier) = slot_of(index)
+  "L:new{index.zero_pad(13)}:{weight}:{bay}:{-row}:{tier}"
+}
+
+pub const limits = "1000000000000 1000000000000 1000000000000"
