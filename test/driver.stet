@@ -1,5 +1,6 @@
 // What the scripts share: starting the built server, talking to it, and the largest ship.
 import exec
+import io
 import net
 import tasks
 import server/listener
@@ -22,6 +23,10 @@ pub fn start_server(port: net.Port) -> exec.Child {
   }
 
   panic("the server doesn't listen")
+}
+
+pub fn stop_server(take server: exec.Child) {
+  if exec.stop(server, :term, 10s) is not :exited(0) { panic("the server didn't stop cleanly") }
 }
 
 pub fn with_connection<T: Owned, E>(
@@ -70,3 +75,37 @@ pub fn load_entry(index: Int) -> Text {
 }
 
 pub const limits = "1000000000000 1000000000000 1000000000000"
+
+// The names are as long as they can be, since each entry of a history is saved with its ship's.
+pub fn ship_name(index: Int) -> Text { "ship{index.zero_pad(12)}" }
+
+// Plans a ship with the largest stow and the most loads under each of these numbers.
+pub fn plan_ships(port: net.Port, first: Int, count: Int) {
+  stow = List.filled_by(boxes, stow_entry).join(",")
+  loads = List.filled_by(boxes, load_entry).join(",")
+  with_connection(port, connection => {
+    for index in first..first + count {
+      plan = "PLAN {ship_name(index)} {limits} 1 {stow} {loads}"
+      expect_reply(edit connection, plan, "OK 25000 -26250000000 -1250000000 32500000000")
+    }
+  })
+}
+
+// ## Disk
+
+// The size of DATA, which is the folder `data` for a script.
+pub fn data_megabytes() -> Int { io.list("data").sum(file => file.stat.size) / 1_000_000 }
+
+// README.md says that DATA is under this size, except in a burst of the planner's requests.
+pub const usual_megabytes = 300
+
+pub fn expect_space_back(patience: Duration, after: Str) {
+  began = Clock.monotonic()
+  while data_megabytes() >= usual_megabytes {
+    if Clock.monotonic() - began > patience {
+      panic("DATA is {data_megabytes()} MB, {patience} after {after}")
+    }
+
+    _ = tasks.sleep(100ms)
+  }
+}

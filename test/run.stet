@@ -36,8 +36,7 @@ fn main() {
   second_run = start_server(port)
   after = tasks.map_index(cranes, crane => work(port, crane))
   check_all_done_once(port, (before + after).flat_map(jobs => jobs))
-
-  if exec.stop(second_run, :term, 10s) is not :exited(0) { panic("the server didn't stop cleanly") }
+  driver.stop_server(second_run)
 }
 
 fn check_line_limit(port: net.Port) {
