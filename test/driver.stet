@@ -79,25 +79,41 @@ pub const limits = "1000000000000 1000000000000 1000000000000"
 // The names are as long as they can be, since each entry of a history is saved with its ship's.
 pub fn ship_name(index: Int) -> Text { "ship{index.zero_pad(12)}" }
 
-// Plans a ship with the largest stow and the most loads under each of these numbers.
-pub fn plan_ships(port: net.Port, first: Int, count: Int) {
+// Plans a ship with the largest stow and the most loads.
+pub fn plan_ship(edit connection: listener.Connection, index: Int) {
   stow = List.filled_by(boxes, stow_entry).join(",")
   loads = List.filled_by(boxes, load_entry).join(",")
+  plan = "PLAN {ship_name(index)} {limits} 1 {stow} {loads}"
+  expect_reply(edit connection, plan, "OK 25000 -26250000000 -1250000000 32500000000")
+}
+
+pub fn plan_ships(port: net.Port, first: Int, count: Int) {
   with_connection(port, connection => {
-    for index in first..first + count {
-      plan = "PLAN {ship_name(index)} {limits} 1 {stow} {loads}"
-      expect_reply(edit connection, plan, "OK 25000 -26250000000 -1250000000 32500000000")
-    }
+    for index in first..first + count { plan_ship(edit connection, index) }
   })
 }
 
 // ## Disk
 
 // The size of DATA, which is the folder `data` for a script.
-pub fn data_megabytes() -> Int { io.list("data").sum(file => file.stat.size) / 1_000_000 }
+fn data_megabytes() -> Int {
+  files = io.list("data") catch e { panic("can't list DATA: {e}") }
+  files.sum(file => file.stat.size) / 1_000_000
+}
 
-// README.md says that DATA is under this size, except in a burst of the planner's requests.
+// README.md says that DATA is under the first size, or in a planner's burst under the second.
 pub const usual_megabytes = 300
+pub const most_megabytes = 1_000
+
+// Watches the size of DATA for as long as `work` runs.
+pub fn expect_data_under<E>(megabytes: Int, work: fn() fails E) {
+  tasks.cancel_when(work, () => {
+    while tasks.sleep(20ms) is :woke {
+      size = data_megabytes()
+      if size >= megabytes { panic("DATA has reached {size} MB") }
+    }
+  })
+}
 
 pub fn expect_space_back(patience: Duration, after: Str) {
   began = Clock.monotonic()
