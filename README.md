@@ -27,6 +27,15 @@ It opens the data of a release from before SHOW and AMEND, whose ships get `ERR 
 two. That release won't start on the data once this one has planned a ship, so take a copy first if
 you may need to go back.
 
+### Disk
+**Allow 2 GB for DATA.** The most that 32 ships can hold takes about 100 MB, but each change is
+added to a log, and a PLAN, AMEND or LIMITS of the largest ship adds 2 MB. The server rewrites the
+log once it passes 140 MB, and goes on answering meanwhile.
+- While cranes work, however fast, DATA stays under 300 MB.
+- In a burst of the largest requests from one or two planners, however long, it stays under 500 MB.
+  From 900 connections at once, it reached 1 GB.
+- Within 30 seconds of a burst's end it's under 300 MB again, with no restart or further request.
+
 ## What a planner has to know
 **A wrong stamp can't be corrected.** DONE takes any stamp past its floor, and every move that's
 dispatched on that ship afterwards needs a greater one. After a stamp of 10^12 there is none, so a
@@ -134,12 +143,19 @@ slow clients, and saving and reloading.
   SHOW, and a LIMITS for that ship.
 - **Old data:** src/main.tests starts the server on test/before_amend/, which the last release
   without SHOW and AMEND wrote.
+- **Disk:** test/disk.stet watches DATA through bursts of LIMITS, AMEND and PLAN,
+  slow/long_burst.stet after one of 130 seconds, and slow/all_moves.stet through 800,000 moves.
+  src/main.tests has requests, crashes and a bad disk in the middle of a rewrite.
+
+The scripts in slow/ take minutes, so the gate leaves them out. Run them with
+`PORT=7000 slow/run slow/*.stet`.
 
 ## How it's built
 - **talk.stet** handles a connection. It makes each command one change to the store, and replies
   once that's on disk. **protocol.stet** parses a line, and **replies.stet** and **refusal.stet**
   write the answer.
 - **commands.stet** and **queries.stet** carry out the requests, on the tables in **state.stet**.
+  **disk_space.stet** has the store rewrite its log.
 - **plans.stet**, **amendments.stet**, **moves.stet**, **stability.stet**, **ships.stet**,
   **history.stet** and **showing.stet** have the rules, as functions on plain values.
 - **valid_state.stet**, **changes.stet**, **timeline.stet**, **work.stet** and **plan_rules.stet**
@@ -151,6 +167,5 @@ NEXT or a DONE on that ship took about 0.1 ms, a TRACE of its full history 4 ms,
 memory limit of 256 MB, but not in 192.
 
 The limits, the gap, the stow and the cancelled moves are saved with the plan, so NEXT and DONE
-don't write them. Each AMEND or LIMITS writes the whole plan again, which for the largest ship takes
-up to 4 MB of disk until the store compacts its log, about a minute after a burst of them. A LIMITS
-on that ship takes about half as long as its PLAN.
+don't write them. Each AMEND or LIMITS writes the whole plan again, so a LIMITS on the largest ship
+takes about half as long as its PLAN. Rewriting the log of 32 such ships takes a second or two.

@@ -493,6 +493,71 @@ test "whatever fails, a DROP is all or nothing, and no ticket is used again" {
   })
 }
 
+// ## Giving the disk back
+
+fn exit_code_of_server(max_log_size: Int) -> u8 {
+  run_server(max_log_size) catch _ { return 1 }
+  0
+}
+
+// A scene can't fill a log of the real size, so test/disk.stet does that.
+fn with_log_under(max_size: Int, scenario: fn()) {
+  scenarios.run(() => exit_code_of_server(max_size), scenario)
+}
+
+// A dropped ship stays in the log until that's rewritten.
+fn plan_and_drop_a_ship() {
+  expect send("a", "PLAN gone 9 9 9 1 dropped-box:1:0:0:1 -") == "OK 0 0 0 1"
+  expect send("a", "DROP gone") == "OK"
+}
+
+fn log_is_rewritten() -> Bool { scenarios.count_files_containing("dropped-box") == 0 }
+
+test "a log that's too large is rewritten with no further request" {
+  with_log_under(0, () => {
+    plan_and_drop_a_ship()
+    expect scenarios.becomes_true(1s, log_is_rewritten)
+  })
+}
+
+test "a small log is left alone, whatever else is in DATA" {
+  with_log_under(200_000, () => {
+    scenarios.write_file("data/state.copy", "x".repeat(300_000))
+    plan_and_drop_a_ship()
+    expect scenarios.consistently(5s, () => not log_is_rewritten())
+  })
+}
+
+test "a rewrite that fails is tried again, and the server goes on meanwhile" {
+  with_log_under(0, () => {
+    expect send("a", example_plan) == "OK 4 10 80 60"
+    set_disk_fault(:full)
+    since = scenarios.checkpoint()
+    wait(15s)
+    expect since.log_lines().count(line => line.contains("can't give back disk space")) == 2
+    expect send("a", "STATUS v") == "STATUS READY 4 0 10 80 60 -"
+
+    set_disk_fault(:ok)
+    plan_and_drop_a_ship()
+    expect scenarios.becomes_true(11s, log_is_rewritten)
+  })
+}
+
+test "whatever fails while the log is rewritten, what was acknowledged is kept" {
+  with_log_under(0, () => {
+    expect send("a", example_plan) == "OK 4 10 80 60"
+    expect send("a", "NEXT v q1 0 0") == "MOVE 1 1 B 10 0:1:2 quay 0"
+    expect send("a", "DONE 1 5") == "OK 1 0 0 80 40"
+    expect send("a", "NEXT v q1 0 0") == "MOVE 2 2 A 20 0:1:1 quay 5"
+    simulate(() => wait(300ms))
+    power_loss()
+    start([])
+    expect send("b", "STATUS v") == "STATUS WORKING 2 1 0 80 40 2:q1:2"
+    expect send("b", "TRACE v 1 9") == "TRACE 1 1:5:0:80:40"
+    expect send("b", "NEXT v q2 4 4") == "MOVE 3 3 C 20 4:-1:1 quay 5"
+  })
+}
+
 // ## Random traffic against the model (P5 to P7)
 
 fn any_world(edit rng: Rng) -> World {
@@ -511,30 +576,41 @@ fn expect_same_ships(edit model: Model, connection: Str, world: World) {
   }
 }
 
+fn expect_as_model_across_restarts(seed: u64, before_each_request: fn(edit Rng)) {
+  var rng = random.new(seed), model = Model()
+  world = any_world(edit rng)
+  var step = 0
+  for run in 0..6 {
+    for _ in 0..rng.below(50) {
+      before_each_request(edit rng)
+      request =
+        world.random_request(edit rng, step, model.tickets_issued(), ship => model.shown(ship))
+      expect_as_model(edit model, "{run}-{rng.below(3)}", request)
+      step += 1
+    }
+
+    match rng.below(3) {
+      0 => kill()
+      1 => power_loss()
+      else => _ = send_sigterm()
+    }
+
+    start([])
+    expect_same_ships(edit model, "reader{run}", world)
+  }
+}
+
 test "replies agree with the model across kills, power failures and clean stops" (seed: u64) {
   set_time_limit(120s)
-  with_server(() => {
-    var rng = random.new(seed), model = Model()
-    world = any_world(edit rng)
-    var step = 0
-    for run in 0..6 {
-      for _ in 0..rng.below(50) {
-        request =
-          world.random_request(edit rng, step, model.tickets_issued(), ship => model.shown(ship))
-        expect_as_model(edit model, "{run}-{rng.below(3)}", request)
-        step += 1
-      }
+  with_server(() => expect_as_model_across_restarts(seed, _ => {}))
+}
 
-      match rng.below(3) {
-        0 => kill()
-        1 => power_loss()
-        else => _ = send_sigterm()
-      }
-
-      start([])
-      expect_same_ships(edit model, "reader{run}", world)
-    }
-  })
+// The disk is slow, so that requests and stops come in the middle of a rewrite.
+test "replies agree with the model while the log is rewritten again and again" (seed: u64) {
+  set_time_limit(120s)
+  with_log_under(0, () => expect_as_model_across_restarts(seed, rng => {
+    set_disk_fault(:slow(Duration.from_ms(1 + rng.below(100))), optional: true)
+  }))
 }
 
 // Sends each request on a connection of its own, all at once.

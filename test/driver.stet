@@ -79,11 +79,11 @@ pub const limits = "1000000000000 1000000000000 1000000000000"
 // The names are as long as they can be, since each entry of a history is saved with its ship's.
 pub fn ship_name(index: Int) -> Text { "ship{index.zero_pad(12)}" }
 
-// Plans a ship with the largest stow and the most loads.
+const largest_stow: Text = List.filled_by(boxes, stow_entry).join(",")
+const most_loads: Text = List.filled_by(boxes, load_entry).join(",")
+
 pub fn plan_ship(edit connection: listener.Connection, index: Int) {
-  stow = List.filled_by(boxes, stow_entry).join(",")
-  loads = List.filled_by(boxes, load_entry).join(",")
-  plan = "PLAN {ship_name(index)} {limits} 1 {stow} {loads}"
+  plan = "PLAN {ship_name(index)} {limits} 1 {largest_stow} {most_loads}"
   expect_reply(edit connection, plan, "OK 25000 -26250000000 -1250000000 32500000000")
 }
 
@@ -103,7 +103,7 @@ fn data_megabytes() -> Int {
 
 // README.md says that DATA is under the first size, or in a planner's burst under the second.
 pub const usual_megabytes = 300
-pub const most_megabytes = 1_000
+pub const most_megabytes = 500
 
 // Watches the size of DATA for as long as `work` runs.
 pub fn expect_data_under<E>(megabytes: Int, work: fn() fails E) {
