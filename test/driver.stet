@@ -9,10 +9,20 @@ pub const max_line_size = 2_097_152
 pub const boxes = 25_000
 pub const weight = 100_000
 
+const readme: Str = embed "../README.md"
+
+// It's read from README.md, so that the figure there is the one that's tested.
+fn memory_megabytes() -> Int {
+  (_, rest) = readme.cut_text("memory limit of ")
+  rest?.cut_text(" MB").0.to_int() else panic("README.md gives no memory limit")
+}
+
 pub fn start_server(port: net.Port) -> exec.Child {
   program = Env.get("PROGRAM") else panic("PROGRAM isn't set")
-  :started(server) = exec.start(exec.any_program(program), exec.Start { error: :inherit })
-    else panic("the server didn't start")
+  memory_limit = exec.any_env("STET_MEMORY", "{memory_megabytes()}M")
+  options = exec.Start { error: :inherit, settings: [memory_limit] }
+  :started(server) =
+    exec.start(exec.any_program(program), options) else panic("the server didn't start")
   for _ in 0..600 {
     _ = net.connect("127.0.0.1", port) catch _ {
       _ = tasks.sleep(100ms)

@@ -1,0 +1,19 @@
+// Checks that a full server still answers the planner after a restart, under README.md's memory
+// limit. A simulation has no such limit.
+import settings
+import ./driver { expect_reply, limits, ship_name, with_connection }
+
+fn main() {
+  port = settings.port("PORT") else panic("PORT isn't set")
+  first_run = driver.start_server(port)
+  driver.plan_ships(port, 0, 32)
+  driver.stop_server(first_run)
+
+  second_run = driver.start_server(port)
+  with_connection(port, connection => {
+    expect_reply(edit connection, "LIMITS {ship_name(2)} {limits} 2", "OK")
+    expect_reply(edit connection, "AMEND {ship_name(2)} 25000 - -", "OK 25000 25000")
+  })
+
+  driver.stop_server(second_run)
+}
