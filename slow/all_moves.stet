@@ -1,5 +1,5 @@
 // Takes 32 of the largest ships through all 800,000 moves, with a crane on each and with restarts,
-// and checks README.md's figure for disk all the while.
+// and checks README.md's figures for disk and memory all the while.
 import net
 import settings
 import tasks
@@ -18,14 +18,18 @@ fn main() {
       _ = tasks.map_index(ships, ship => work(port, ship, boxes / shifts))
     })
 
+    driver.expect_planners_answered(port, ships)
     driver.stop_server(server)
     server = driver.start_server(port)
+    driver.expect_planners_answered(port, ships)
   }
 
   with_connection(port, connection => {
     for ship in 0..ships {
       status = "STATUS COMPLETE 0 25000 0 -2500000000 65000000000 -"
       expect_reply(edit connection, "STATUS {ship_name(ship)}", status)
+      expect_reply(edit connection, "DROP {ship_name(ship)}", "OK")
+      driver.plan_ship(edit connection, ship)
     }
   })
 

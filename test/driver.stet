@@ -103,6 +103,19 @@ pub fn plan_ships(port: net.Port, first: Int, count: Int) {
   })
 }
 
+// Sends each of the largest ships every request that needs much memory, from two planners at once.
+pub fn expect_planners_answered(port: net.Port, ships: Int) {
+  _ = tasks.map_index(ships, max_tasks: 2, index => with_connection(port, connection => {
+    name = ship_name(index)
+    pending = number_at(ask(edit connection, "STATUS {name}"), 2)
+    expect_reply(edit connection, "LIMITS {name} {limits} 2", "OK")
+    expect_reply(edit connection, "AMEND {name} {boxes} - -", "OK {boxes} {pending}")
+    if number_at(ask(edit connection, "SHOW {name}"), 1) != boxes { panic("SHOW is wrong") }
+    done = number_at(ask(edit connection, "TRACE {name} 1 1000"), 1)
+    if done != boxes - pending { panic("TRACE is wrong") }
+  }))
+}
+
 // ## Disk
 
 // The size of DATA, which is the folder `data` for a script.

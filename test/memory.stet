@@ -7,13 +7,17 @@ fn main() {
   port = settings.port("PORT") else panic("PORT isn't set")
   first_run = driver.start_server(port)
   driver.plan_ships(port, 0, 32)
+  driver.expect_planners_answered(port, 32)
   driver.stop_server(first_run)
 
   second_run = driver.start_server(port)
   with_connection(port, connection => {
     expect_reply(edit connection, "LIMITS {ship_name(2)} {limits} 2", "OK")
     expect_reply(edit connection, "AMEND {ship_name(2)} 25000 - -", "OK 25000 25000")
+    expect_reply(edit connection, "DROP {ship_name(2)}", "OK")
+    driver.plan_ship(edit connection, 2)
   })
 
+  driver.expect_planners_answered(port, 32)
   driver.stop_server(second_run)
 }
