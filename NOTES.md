@@ -28,7 +28,7 @@
 12. NEXT and STATUS go by the ship's latest accepted limits and gap, also after a restart.
 13. LIMITS alters no move, ticket, history entry or moment, and no other ship.
 14. Every move that's dispatched has a stamp that DONE would accept.
-15. README.md's figures for disk hold, also after a restart.
+15. README.md's figures for disk and memory hold, also after a restart.
 
 ## Other rules
 - A CR before the LF counts toward a line's 2,097,152 bytes.

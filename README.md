@@ -27,6 +27,12 @@ It opens the data of a release from before SHOW and AMEND, whose ships get `ERR 
 two. That release won't start on the data once this one has planned a ship, so take a copy first if
 you may need to go back.
 
+### Memory
+**A memory limit of 384 MB is enough** (`STET_MEMORY=384M`) for 32 of the largest ships, through all
+800,000 moves and any restarts. They take about 220 MB, and the server keeps a quarter of its limit
+in reserve. The figure leaves room for the cranes and a few large requests at a time. Dozens of the
+largest at once may need more, and one that runs out of memory has its connection closed.
+
 ### Disk
 **Allow 2 GB for DATA.** The most that 32 ships can hold takes about 100 MB, but each change is
 added to a log, and a PLAN, AMEND or LIMITS of the largest ship adds 2 MB. The server rewrites the
@@ -146,6 +152,9 @@ slow clients, and saving and reloading.
 - **Disk:** test/disk.stet watches DATA through bursts of LIMITS, AMEND and PLAN,
   slow/long_burst.stet after one of 130 seconds, and slow/all_moves.stet through 800,000 moves.
   src/main.tests has requests, crashes and a bad disk in the middle of a rewrite.
+- **Memory:** every script runs the server under the limit that this file gives. test/memory.stet
+  sends 32 of the largest ships every large request before and after a restart, and
+  slow/all_moves.stet does that four times on the way through their moves.
 
 The scripts in slow/ take minutes, so the gate leaves them out. Run them with
 `PORT=7000 slow/run slow/*.stet`.
@@ -163,8 +172,7 @@ The scripts in slow/ take minutes, so the gate leaves them out. Run them with
 
 On a four-core machine, the largest PLAN took 20 ms, the largest AMEND 27 ms and its SHOW 12 ms. A
 NEXT or a DONE on that ship took about 0.1 ms, a TRACE of its full history 4 ms, and its DROP about
-100 ms. With 32 such ships the server used 180 MB and restarted in about a second. They fit in a
-memory limit of 256 MB, but not in 192.
+100 ms. With 32 such ships the server restarted in a second or two.
 
 The limits, the gap, the stow and the cancelled moves are saved with the plan, so NEXT and DONE
 don't write them. Each AMEND or LIMITS writes the whole plan again, so a LIMITS on the largest ship
