@@ -1,13 +1,5 @@
 # Notes
 
-## Open questions
-- Should LIMITS take values that the ship already breaks? Its ticket lets any value go up or down
-  while cranes work, and names no refusal for that. But rules 2 and 3 below must always hold, so
-  LIMITS gives `ERR NEAR move other` if two active moves are closer than the new gap, and
-  `ERR UNSTABLE axis` if the ship is outside the new limits or its active moves could take it there
-  (R23). The old values then stay in force, and NEXT goes on dispatching by them. To take such
-  values, those two rules would have to be loosened.
-
 ## Rules that must always hold
 1. No crane is sent for a box, or to a slot, while an earlier move in its way is active or
    pending.

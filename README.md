@@ -56,6 +56,11 @@ The limits and gap have to come from your own records, and so does the plan if S
 those yourself. A move that an older release dispatched with a floor of 10^12 can only be aborted,
 so if its box did move, correct the new plan for that.
 
+**A refused LIMITS holds back no work.** After `ERR NEAR` or `ERR UNSTABLE`, the cranes go on under
+the old limits and gap until new ones are accepted, so they may take the ship further from the
+values that you asked for. If that's unsafe, stop the cranes yourself, and send LIMITS again once
+the ship and its active moves keep the new values.
+
 ## What's proved
 R and P numbers are SPEC.md's rules and promises. A ship's moments are its heel, trim and height,
 and a move's blockers are the earlier moves, not cancelled, that share a stack or its box. The gaps

@@ -587,3 +587,14 @@ test "new limits don't apply to the start or the history, even to an entry that 
     ("NEXT v q1 0 0", "MOVE 4 4 A 5 quay 0:0:1 30"),
   ])
 }
+
+test "a refused LIMITS holds back no work" {
+  expect_replies([
+    ("PLAN u 100 100 100 1 A:10:0:2:1 L:B:10:0:5:1,L:C:1:2:0:1,L:D:1:4:0:1", "OK 3 20 0 10"),
+    ("LIMITS u 10 100 100 1", "ERR UNSTABLE HEEL"),
+    ("NEXT u q1 -50 50", "MOVE 1 1 B 10 quay 0:5:1 0"),
+    ("NEXT u q2 -50 50", "MOVE 2 2 C 1 quay 2:0:1 0"),
+    ("LIMITS u 100 100 100 5", "ERR NEAR 2 1"),
+    ("NEXT u q3 -50 50", "MOVE 3 3 D 1 quay 4:0:1 0"),
+  ])
+}
