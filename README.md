@@ -61,6 +61,21 @@ the old limits and gap until new ones are accepted, so they may take the ship fu
 values that you asked for. If that's unsafe, stop the cranes yourself, and send LIMITS again once
 the ship and its active moves keep the new values.
 
+**A late resend can undo newer work.** A request doesn't show its age, so requests apply in the
+order that they arrive. If you set maxheel to 90, then to 10, and resend the first LIMITS, it's 90
+again. An AMEND that's resent after its ship was dropped and planned again can cancel the new plan's
+moves. A resend is safe in these cases:
+- **STATUS, SHOW, TRACE, DONE and ABORT:** always, since a ticket is never reused.
+- **NEXT:** until the crane confirms or aborts the move that it got. After that it takes a new move.
+- **LIMITS:** until anyone sends that ship another LIMITS, or drops it.
+- **AMEND and PLAN:** until the ship is dropped. If the first was accepted, the resend changes
+  nothing.
+- **DROP:** until the name is planned again.
+
+So have one planner for each ship, and get a reply to each change, resending it if need be, before
+you send the next. A request that you gave up on may still arrive, so wait on its connection for as
+long as that's open. A new name for each new plan keeps old requests away from it.
+
 ## What's proved
 R and P numbers are SPEC.md's rules and promises. A ship's moments are its heel, trim and height,
 and a move's blockers are the earlier moves, not cancelled, that share a stack or its box. The gaps

@@ -598,3 +598,36 @@ test "a refused LIMITS holds back no work" {
     ("NEXT u q3 -50 50", "MOVE 3 3 D 1 quay 4:0:1 0"),
   ])
 }
+
+// ## Resending
+
+test "a late resend of LIMITS undoes a newer one" {
+  expect_replies([
+    ("PLAN v 100 100 100 1 - L:A:10:0:5:1", "OK 1 0 0 0"),
+    ("LIMITS v 90 100 100 1", "OK"),
+    ("LIMITS v 10 100 100 1", "OK"),
+    ("NEXT v q 0 0", "WAIT 1 UNSTABLE HEEL"),
+    ("LIMITS v 90 100 100 1", "OK"),
+    ("NEXT v q 0 0", "MOVE 1 1 A 10 quay 0:5:1 0"),
+  ])
+}
+
+test "a late resend applies to whichever ship has the name now, unless it names a ticket" {
+  expect_replies([
+    ("PLAN x 9 9 9 1 - L:A:1:0:0:1", "OK 1 0 0 0"),
+    ("NEXT x q 0 0", "MOVE 1 1 A 1 quay 0:0:1 0"),
+    ("ABORT 1", "OK"),
+    ("AMEND x 1 1 -", "OK 1 0"),
+    ("AMEND x 1 1 -", "ERR NOT_PENDING 1"),
+    ("DROP x", "OK"),
+    ("PLAN x 9 9 9 1 - L:B:1:0:0:1", "OK 1 0 0 0"),
+    ("NEXT x q 0 0", "MOVE 2 1 B 1 quay 0:0:1 0"),
+    ("ABORT 1", "OK"),
+    ("DONE 1 5", "ERR STALE"),
+    ("STATUS x", "STATUS WORKING 0 0 0 0 0 1:q:2"),
+    ("ABORT 2", "OK"),
+    ("AMEND x 1 1 -", "OK 1 0"),
+    ("DROP x", "OK"),
+    ("PLAN x 9 9 9 1 - L:A:1:0:0:1", "OK 1 0 0 0"),
+  ])
+}
