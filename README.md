@@ -11,7 +11,8 @@ or its active moves already break. SPEC.md has the protocol, and NOTES.md has wh
     stet build
     PORT=7000 DATA=data tmp/main
 
-It listens on 127.0.0.1, and keeps its state in the folder DATA. To try it from bash:
+It listens on 127.0.0.1 at the port in PORT, and won't start without one. It keeps its state in the
+folder that DATA names, or else in `data`. To try it from bash:
 
     exec 3<>/dev/tcp/127.0.0.1/7000
     printf 'PLAN v 30 100 100 2 A:20:0:1:1 D:A\nNEXT v q1 -50 50\nDONE 1 100\n' >&3
@@ -75,6 +76,9 @@ moves. A resend is safe in these cases:
 So have one planner for each ship, and get a reply to each change, resending it if need be, before
 you send the next. A request that you gave up on may still arrive, so wait on its connection for as
 long as that's open. A new name for each new plan keeps old requests away from it.
+
+**An AMEND that only cancels leaves `last` as it was.** So if you resend it you get
+`ERR NOT_PENDING`, and another planner's AMEND gets no `ERR CONFLICT` because of it.
 
 ## What's proved
 R and P numbers are SPEC.md's rules and promises. A ship's moments are its heel, trim and height,
