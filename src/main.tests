@@ -75,6 +75,15 @@ test "the owner's example session, with a power failure for each restart" {
     expect send("six", "DONE 3 300") == "OK 3 1 10 80 10"
     expect send("six", "NEXT v q1 -50 50") == "ERR FULL"
     expect send("six", "STATUS v") == "STATUS STUCK 2 4 10 80 10 -"
+
+    expect send("six", "LIMITS s 9 90 100 3") == "ERR NEAR 2 1"
+    expect send("six", "LIMITS s 9 90 100 2") == "ERR UNSTABLE HEEL"
+    expect send("six", "NEXT v q9 -50 50") == "ERR BUSY"
+    expect send("six", "ABORT 5") == "OK"
+    expect send("six", "DONE 5 10") == "ERR STALE"
+    expect send("six", "STATUS s") == "STATUS WORKING 1 0 0 30 30 2:q9:6"
+    expect send("six", "DROP s") == "ERR BUSY"
+    expect send("six", "DROP v") == "OK"
   })
 }
 
