@@ -190,9 +190,11 @@ The scripts in slow/ take minutes, so the gate leaves them out. Run them with
 - **commands.stet** and **queries.stet** carry out the requests, on the tables in **state.stet**.
   **disk_space.stet** has the store rewrite its log.
 - **plans.stet**, **amendments.stet**, **moves.stet**, **stability.stet**, **ships.stet**,
-  **history.stet** and **showing.stet** have the rules, as functions on plain values.
-- **valid_state.stet**, **changes.stet**, **timeline.stet**, **work.stet** and **plan_rules.stet**
-  have the terms that the claims use, and src/proofs/ has the lemmas. None of that runs.
+  **choosing.stet**, **ship_updates.stet**, **history.stet** and **showing.stet** have the rules, as
+  functions on plain values.
+- **plan_rules.stet**, **ship_rules.stet**, **timeline.stet**, **work.stet**, **changes.stet** and
+  **valid_state.stet** have the terms that the claims use, and src/proofs/ has the lemmas. None of
+  that runs.
 
 On a four-core machine, the largest PLAN took 20 ms, the largest AMEND 27 ms and its SHOW 12 ms. A
 NEXT or a DONE on that ship took about 0.1 ms, a TRACE of its full history 4 ms, and its DROP about
