@@ -29,7 +29,7 @@ pub fn Ship.choose(self, range: Bays) -> MoveNumber? {
       }
     }
 
-    if not @is_open(index + 1) { continue }
+    if not @has_open_move(index + 1) { continue }
 
     // An active move is near itself, so it's never chosen again.
     if range.contains(move.span())
@@ -80,7 +80,7 @@ pub fn Ship.first_candidate(self, range: Bays) -> MoveNumber? {
   }
 
   for index, move in @plan.moves {
-    if range.contains(move.span()) and @is_pending(index + 1) { return index + 1 }
+    if range.contains(move.span()) and @has_pending_move(index + 1) { return index + 1 }
   }
 
   none

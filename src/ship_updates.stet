@@ -103,7 +103,7 @@ pub fn Ship.amended(self, amendment: Amendment) -> Ship {
   if @plan.stow is none { fail Refusal.no_stow }
   if amendment.last != last { fail Refusal.wrong_last(last) }
   for number in amendment.cancel {
-    if number > last or not @is_pending(number) { fail Refusal.not_pending(number) }
+    if not @has_pending_move(number) { fail Refusal.not_pending(number) }
   }
 
   ship = Ship { plan: Frozen.of(@plan.amended(amendment)), progress: @progress }

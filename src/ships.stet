@@ -41,12 +41,17 @@ pub fn Ship.move(self, number: MoveNumber) -> Move {
 
 // ## The state of each move
 
-pub fn Ship.is_open(self, number: MoveNumber) -> Bool {
-  not @progress.done.has(number) and not @plan.cancelled.has(number)
+// Whether the plan has a move with this number that's active or pending.
+pub fn Ship.has_open_move(self, number: MoveNumber) -> Bool {
+  claim result == is_open(self, number)
+
+  number <= @plan.moves.size and not @progress.done.has(number) and not @plan.cancelled.has(number)
 }
 
-pub fn Ship.is_pending(self, number: MoveNumber) -> Bool {
-  @is_open(number) and @progress.active.all(job => job.move != number)
+pub fn Ship.has_pending_move(self, number: MoveNumber) -> Bool {
+  claim result == is_pending(self, number)
+
+  @has_open_move(number) and @progress.active.all(job => job.move != number)
 }
 
 pub fn Ship.pending_count(self) -> Int {

@@ -25,6 +25,13 @@ test "a move that can't go is held by its first obstacle" {
   expect ship.obstacle(4) == :unstable(:heel)
 }
 
+test "an active move is open but not pending, and a number past the last move is neither" {
+  ship = example([1])
+  expect ship.has_open_move(1) and not ship.has_pending_move(1)
+  expect ship.has_open_move(4) and ship.has_pending_move(4)
+  expect not ship.has_open_move(5) and not ship.has_pending_move(5)
+}
+
 fn with_cancelled(numbers: [Size]) -> Ship {
   ship = example([])
   Ship { ..ship, plan: Frozen.of(Plan { ..ship.plan.value, cancelled: BitSet.of(numbers) }) }

@@ -127,10 +127,10 @@ pub fn open_moves(ship: Ship) -> List<OpenMove> {
     }
 
     number = index + 1
-    if not ship.is_open(number) { continue }
+    if not ship.has_open_move(number) { continue }
     found.push(OpenMove {
       number,
-      is_active: not ship.is_pending(number),
+      is_active: not ship.has_pending_move(number),
       entry: ship.plan.entry_of(move),
     })
   }
