@@ -60,9 +60,15 @@ fn Ship.unstable_axis(self, move: Move) -> Axis? {
   claim (result is none) == is_safe(self, move)
   claim if result is some(axis) { is_first_unsafe(self, move, axis) }
 
-  var transfers = @progress.active.map(job => @move(job.move).transfer())
+  var transfers = @active_transfers()
   transfers.push(move.transfer())
   stability.unstable_axis(@progress.moments, @plan.limits, transfers)
+}
+
+fn Ship.active_transfers(self) -> List<Transfer> {
+  claim result == under_way(self)
+
+  @progress.active.map(job => @move(job.move).transfer())
 }
 
 // ## Waiting

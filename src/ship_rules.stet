@@ -51,7 +51,7 @@ pub spec fn can_go(ship: Ship, number: Int, range: Bays) -> Bool {
     and is_safe(ship, ship.move(number))
 }
 
-// NEAR and STATUS both rely on this.
+// The NEAR of both NEXT and LIMITS relies on this, and so does STATUS's list of active moves.
 pub spec fn is_in_order(jobs: [Job]) -> Bool {
   every j in 0..jobs.size {
     every i in 0..j { jobs[i].move < jobs[j].move }

@@ -139,18 +139,33 @@ pub fn Ship.with_limits(self, limits: Limits, gap: Gap) -> Ship {
   claim if succeeds and is_sound(self) { is_sound(result) }
 
   ship = Ship { plan: Frozen.of(Plan { ..@plan.value, limits, gap }), progress: @progress }
-
-  // An active move is near itself, and may be near no other.
-  for job in @progress.active {
-    if ship.first_near(ship.move(job.move)) is some(other) and other != job.move {
-      fail Refusal.near(job.move, other)
-    }
-  }
-
-  transfers = @progress.active.map(job => ship.move(job.move).transfer())
-  if stability.unstable_axis(@progress.moments, limits, transfers) is some(axis) {
+  if ship.first_near_pair() is some((number, other)) { fail Refusal.near(number, other) }
+  if stability.unstable_axis(@progress.moments, limits, ship.active_transfers()) is some(axis) {
     fail Refusal.unstable(axis)
   }
 
   ship
+}
+
+// Returns the lowest-numbered active move that's near a lower one, and the lowest that it's near.
+//
+// This works only because `active` is by rising move number. An active move is near itself, so
+// `first_near` gives the move itself unless a lower one is near it, and the loop meets the lowest
+// such move first.
+fn Ship.first_near_pair(self) -> (MoveNumber, MoveNumber)? {
+  claim if is_in_order(@progress.active) {
+    if result is some((number, other)) {
+      not cranes_are_apart(self) and is_first_near_pair(self, number, other)
+    } else {
+      cranes_are_apart(self)
+    }
+  }
+
+  for job in @progress.active {
+    if @first_near(@move(job.move)) is some(other) and other != job.move {
+      return (job.move, other)
+    }
+  }
+
+  none
 }
