@@ -1,6 +1,8 @@
 // What each kind of change does to the stored data, as the claims in commands.stet state it.
 part of state
 
+// ## What a command leaves alone
+
 pub spec fn has_same_history(before: State, after: State, name: Name) -> Bool {
   every key: HistoryKey {
     if key.0 == name { identical(after.history.row(key), before.history.row(key)) }
@@ -20,6 +22,32 @@ pub spec fn touches_only(before: State, after: State, name: Name) -> Bool {
   }
 }
 
+// What NEXT, DONE and ABORT share: no plan and no other ship has changed, and a sound ship is still
+// sound.
+spec fn keeps_plan(before: State, after: State, name: Name) -> Bool {
+  was = before.record(name) else return false
+  now = after.record(name) else return false
+  touches_only(before, after, name)
+    and identical(after.plans, before.plans)
+    and identical(now.plan, was.plan)
+    and if ships.is_sound(was) { ships.is_sound(now) }
+}
+
+// What AMEND and LIMITS share: no job, ticket, history, moment or other ship has changed, and a
+// sound ship is still sound.
+spec fn keeps_work(before: State, after: State, name: Name) -> Bool {
+  was = before.record(name) else return false
+  now = after.record(name) else return false
+  touches_only(before, after, name)
+    and after.plans.size() == before.plans.size()
+    and identical(after.progress, before.progress)
+    and identical(after.history, before.history)
+    and after.tickets_issued == before.tickets_issued
+    and if ships.is_sound(was) { ships.is_sound(now) }
+}
+
+// ## What each command saves
+
 // PLAN has added a sound ship under a free name, with every move pending.
 pub spec fn is_plan(before: State, after: State, name: Name) -> Bool {
   ship = after.record(name) else return false
@@ -32,23 +60,16 @@ pub spec fn is_plan(before: State, after: State, name: Name) -> Bool {
     and after.tickets_issued == before.tickets_issued
 }
 
-// A ship has the plan that it had, and is still sound.
-spec fn carries_on(was: Ship, now: Ship) -> Bool {
-  identical(now.plan, was.plan) and if ships.is_sound(was) { ships.is_sound(now) }
-}
-
 // NEXT has given a free crane one job, under the next ticket (R11), with a stamp left for it (R25).
 pub spec fn is_dispatch(before: State, after: State, name: Name, job: Job) -> Bool {
   was = before.record(name) else return false
   now = after.record(name) else return false
-  carries_on(was, now)
-    and identical(after.plans, before.plans)
-    and before.is_free(job.crane)
-    and Stamp.of(job.floor + 1) is not none
+  keeps_plan(before, after, name)
     and ships.is_dispatch(was.progress, now.progress, job)
-    and touches_only(before, after, name)
     and identical(after.history, before.history)
     and job.ticket == after.tickets_issued == before.tickets_issued + 1
+    and before.is_free(job.crane)
+    and Stamp.of(job.floor + 1) is not none
 }
 
 // DONE has finished the job at `index`, and the history has one new row, with its ticket and stamp.
@@ -63,10 +84,8 @@ pub spec fn is_confirmation(
   now = after.record(name) else return false
   job = was.progress.active.get(index) else return false
   key: HistoryKey = (name, stamp, job.move)
-  carries_on(was, now)
-    and identical(after.plans, before.plans)
+  keeps_plan(before, after, name)
     and ships.is_confirmation(was, now.progress, index, stamp)
-    and touches_only(before, after, name)
     and after.history.row(key)?.ticket == job.ticket
     and after.history.differs_only_at(before.history, key)
     and after.tickets_issued == before.tickets_issued
@@ -76,37 +95,24 @@ pub spec fn is_confirmation(
 pub spec fn is_abort(before: State, after: State, name: Name, index: Int) -> Bool {
   was = before.record(name) else return false
   now = after.record(name) else return false
-  carries_on(was, now)
-    and identical(after.plans, before.plans)
+  keeps_plan(before, after, name)
     and ships.is_abort(was.progress, now.progress, index)
-    and touches_only(before, after, name)
     and identical(after.history, before.history)
     and after.tickets_issued == before.tickets_issued
 }
 
-// AMEND has changed one ship's plan, and no job, ticket, history or moment (P8).
+// AMEND has added moves to one ship's plan or cancelled pending ones, and nothing else (P8).
 pub spec fn is_amendment(before: State, after: State, name: Name) -> Bool {
   was = before.record(name) else return false
   now = after.record(name) else return false
-  (if ships.is_sound(was) { ships.is_amendment(was, now) and ships.is_sound(now) })
-    and after.plans.size() == before.plans.size()
-    and touches_only(before, after, name)
-    and identical(after.progress, before.progress)
-    and identical(after.history, before.history)
-    and after.tickets_issued == before.tickets_issued
+  keeps_work(before, after, name) and if ships.is_sound(was) { ships.is_amendment(was, now) }
 }
 
-// LIMITS has changed one ship's limits and gap, and no move, ticket, history or moment (P12).
+// LIMITS has changed one ship's limits and gap, and nothing else (P12).
 pub spec fn is_limit_change(before: State, after: State, name: Name) -> Bool {
   was = before.record(name) else return false
   now = after.record(name) else return false
-  ships.is_limit_change(was, now)
-    and (if ships.is_sound(was) { ships.is_sound(now) })
-    and after.plans.size() == before.plans.size()
-    and touches_only(before, after, name)
-    and identical(after.progress, before.progress)
-    and identical(after.history, before.history)
-    and after.tickets_issued == before.tickets_issued
+  keeps_work(before, after, name) and ships.is_limit_change(was, now)
 }
 
 // DROP has removed all the rows of a ship that had no active move.
