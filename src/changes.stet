@@ -1,4 +1,5 @@
-// What each kind of change does to the stored data, as the claims in commands.stet state it.
+// What each kind of change does to the stored data, as the claims in commands.stet state it. Each
+// `saves_` term is about the whole State. What it does to one ship's record is in ship_rules.stet.
 part of state
 
 // ## What a command leaves alone
@@ -49,7 +50,7 @@ spec fn keeps_work(before: State, after: State, name: Name) -> Bool {
 // ## What each command saves
 
 // PLAN has added a sound ship under a free name, with every move pending.
-pub spec fn is_plan(before: State, after: State, name: Name) -> Bool {
+pub spec fn saves_new_ship(before: State, after: State, name: Name) -> Bool {
   ship = after.record(name) else return false
   before.plans.row(name) is none
     and after.plans.size() <= values.max_ships
@@ -61,7 +62,7 @@ pub spec fn is_plan(before: State, after: State, name: Name) -> Bool {
 }
 
 // NEXT has given a free crane one job, under the next ticket (R11), with a stamp left for it (R25).
-pub spec fn is_dispatch(before: State, after: State, name: Name, job: Job) -> Bool {
+pub spec fn saves_dispatch(before: State, after: State, name: Name, job: Job) -> Bool {
   was = before.record(name) else return false
   now = after.record(name) else return false
   keeps_plan(before, after, name)
@@ -73,7 +74,7 @@ pub spec fn is_dispatch(before: State, after: State, name: Name, job: Job) -> Bo
 }
 
 // DONE has finished the job at `index`, and the history has one new row, with its ticket and stamp.
-pub spec fn is_confirmation(
+pub spec fn saves_confirmation(
   before: State,
   after: State,
   name: Name,
@@ -92,7 +93,7 @@ pub spec fn is_confirmation(
 }
 
 // ABORT has given back the job at `index`.
-pub spec fn is_abort(before: State, after: State, name: Name, index: Int) -> Bool {
+pub spec fn saves_abort(before: State, after: State, name: Name, index: Int) -> Bool {
   was = before.record(name) else return false
   now = after.record(name) else return false
   keeps_plan(before, after, name)
@@ -102,21 +103,21 @@ pub spec fn is_abort(before: State, after: State, name: Name, index: Int) -> Boo
 }
 
 // AMEND has added moves to one ship's plan or cancelled pending ones, and nothing else (P8).
-pub spec fn is_amendment(before: State, after: State, name: Name) -> Bool {
+pub spec fn saves_amendment(before: State, after: State, name: Name) -> Bool {
   was = before.record(name) else return false
   now = after.record(name) else return false
   keeps_work(before, after, name) and if ships.is_sound(was) { ships.is_amendment(was, now) }
 }
 
 // LIMITS has changed one ship's limits and gap, and nothing else (P12).
-pub spec fn is_limit_change(before: State, after: State, name: Name) -> Bool {
+pub spec fn saves_limit_change(before: State, after: State, name: Name) -> Bool {
   was = before.record(name) else return false
   now = after.record(name) else return false
   keeps_work(before, after, name) and ships.is_limit_change(was, now)
 }
 
 // DROP has removed all the rows of a ship that had no active move.
-pub spec fn is_drop(before: State, after: State, name: Name) -> Bool {
+pub spec fn saves_drop(before: State, after: State, name: Name) -> Bool {
   before.jobs(name).is_empty()
     and after.plans.row(name) is none
     and after.plans.size() <= before.plans.size()

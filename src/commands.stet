@@ -32,7 +32,7 @@ fn add_ship(edit state: State, name: Name, proposal: Proposal) -> Text {
   claim succeeds
     == ((old state).check_room_for_ship(name) succeeds and plans.check(proposal) succeeds)
   claim if succeeds {
-    stored.is_plan(old state, state, name)
+    stored.saves_new_ship(old state, state, name)
       and state.record(name) is some(ship)
       and identical(ship.plan.value, plans.check(proposal))
       and result == replies.planned(ship.plan.value)
@@ -76,7 +76,9 @@ fn next_move(edit state: State, name: Name, crane: Name, range: Bays) -> Text {
       and ship.choose(range) is some(move) {
     if not ship.is_out_of_stamps() and Ticket.of(was.tickets_issued + 1) is some(ticket) {
       job = Job { move, crane, ticket, floor: ship.progress.latest_stamp }
-      succeeds and stored.is_dispatch(was, state, name, job) and result == replies.move(ship, job)
+      succeeds
+        and stored.saves_dispatch(was, state, name, job)
+        and result == replies.move(ship, job)
     } else {
       fails Refusal.full
     }
@@ -127,7 +129,7 @@ fn confirm(edit state: State, ticket: Ticket, stamp: Stamp) -> Text {
     if was.ticket_state(ticket) returns found {
       match found {
         :active(name, index) => if stamp > was.jobs(name)[index].floor {
-          succeeds and stored.is_confirmation(was, state, name, index, stamp)
+          succeeds and stored.saves_confirmation(was, state, name, index, stamp)
         } else {
           fails Refusal.early(told) and told == was.jobs(name)[index].floor
         }
@@ -184,7 +186,7 @@ fn abort(edit state: State, ticket: Ticket) -> Text {
   claim if was.is_valid() {
     if was.ticket_state(ticket) returns found {
       match found {
-        :active(name, index) => succeeds and stored.is_abort(was, state, name, index)
+        :active(name, index) => succeeds and stored.saves_abort(was, state, name, index)
         :done(_, _, _) => fails Refusal.conflict
         :stale => succeeds and identical(state, was)
       }
@@ -219,7 +221,7 @@ fn amend_ship(edit state: State, name: Name, amendment: Amendment) -> Text {
       fails told and told == refusal
     } else {
       succeeds
-        and stored.is_amendment(was, state, name)
+        and stored.saves_amendment(was, state, name)
         and state.record(name) is some(now)
         and identical(now, ship.amended(amendment))
         and result == replies.amended(now)
@@ -244,7 +246,7 @@ fn set_limits(edit state: State, name: Name, limits: Limits, gap: Gap) -> Text {
       fails told and told == refusal
     } else {
       succeeds
-        and stored.is_limit_change(was, state, name)
+        and stored.saves_limit_change(was, state, name)
         and state.record(name) is some(now)
         and now.plan.limits == limits
         and now.plan.gap == gap
@@ -265,7 +267,7 @@ fn drop_ship(edit state: State, name: Name) -> Text {
   // A ship is dropped exactly if it has no active move (R18).
   claim if (old state).record(name) is some(ship) {
     if ship.progress.active.is_empty() {
-      succeeds and stored.is_drop(old state, state, name)
+      succeeds and stored.saves_drop(old state, state, name)
     } else {
       fails Refusal.busy
     }

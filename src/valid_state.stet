@@ -147,7 +147,7 @@ pub spec fn State.done_tickets_are_distinct(self) -> Bool {
 
 pub spec fn may_follow(before: State, after: State) -> Bool {
   opaque
-  plans_only_grow(before, after)
+  plan_changes_are_allowed(before, after)
     and history_is_kept(before, after)
     and new_jobs_are_fresh(before, after)
     and new_jobs_can_be_confirmed(before, after)
@@ -155,9 +155,9 @@ pub spec fn may_follow(before: State, after: State) -> Bool {
     and pasts_are_settled(before, after)
 }
 
-// A plan changes only by an amendment or in its limits and gap, so a numbered move never does
-// (R21). It isn't dropped while it has an active move (R18).
-spec fn plans_only_grow(before: State, after: State) -> Bool {
+// A plan stays as it is, is amended (R21), gets new limits and gap (R23), or is dropped while it
+// has no active move (R18). So a numbered move never changes.
+spec fn plan_changes_are_allowed(before: State, after: State) -> Bool {
   every name: Name {
     before.plans.row(name) is none
       or identical(after.plans.row(name), before.plans.row(name))

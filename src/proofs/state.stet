@@ -123,7 +123,7 @@ proof fn new_row_is_distinct(before: State, after: State, key: HistoryKey, index
 }
 
 pub proof fn plan_keeps_valid(before: State, after: State, name: Name) {
-  require is_plan(before, after, name)
+  require saves_new_ship(before, after, name)
   claim if before.is_valid() { after.is_valid() and may_follow(before, after) }
 
   if before.is_valid() and after.record(name) is some(ship) {
@@ -135,7 +135,7 @@ pub proof fn plan_keeps_valid(before: State, after: State, name: Name) {
 }
 
 pub proof fn dispatch_keeps_valid(before: State, after: State, name: Name, job: Job) {
-  require is_dispatch(before, after, name, job)
+  require saves_dispatch(before, after, name, job)
   claim if before.is_valid() { after.is_valid() and may_follow(before, after) }
 
   if before.is_valid() and before.record(name) is some(was) and after.record(name) is some(now) {
@@ -160,7 +160,7 @@ pub proof fn confirmation_keeps_valid(
   index: Int,
   stamp: Stamp,
 ) {
-  require is_confirmation(before, after, name, index, stamp)
+  require saves_confirmation(before, after, name, index, stamp)
   claim if before.is_valid() { after.is_valid() and may_follow(before, after) }
 
   if before.is_valid() and before.record(name) is some(was) and after.record(name) is some(now) {
@@ -174,7 +174,7 @@ pub proof fn confirmation_keeps_valid(
 }
 
 pub proof fn abort_keeps_valid(before: State, after: State, name: Name, index: Int) {
-  require is_abort(before, after, name, index)
+  require saves_abort(before, after, name, index)
   claim if before.is_valid() { after.is_valid() and may_follow(before, after) }
 
   if before.is_valid() and before.record(name) is some(was) and after.record(name) is some(now) {
@@ -186,7 +186,7 @@ pub proof fn abort_keeps_valid(before: State, after: State, name: Name, index: I
 }
 
 pub proof fn amendment_keeps_valid(before: State, after: State, name: Name) {
-  require is_amendment(before, after, name)
+  require saves_amendment(before, after, name)
   claim if before.is_valid() { after.is_valid() and may_follow(before, after) }
 
   if before.is_valid() and before.record(name) is some(was) and after.record(name) is some(now) {
@@ -198,7 +198,7 @@ pub proof fn amendment_keeps_valid(before: State, after: State, name: Name) {
 }
 
 pub proof fn limit_change_keeps_valid(before: State, after: State, name: Name) {
-  require is_limit_change(before, after, name)
+  require saves_limit_change(before, after, name)
   claim if before.is_valid() { after.is_valid() and may_follow(before, after) }
 
   if before.is_valid() and before.record(name) is some(was) and after.record(name) is some(now) {
@@ -209,7 +209,7 @@ pub proof fn limit_change_keeps_valid(before: State, after: State, name: Name) {
 }
 
 pub proof fn drop_keeps_valid(before: State, after: State, name: Name) {
-  require is_drop(before, after, name)
+  require saves_drop(before, after, name)
   claim if before.is_valid() { after.is_valid() and may_follow(before, after) }
 
   if before.is_valid() {
