@@ -26,25 +26,25 @@ pub spec fn touches_only(before: State, after: State, name: Name) -> Bool {
 // What NEXT, DONE and ABORT share: no plan and no other ship has changed, and a sound ship is still
 // sound.
 spec fn keeps_plan(before: State, after: State, name: Name) -> Bool {
-  was = before.record(name) else return false
-  now = after.record(name) else return false
+  old_ship = before.record(name) else return false
+  new_ship = after.record(name) else return false
   touches_only(before, after, name)
     and identical(after.plans, before.plans)
-    and identical(now.plan, was.plan)
-    and if ships.is_sound(was) { ships.is_sound(now) }
+    and identical(new_ship.plan, old_ship.plan)
+    and if ships.is_sound(old_ship) { ships.is_sound(new_ship) }
 }
 
 // What AMEND and LIMITS share: no job, ticket, history, moment or other ship has changed, and a
 // sound ship is still sound.
 spec fn keeps_work(before: State, after: State, name: Name) -> Bool {
-  was = before.record(name) else return false
-  now = after.record(name) else return false
+  old_ship = before.record(name) else return false
+  new_ship = after.record(name) else return false
   touches_only(before, after, name)
     and after.plans.size() == before.plans.size()
     and identical(after.progress, before.progress)
     and identical(after.history, before.history)
     and after.tickets_issued == before.tickets_issued
-    and if ships.is_sound(was) { ships.is_sound(now) }
+    and if ships.is_sound(old_ship) { ships.is_sound(new_ship) }
 }
 
 // ## What each command saves
@@ -63,10 +63,10 @@ pub spec fn saves_new_ship(before: State, after: State, name: Name) -> Bool {
 
 // NEXT has given a free crane one job, under the next ticket (R11), with a stamp left for it (R25).
 pub spec fn saves_dispatch(before: State, after: State, name: Name, job: Job) -> Bool {
-  was = before.record(name) else return false
-  now = after.record(name) else return false
+  old_ship = before.record(name) else return false
+  new_ship = after.record(name) else return false
   keeps_plan(before, after, name)
-    and ships.is_dispatch(was.progress, now.progress, job)
+    and ships.is_dispatch(old_ship.progress, new_ship.progress, job)
     and identical(after.history, before.history)
     and job.ticket == after.tickets_issued == before.tickets_issued + 1
     and before.is_free(job.crane)
@@ -81,12 +81,12 @@ pub spec fn saves_confirmation(
   index: Int,
   stamp: Stamp,
 ) -> Bool {
-  was = before.record(name) else return false
-  now = after.record(name) else return false
-  job = was.progress.active.get(index) else return false
+  old_ship = before.record(name) else return false
+  new_ship = after.record(name) else return false
+  job = old_ship.progress.active.get(index) else return false
   key: HistoryKey = (name, stamp, job.move)
   keeps_plan(before, after, name)
-    and ships.is_confirmation(was, now.progress, index, stamp)
+    and ships.is_confirmation(old_ship, new_ship.progress, index, stamp)
     and after.history.row(key)?.ticket == job.ticket
     and after.history.differs_only_at(before.history, key)
     and after.tickets_issued == before.tickets_issued
@@ -94,26 +94,27 @@ pub spec fn saves_confirmation(
 
 // ABORT has given back the job at `index`.
 pub spec fn saves_abort(before: State, after: State, name: Name, index: Int) -> Bool {
-  was = before.record(name) else return false
-  now = after.record(name) else return false
+  old_ship = before.record(name) else return false
+  new_ship = after.record(name) else return false
   keeps_plan(before, after, name)
-    and ships.is_abort(was.progress, now.progress, index)
+    and ships.is_abort(old_ship.progress, new_ship.progress, index)
     and identical(after.history, before.history)
     and after.tickets_issued == before.tickets_issued
 }
 
 // AMEND has added moves to one ship's plan or cancelled pending ones, and nothing else (P8).
 pub spec fn saves_amendment(before: State, after: State, name: Name) -> Bool {
-  was = before.record(name) else return false
-  now = after.record(name) else return false
-  keeps_work(before, after, name) and if ships.is_sound(was) { ships.is_amendment(was, now) }
+  old_ship = before.record(name) else return false
+  new_ship = after.record(name) else return false
+  keeps_work(before, after, name)
+    and if ships.is_sound(old_ship) { ships.is_amendment(old_ship, new_ship) }
 }
 
 // LIMITS has changed one ship's limits and gap, and nothing else (P12).
 pub spec fn saves_limit_change(before: State, after: State, name: Name) -> Bool {
-  was = before.record(name) else return false
-  now = after.record(name) else return false
-  keeps_work(before, after, name) and ships.is_limit_change(was, now)
+  old_ship = before.record(name) else return false
+  new_ship = after.record(name) else return false
+  keeps_work(before, after, name) and ships.is_limit_change(old_ship, new_ship)
 }
 
 // DROP has removed all the rows of a ship that had no active move.

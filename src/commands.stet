@@ -56,13 +56,14 @@ fn next_move(edit state: State, name: Name, crane: Name, range: Bays) -> Text {
   claim if succeeds { stored.keeps_rules(old state, state) }
 
   // An unknown ship is refused first, even if the crane is busy.
-  spec was = old state
-  claim if was.is_valid() and was.record(name) is none { fails Refusal.no_ship }
+  spec before = old state
+  claim if before.is_valid() and before.record(name) is none { fails Refusal.no_ship }
 
   // A crane that holds a move gets it again, and no other (R12).
-  claim if was.record(name) is some(ship) and was.job_of_crane(crane) is some((held_on, job)) {
+  claim if before.record(name) is some(ship)
+      and before.job_of_crane(crane) is some((held_on, job)) {
     if held_on == name {
-      succeeds and result == replies.move(ship, job) and identical(state, was)
+      succeeds and result == replies.move(ship, job) and identical(state, before)
     } else {
       fails Refusal.busy
     }
@@ -70,14 +71,14 @@ fn next_move(edit state: State, name: Name, crane: Name, range: Bays) -> Text {
 
   // A free crane is never kept waiting while a move in its range can go (R9), unless the tickets or
   // the ship's stamps have run out (R25).
-  claim if was.is_valid()
-      and was.record(name) is some(ship)
-      and was.is_free(crane)
+  claim if before.is_valid()
+      and before.record(name) is some(ship)
+      and before.is_free(crane)
       and ship.choose(range) is some(move) {
-    if not ship.is_out_of_stamps() and Ticket.of(was.tickets_issued + 1) is some(ticket) {
+    if not ship.is_out_of_stamps() and Ticket.of(before.tickets_issued + 1) is some(ticket) {
       job = Job { move, crane, ticket, floor: ship.progress.latest_stamp }
       succeeds
-        and stored.saves_dispatch(was, state, name, job)
+        and stored.saves_dispatch(before, state, name, job)
         and result == replies.move(ship, job)
     } else {
       fails Refusal.full
@@ -85,12 +86,12 @@ fn next_move(edit state: State, name: Name, crane: Name, range: Bays) -> Text {
   }
 
   // Otherwise nothing changes, and it's told why (R10).
-  claim if was.is_valid()
-      and was.record(name) is some(ship)
-      and was.is_free(crane)
+  claim if before.is_valid()
+      and before.record(name) is some(ship)
+      and before.is_free(crane)
       and ship.choose(range) is none {
     succeeds
-      and identical(state, was)
+      and identical(state, before)
       and if ship.first_candidate(range) is some(move) {
         any obstacle: Obstacle {
           ships.is_first_obstacle(ship, move, obstacle) and result == replies.wait(move, obstacle)
@@ -124,17 +125,17 @@ fn confirm(edit state: State, ticket: Ticket, stamp: Stamp) -> Text {
 
   // An active move is finished exactly if the stamp is past its floor (R13), and no other DONE
   // changes anything (R15).
-  spec was = old state
-  claim if was.is_valid() {
-    if was.ticket_state(ticket) returns found {
+  spec before = old state
+  claim if before.is_valid() {
+    if before.ticket_state(ticket) returns found {
       match found {
-        :active(name, index) => if stamp > was.jobs(name)[index].floor {
-          succeeds and stored.saves_confirmation(was, state, name, index, stamp)
+        :active(name, index) => if stamp > before.jobs(name)[index].floor {
+          succeeds and stored.saves_confirmation(before, state, name, index, stamp)
         } else {
-          fails Refusal.early(told) and told == was.jobs(name)[index].floor
+          fails Refusal.early(told) and told == before.jobs(name)[index].floor
         }
         :done(_, first_stamp, _) => if stamp == first_stamp {
-          succeeds and identical(state, was)
+          succeeds and identical(state, before)
         } else {
           fails Refusal.conflict
         }
@@ -147,8 +148,8 @@ fn confirm(edit state: State, ticket: Ticket, stamp: Stamp) -> Text {
 
   // Its reply has the moments that the ship has now, even on a repeat.
   claim if succeeds
-      and was.is_valid()
-      and was.ticket_state(ticket) returns :active(name, _) | :done(name, _, _) {
+      and before.is_valid()
+      and before.ticket_state(ticket) returns :active(name, _) | :done(name, _, _) {
     state.record(name) is some(ship) and any position: Size, later: Size {
       result == replies.confirmed(position, later, ship.progress.moments)
     }
@@ -182,13 +183,13 @@ fn abort(edit state: State, ticket: Ticket) -> Text {
   claim if succeeds { stored.keeps_rules(old state, state) }
 
   // It gives back the move that has this ticket, and no other (R16).
-  spec was = old state
-  claim if was.is_valid() {
-    if was.ticket_state(ticket) returns found {
+  spec before = old state
+  claim if before.is_valid() {
+    if before.ticket_state(ticket) returns found {
       match found {
-        :active(name, index) => succeeds and stored.saves_abort(was, state, name, index)
+        :active(name, index) => succeeds and stored.saves_abort(before, state, name, index)
         :done(_, _, _) => fails Refusal.conflict
-        :stale => succeeds and identical(state, was)
+        :stale => succeeds and identical(state, before)
       }
     } else {
       fails Refusal.no_ticket
@@ -212,19 +213,19 @@ fn abort(edit state: State, ticket: Ticket) -> Text {
 fn amend_ship(edit state: State, name: Name, amendment: Amendment) -> Text {
   claim if succeeds { stored.keeps_rules(old state, state) }
 
-  spec was = old state
-  claim if was.is_valid() and was.record(name) is none { fails Refusal.no_ship }
+  spec before = old state
+  claim if before.is_valid() and before.record(name) is none { fails Refusal.no_ship }
 
   // It's accepted exactly if R21 allows it, and the amended plan is all that's saved.
-  claim if was.record(name) is some(ship) {
+  claim if before.record(name) is some(ship) {
     if ship.amended(amendment) fails refusal {
       fails told and told == refusal
     } else {
       succeeds
-        and stored.saves_amendment(was, state, name)
-        and state.record(name) is some(now)
-        and identical(now, ship.amended(amendment))
-        and result == replies.amended(now)
+        and stored.saves_amendment(before, state, name)
+        and state.record(name) is some(new_ship)
+        and identical(new_ship, ship.amended(amendment))
+        and result == replies.amended(new_ship)
     }
   }
 
@@ -237,19 +238,19 @@ fn amend_ship(edit state: State, name: Name, amendment: Amendment) -> Text {
 fn set_limits(edit state: State, name: Name, limits: Limits, gap: Gap) -> Text {
   claim if succeeds { stored.keeps_rules(old state, state) }
 
-  spec was = old state
-  claim if was.is_valid() and was.record(name) is none { fails Refusal.no_ship }
+  spec before = old state
+  claim if before.is_valid() and before.record(name) is none { fails Refusal.no_ship }
 
   // It's accepted exactly if R23 allows it, and the four values are all that changes.
-  claim if was.record(name) is some(ship) {
+  claim if before.record(name) is some(ship) {
     if ship.with_limits(limits, gap) fails refusal {
       fails told and told == refusal
     } else {
       succeeds
-        and stored.saves_limit_change(was, state, name)
-        and state.record(name) is some(now)
-        and now.plan.limits == limits
-        and now.plan.gap == gap
+        and stored.saves_limit_change(before, state, name)
+        and state.record(name) is some(new_ship)
+        and new_ship.plan.limits == limits
+        and new_ship.plan.gap == gap
     }
   }
 

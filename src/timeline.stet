@@ -99,12 +99,18 @@ pub spec fn is_settled(point: Point, limits: Limits, ship: Ship, stamps: [Floor]
 
 // A ship's earlier limits aren't stored, so this is a rule for each change: a settled point stays
 // so, and those that the latest stamp now reaches are settled within the limits in force.
-pub spec fn settles_past(before: Ship, was: [Floor], after: Ship, now: [Floor]) -> Bool {
+pub spec fn settles_past(
+  before: Ship,
+  old_stamps: [Floor],
+  after: Ship,
+  new_stamps: [Floor],
+) -> Bool {
   opaque
   every point: Point, limits: Limits {
     is_reached = before.progress.latest_stamp < point.stamp <= after.progress.latest_stamp
-    if is_settled(point, limits, before, was) or (is_reached and limits == before.plan.limits) {
-      is_settled(point, limits, after, now)
+    if is_settled(point, limits, before, old_stamps)
+        or (is_reached and limits == before.plan.limits) {
+      is_settled(point, limits, after, new_stamps)
     }
   }
 }

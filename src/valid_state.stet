@@ -161,9 +161,9 @@ spec fn plan_changes_are_allowed(before: State, after: State) -> Bool {
   every name: Name {
     before.plans.row(name) is none
       or identical(after.plans.row(name), before.plans.row(name))
-      or (before.record(name) is some(was)
-        and after.record(name) is some(now)
-        and (ships.is_amendment(was, now) or ships.is_limit_change(was, now)))
+      or (before.record(name) is some(old_ship)
+        and after.record(name) is some(new_ship)
+        and (ships.is_amendment(old_ship, new_ship) or ships.is_limit_change(old_ship, new_ship)))
       or (after.plans.row(name) is none and before.jobs(name).is_empty())
   }
 }
@@ -218,9 +218,9 @@ pub spec fn pasts_are_settled(before: State, after: State) -> Bool {
 }
 
 spec fn past_is_settled(before: State, after: State, name: Name) -> Bool {
-  was = before.record(name) else return true
-  now = after.record(name) else return true
-  timeline.settles_past(was, before.stamps(name), now, after.stamps(name))
+  old_ship = before.record(name) else return true
+  new_ship = after.record(name) else return true
+  timeline.settles_past(old_ship, before.stamps(name), new_ship, after.stamps(name))
 }
 
 pub spec fn State.is_settled(self, name: Name, point: Point, limits: Limits) -> Bool {
@@ -235,10 +235,10 @@ pub proof fn points_keep_their_limits(run: [State], name: Name, point: Point, li
     may_follow(run[i - 1], run[i]) and run[i].record(name) is not none
   }
 
-  require run[0].record(name) is some(was)
-    and run[1].record(name) is some(now)
-    and was.progress.latest_stamp < point.stamp <= now.progress.latest_stamp
-    and was.plan.limits == limits
+  require run[0].record(name) is some(old_ship)
+    and run[1].record(name) is some(new_ship)
+    and old_ship.progress.latest_stamp < point.stamp <= new_ship.progress.latest_stamp
+    and old_ship.plan.limits == limits
   decreases run.size
   claim run[run.size - 1].is_settled(name, point, limits)
 

@@ -67,8 +67,8 @@ proof fn only_one_needs_proof(before: State, after: State, name: Name, stamps: [
     after.plans.row(name) is none and after.progress.row(name) is none and stamps.is_empty()
   }
 
-  require if before.record(name) is some(was) and after.record(name) is some(now) {
-    timeline.settles_past(was, before.stamps(name), now, stamps)
+  require if before.record(name) is some(old_ship) and after.record(name) is some(new_ship) {
+    timeline.settles_past(old_ship, before.stamps(name), new_ship, stamps)
   }
 
   claim after.ships_are_valid() and pasts_are_settled(before, after)
@@ -138,7 +138,9 @@ pub proof fn dispatch_keeps_valid(before: State, after: State, name: Name, job: 
   require saves_dispatch(before, after, name, job)
   claim if before.is_valid() { after.is_valid() and may_follow(before, after) }
 
-  if before.is_valid() and before.record(name) is some(was) and after.record(name) is some(now) {
+  if before.is_valid()
+      and before.record(name) is some(old_ship)
+      and after.record(name) is some(new_ship) {
     prove before.is_valid_for(name)
     prove every at, added in after.jobs(name) {
       if added == job and after.jobs(name).without(at) == before.jobs(name) {
@@ -148,7 +150,7 @@ pub proof fn dispatch_keeps_valid(before: State, after: State, name: Name, job: 
       new_job_is_distinct(before, after, name, job, at)
     }
 
-    timeline.dispatch_keeps_valid(was, now, before.stamps(name), job)
+    timeline.dispatch_keeps_valid(old_ship, new_ship, before.stamps(name), job)
     only_one_needs_proof(before, after, name, before.stamps(name))
   }
 }
@@ -163,12 +165,14 @@ pub proof fn confirmation_keeps_valid(
   require saves_confirmation(before, after, name, index, stamp)
   claim if before.is_valid() { after.is_valid() and may_follow(before, after) }
 
-  if before.is_valid() and before.record(name) is some(was) and after.record(name) is some(now) {
+  if before.is_valid()
+      and before.record(name) is some(old_ship)
+      and after.record(name) is some(new_ship) {
     prove before.is_valid_for(name)
     fewer_stay_distinct(before, after, name, index)
-    new_row_is_distinct(before, after, (name, stamp, was.progress.active[index].move), index)
-    timeline.confirmation_keeps_valid(was, now, before.stamps(name), index, stamp)
-    stamps = before.stamps(name).with_item_at(was.progress.active[index].move - 1, stamp)
+    new_row_is_distinct(before, after, (name, stamp, old_ship.progress.active[index].move), index)
+    timeline.confirmation_keeps_valid(old_ship, new_ship, before.stamps(name), index, stamp)
+    stamps = before.stamps(name).with_item_at(old_ship.progress.active[index].move - 1, stamp)
     only_one_needs_proof(before, after, name, stamps)
   }
 }
@@ -177,10 +181,12 @@ pub proof fn abort_keeps_valid(before: State, after: State, name: Name, index: I
   require saves_abort(before, after, name, index)
   claim if before.is_valid() { after.is_valid() and may_follow(before, after) }
 
-  if before.is_valid() and before.record(name) is some(was) and after.record(name) is some(now) {
+  if before.is_valid()
+      and before.record(name) is some(old_ship)
+      and after.record(name) is some(new_ship) {
     prove before.is_valid_for(name)
     fewer_stay_distinct(before, after, name, index)
-    timeline.abort_keeps_valid(was, now, before.stamps(name), index)
+    timeline.abort_keeps_valid(old_ship, new_ship, before.stamps(name), index)
     only_one_needs_proof(before, after, name, before.stamps(name))
   }
 }
@@ -189,10 +195,13 @@ pub proof fn amendment_keeps_valid(before: State, after: State, name: Name) {
   require saves_amendment(before, after, name)
   claim if before.is_valid() { after.is_valid() and may_follow(before, after) }
 
-  if before.is_valid() and before.record(name) is some(was) and after.record(name) is some(now) {
+  if before.is_valid()
+      and before.record(name) is some(old_ship)
+      and after.record(name) is some(new_ship) {
     prove before.is_valid_for(name)
-    stamps = range_list(0, now.plan.moves.size).map(i => Floor(before.stamps(name).get(i) else 0))
-    timeline.amendment_keeps_valid(was, now, before.stamps(name), stamps)
+    stamps =
+      range_list(0, new_ship.plan.moves.size).map(i => Floor(before.stamps(name).get(i) else 0))
+    timeline.amendment_keeps_valid(old_ship, new_ship, before.stamps(name), stamps)
     only_one_needs_proof(before, after, name, stamps)
   }
 }
@@ -201,9 +210,11 @@ pub proof fn limit_change_keeps_valid(before: State, after: State, name: Name) {
   require saves_limit_change(before, after, name)
   claim if before.is_valid() { after.is_valid() and may_follow(before, after) }
 
-  if before.is_valid() and before.record(name) is some(was) and after.record(name) is some(now) {
+  if before.is_valid()
+      and before.record(name) is some(old_ship)
+      and after.record(name) is some(new_ship) {
     prove before.is_valid_for(name)
-    timeline.limit_change_keeps_valid(was, now, before.stamps(name))
+    timeline.limit_change_keeps_valid(old_ship, new_ship, before.stamps(name))
     only_one_needs_proof(before, after, name, before.stamps(name))
   }
 }

@@ -54,25 +54,26 @@ proof fn all_swing(point: Point, ship: Ship, axis: Axis, side: Side) {
 proof fn one_more_move(
   plan: Plan,
   from: Point,
-  was: [Floor],
+  old_stamps: [Floor],
   to: Point,
-  now: [Floor],
+  new_stamps: [Floor],
   at: Int,
   axis: Axis,
 ) {
-  require 0 <= at < plan.moves.size and not is_done_by(from, was, at)
+  require 0 <= at < plan.moves.size and not is_done_by(from, old_stamps, at)
   require every i in 0..plan.moves.size {
-    i == at or is_done_by(from, was, i) == is_done_by(to, now, i)
+    i == at or is_done_by(from, old_stamps, i) == is_done_by(to, new_stamps, i)
   }
 
-  claim moment_at(to, plan, now, axis)
-    == moment_at(from, plan, was, axis) + ships.effect_if(is_done_by(to, now, at), plan, at, axis)
+  claim moment_at(to, plan, new_stamps, axis)
+    == moment_at(from, plan, old_stamps, axis)
+      + ships.effect_if(is_done_by(to, new_stamps, at), plan, at, axis)
 
   sum_differs_at(
     range_list(0, plan.moves.size),
     at,
-    i => ships.effect_if(is_done_by(from, was, i), plan, i, axis),
-    i => ships.effect_if(is_done_by(to, now, i), plan, i, axis),
+    i => ships.effect_if(is_done_by(from, old_stamps, i), plan, i, axis),
+    i => ships.effect_if(is_done_by(to, new_stamps, i), plan, i, axis),
   )
 }
 
@@ -81,24 +82,25 @@ proof fn ending_is_stable(
   point: Point,
   limits: Limits,
   before: Ship,
-  was: [Floor],
+  old_stamps: [Floor],
   after: Ship,
-  now: [Floor],
+  new_stamps: [Floor],
   index: Int,
   axis: Axis,
 ) {
-  require is_stable_at(point, limits, before, was, axis) and identical(after.plan, before.plan)
+  require is_stable_at(point, limits, before, old_stamps, axis)
+    and identical(after.plan, before.plan)
   require 0 <= index < before.progress.active.size
     and after.progress.active == before.progress.active.without(index)
 
   spec plan = before.plan.value
   spec job = before.progress.active[index]
-  spec change = moment_at(point, plan, now, axis) - moment_at(point, plan, was, axis)
+  spec change = moment_at(point, plan, new_stamps, axis) - moment_at(point, plan, old_stamps, axis)
 
   require change == 0
     or change == ships.effect_if(job.floor < point.stamp, plan, job.move - 1, axis)
 
-  claim is_stable_at(point, limits, after, now, axis)
+  claim is_stable_at(point, limits, after, new_stamps, axis)
 
   swing_bounds(job, point, plan, axis)
   swings_span_zero(after.progress.active, point, plan, axis)
@@ -125,24 +127,24 @@ proof fn amendment_is_stable(
   limits: Limits,
   before: Ship,
   after: Ship,
-  was: [Floor],
-  now: [Floor],
+  old_stamps: [Floor],
+  new_stamps: [Floor],
   axis: Axis,
 ) {
-  require is_stable_at(point, limits, before, was, axis)
+  require is_stable_at(point, limits, before, old_stamps, axis)
     and identical(after.progress, before.progress)
-  require after.plan.extends(before.plan.value) and was.size == before.plan.moves.size
-  require now.size == after.plan.moves.size
-    and every i, stamp in now { stamp == (was.get(i) else 0) }
-  claim is_stable_at(point, limits, after, now, axis)
+  require after.plan.extends(before.plan.value) and old_stamps.size == before.plan.moves.size
+  require new_stamps.size == after.plan.moves.size
+    and every i, stamp in new_stamps { stamp == (old_stamps.get(i) else 0) }
+  claim is_stable_at(point, limits, after, new_stamps, axis)
 
   (earlier, plan) = (before.plan.value, after.plan.value)
   ships.new_moves_add_nothing(
     earlier,
     plan,
     axis,
-    i => is_done_by(point, was, i),
-    i => is_done_by(point, now, i),
+    i => is_done_by(point, old_stamps, i),
+    i => is_done_by(point, new_stamps, i),
   )
   sum_same(
     after.progress.active,
@@ -313,14 +315,14 @@ pub proof fn confirmation_keeps_valid(
     future_is_stable(point, before, stamps, axis)
   }
 
-  now = stamps.with_item_at(at, stamp)
+  new_stamps = stamps.with_item_at(at, stamp)
   prove every point: Point, limits: Limits, axis: Axis {
     if is_stable_at(point, limits, before, stamps, axis) {
-      is_stable_at(point, limits, after, now, axis)
+      is_stable_at(point, limits, after, new_stamps, axis)
     }
   } by {
-    one_more_move(before.plan.value, point, stamps, point, now, at, axis)
-    ending_is_stable(point, limits, before, stamps, after, now, index, axis)
+    one_more_move(before.plan.value, point, stamps, point, new_stamps, at, axis)
+    ending_is_stable(point, limits, before, stamps, after, new_stamps, index, axis)
   }
 }
 
@@ -340,19 +342,26 @@ pub proof fn abort_keeps_valid(before: Ship, after: Ship, stamps: [Floor], index
 }
 
 // The new moves have no stamps.
-pub proof fn amendment_keeps_valid(before: Ship, after: Ship, was: [Floor], now: [Floor]) {
-  require is_valid(before, was) and ships.is_sound(after) and ships.is_amendment(before, after)
-  require now.size == after.plan.moves.size
-    and every i, stamp in now { stamp == (was.get(i) else 0) }
-  claim was.size <= now.size and is_valid(after, now)
-  claim settles_past(before, was, after, now)
+pub proof fn amendment_keeps_valid(
+  before: Ship,
+  after: Ship,
+  old_stamps: [Floor],
+  new_stamps: [Floor],
+) {
+  require is_valid(before, old_stamps)
+    and ships.is_sound(after)
+    and ships.is_amendment(before, after)
+  require new_stamps.size == after.plan.moves.size
+    and every i, stamp in new_stamps { stamp == (old_stamps.get(i) else 0) }
+  claim old_stamps.size <= new_stamps.size and is_valid(after, new_stamps)
+  claim settles_past(before, old_stamps, after, new_stamps)
 
   prove every point: Point, limits: Limits, axis: Axis {
-    if is_stable_at(point, limits, before, was, axis) {
-      is_stable_at(point, limits, after, now, axis)
+    if is_stable_at(point, limits, before, old_stamps, axis) {
+      is_stable_at(point, limits, after, new_stamps, axis)
     }
   } by {
-    amendment_is_stable(point, limits, before, after, was, now, axis)
+    amendment_is_stable(point, limits, before, after, old_stamps, new_stamps, axis)
   }
 }
 
