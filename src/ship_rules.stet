@@ -156,6 +156,7 @@ pub spec fn has_known_numbers(ship: Ship) -> Bool {
   }
 }
 
+// The first of the layers of validity that valid_state.stet describes.
 pub spec fn is_sound(ship: Ship) -> Bool {
   stays_stable(ship)
     and has_true_moments(ship)

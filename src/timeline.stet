@@ -44,6 +44,7 @@ pub spec fn blockers_come_first(ship: Ship, stamps: [Floor]) -> Bool {
     }
 }
 
+// The second of the layers of validity that valid_state.stet describes.
 pub spec fn is_valid(ship: Ship, stamps: [Floor]) -> Bool {
   opaque
   ships.is_sound(ship) and agrees(ship, stamps) and blockers_come_first(ship, stamps)

@@ -1,5 +1,17 @@
 // What's true of the stored data at all times, and how it may change. A new server starts out
 // valid, and `State.rules` has every change prove that it keeps it so.
+//
+// Validity has three layers, and each includes the one before:
+// 1. `ships.is_sound` is about one ship's record. Its moments are true and stay within its limits,
+//    its cranes are apart with their ways clear, and its plan can be played.
+// 2. `timeline.is_valid` adds that ship's history. The done moves are the ones with stamps, and
+//    each is stamped after its blockers.
+// 3. `State.is_valid` has that for every stored ship. It adds what spans them: there are at most
+//    32, no crane holds two moves, and no two moves have one ticket.
+//
+// `work.is_known` isn't a fourth layer, and no change has to keep it. It follows from the second
+// for a ship whose stow was kept, as `boxes_are_known` shows, and the claims about real boxes need
+// it.
 part of state
 
 pub spec fn State.is_valid(self) -> Bool {

@@ -44,7 +44,8 @@ pub spec fn was_done_in_order(ship: Ship) -> Bool {
   }
 }
 
-// What the claims about a ship's boxes depend on. It's true of every stored ship that has a stow.
+// What the claims about a ship's boxes depend on. It's true of every stored ship that has a stow,
+// since it follows from the layers of validity that valid_state.stet describes.
 pub spec fn is_known(ship: Ship) -> Bool {
   ship.plan.stow is not none and ships.is_sound(ship) and was_done_in_order(ship)
 }
