@@ -66,6 +66,32 @@ pub spec fn change_in(phase: Phase, transfer: Transfer, axis: Axis) -> Int {
   }
 }
 
+// The two directions in which a move under way can take a moment.
+pub type Side = low | high
+
+// The phase in which a transfer has taken a moment furthest to one side.
+spec fn furthest_phase(transfer: Transfer, axis: Axis, side: Side) -> Phase {
+  (a, b) = (transfer.source.on(axis), transfer.target.on(axis))
+  match side {
+    :low => if a <= 0 and a <= b { :not_begun } else if b >= 0 { :lifted } else { :set_down }
+    :high => if a >= 0 and a >= b { :not_begun } else if b <= 0 { :lifted } else { :set_down }
+  }
+}
+
+// The least or the greatest change that a transfer makes in any of its phases.
+pub spec fn furthest_change(transfer: Transfer, axis: Axis, side: Side) -> Int {
+  claim every phase: Phase {
+    change = change_in(phase, transfer, axis)
+    if side is :low { result <= change } else { change <= result }
+  }
+
+  change_in(furthest_phase(transfer, axis, side), transfer, axis)
+}
+
+pub spec fn furthest_total(transfers: [Transfer], axis: Axis, side: Side) -> Int {
+  transfers.sum(transfer => furthest_change(transfer, axis, side))
+}
+
 // The total change in a moment, when each transfer is in the phase at its index.
 pub spec fn total_change(phases: [Phase], transfers: [Transfer], axis: Axis) -> Int {
   require phases.size == transfers.size
