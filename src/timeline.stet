@@ -142,17 +142,21 @@ pub spec fn point_of(entry: Entry) -> Point {
   Point { stamp: entry.confirmation.stamp, move: entry.confirmation.move }
 }
 
-// Whether these entries are a ship's whole history, in order, with the right moments (R14).
-pub spec fn is_history(entries: [Entry], plan: Plan, stamps: [Floor]) -> Bool {
+// Whether these entries have just the done moves, by stamp and then by move number.
+spec fn are_in_order(entries: [Entry], plan: Plan, stamps: [Floor]) -> Bool {
   are_confirmations(entries.map(entry => entry.confirmation), plan, stamps)
-    and (every j in 0..entries.size {
+    and every j in 0..entries.size {
       every i in 0..j {
         history.is_before(entries[i].confirmation, entries[j].confirmation)
       }
-    })
-    and every entry in entries {
-      every axis: Axis {
-        entry.moments.on(axis) == moment_at(point_of(entry), plan, stamps, axis)
-      }
     }
+}
+
+// Whether these entries are a ship's whole history, in order, with the right moments (R14).
+pub spec fn is_history(entries: [Entry], plan: Plan, stamps: [Floor]) -> Bool {
+  are_in_order(entries, plan, stamps) and every entry in entries {
+    every axis: Axis {
+      entry.moments.on(axis) == moment_at(point_of(entry), plan, stamps, axis)
+    }
+  }
 }

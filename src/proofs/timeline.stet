@@ -160,21 +160,6 @@ proof fn amendment_is_stable(
 
 // ## From `history.replay` to a ship's history
 
-// Whether these entries have the done moves, in order.
-spec fn are_in_order(entries: [Entry], plan: Plan, stamps: [Floor]) -> Bool {
-  (every entry in entries { is_true(entry.confirmation, plan, stamps) })
-    and (every i, stamp in stamps {
-      if stamp > 0 {
-        any entry in entries { entry.confirmation.move == i + 1 }
-      }
-    })
-    and every j in 0..entries.size {
-      every i in 0..j {
-        history.is_before(entries[i].confirmation, entries[j].confirmation)
-      }
-    }
-}
-
 // The moves up to an entry's point are those of the entries up to it.
 proof fn prefix_is_done(entries: [Entry], plan: Plan, stamps: [Floor], last: Int) {
   require are_in_order(entries, plan, stamps) and 0 <= last < entries.size
