@@ -1,4 +1,4 @@
-import ./helpers { send }
+import ./helpers { example_plan, send }
 
 // Sends each request to a new server, and expects the reply that's beside it.
 fn expect_replies(dialog: [(Str, Str)]) {
@@ -126,9 +126,6 @@ test "a name that's held comes before a full server, and both before a bad stow"
 }
 
 // ## NEXT
-
-const example_plan =
-  "PLAN v 30 1000 1000 2 A:20:0:1:1,B:10:0:1:2,C:20:4:-1:1 D:B,D:A,D:C,L:E:30:8:1:1"
 
 test "moves are held back as in the spec's first example" {
   expect_replies([

@@ -3,6 +3,7 @@ import concurrency_check { Call, Timing }
 import random { Rng }
 import tasks
 import server/scenarios { kill, power_loss, send_sigterm, set_disk_fault, start, wait, write_bytes }
+import ./helpers { example_plan }
 import ./model { Model }
 import ./requests { World }
 
@@ -19,9 +20,6 @@ fn send_raw(connection: Str, bytes: [u8]) -> Text {
 fn send(connection: Str, request: Str) -> Text {
   send_raw(connection, "{request}\n").trim_suffix("\n")
 }
-
-const example_plan =
-  "PLAN v 30 1000 1000 2 A:20:0:1:1,B:10:0:1:2,C:20:4:-1:1 D:B,D:A,D:C,L:E:30:8:1:1"
 
 test "the owner's example session, with a power failure for each restart" {
   with_server(() => {

@@ -1,10 +1,10 @@
+import ./helpers { example_plan }
 import ./protocol
 import ./showing
 
 // The first example of SPEC.md, with these moves active.
 fn example(active: [MoveNumber]) -> Ship {
-  line = "PLAN v 30 1000 1000 2 A:20:0:1:1,B:10:0:1:2,C:20:4:-1:1 D:B,D:A,D:C,L:E:30:8:1:1"
-  :command(:plan(_, proposal)) = protocol.parse(line) else panic("it's a plan")
+  :command(:plan(_, proposal)) = protocol.parse(example_plan) else panic("it's a plan")
   ship = Ship(plans.check(proposal))
   jobs = active.map(move => Job { move, crane: "q{move}", ticket: move, floor: 0 })
   Ship { ..ship, progress: Progress { ..ship.progress, active: jobs } }
