@@ -8,49 +8,28 @@ fn expect_replies(dialog: [(Str, Str)]) {
   }
 }
 
-test "a line's form is checked in the spec's order" {
+// The parser's own tests are in protocol.tests.
+test "a request's form is checked before its ship is looked at" {
   expect_replies([
-    ("", "ERR UNKNOWN_COMMAND"),
-    ("plan v 0 0 0 1 - -", "ERR UNKNOWN_COMMAND"),
-    (" PLAN v 0 0 0 1 - -", "ERR UNKNOWN_COMMAND"),
-    ("PLAN", "ERR MISSING"),
-    ("PLAN é 0 0 0 1 -", "ERR MISSING"),
-    ("PLAN v 0 0 0 1 - - ", "ERR MALFORMED"),
-    ("PLAN v 0 0 0 1  -", "ERR MALFORMED"),
-    ("PLAN é 0 0 0 1 - -", "ERR MALFORMED"),
-    ("PLAN seventeen-letters 0 0 0 1 - -", "ERR MALFORMED"),
-    ("PLAN Sixteen-letters0 0 0 1000000000000 101 - -", "OK 0 0 0 0"),
+    ("PLAN v 0 0 0 1 - -", "OK 0 0 0 0"),
+    ("PLAN v 0 0 0 1 - D", "ERR MALFORMED"),
+    ("PLAN v 0 0 0 1 A:1:0:0:1{",A:1:0:0:1".repeat(25_000)} -", "ERR TOO_MANY"),
+    ("PLAN v 0 0 0 1 - D:A{",D:A".repeat(25_000)}", "ERR TOO_MANY"),
+    ("AMEND w 4 2,1 -", "ERR MALFORMED"),
+    ("AMEND w 25000 1 D:A", "ERR TOO_MANY"),
+    ("AMEND w 24999 - D:A", "ERR NO_SHIP"),
   ])
-
-  var state = State.new()
-  expect send(edit state, concat(["PLAN", [0xff], " v"])) == "ERR UNKNOWN_COMMAND"
-  expect send(edit state, concat(["PLAN ", [0xff]])) == "ERR MISSING"
-  expect send(edit state, concat(["PLAN ", [0xff], " 0 0 0 1 - -"])) == "ERR MALFORMED"
 }
 
-test "an integer has one form, and a range" {
-  limit = each("", "-", "+1", "01", "00", "-0", "-1", "1x", "1000000000001", "99999999999999999999")
-  expect_replies([("PLAN v {limit} 0 0 1 - -", "ERR MALFORMED")])
-}
+// ## PLAN
 
-test "a stow entry has five parts, each in its range" {
-  entry = each(
-    "A:1:0:0",
-    "A:1:0:0:1:1",
-    "A:1:0:0:1,",
-    ":1:0:0:1",
-    "A:0:0:0:1",
-    "A:100001:0:0:1",
-    "A:1:51:0:1",
-    "A:1:-51:0:1",
-    "A:1:0:16:1",
-    "A:1:0:-16:1",
-    "A:1:0:0:0",
-    "A:1:0:0:31",
-    "A:1:-01:0:1",
-    "-,-",
-  )
-  expect_replies([("PLAN v 99 99 99 1 {entry} -", "ERR MALFORMED")])
+test "a plan may have the longest name, the largest values and the longest lists" {
+  stow: Text = "A:1:0:0:1" + ",A:1:0:0:1".repeat(24_999)
+  moves: Text = "D:A" + ",D:A".repeat(24_999)
+  expect_replies([
+    ("PLAN Sixteen-letters0 0 0 1000000000000 101 - -", "OK 0 0 0 0"),
+    ("PLAN v 0 0 0 1 {stow} {moves}", "ERR BAD_STOW 2 DUPLICATE"),
+  ])
 }
 
 test "the first bad stow entry is named, with the first reason that applies" {
@@ -61,11 +40,6 @@ test "the first bad stow entry is named, with the first reason that applies" {
     ("PLAN v 0 0 0 1 A:1:0:0:2,A:1:0:0:1 -", "ERR BAD_STOW 2 DUPLICATE"),
     ("PLAN v 0 0 3 1 B:1:0:0:2,A:1:0:0:1 -", "OK 0 0 0 3"),
   ])
-}
-
-test "a move entry has the parts that its letter calls for" {
-  entry = each("D", "D:", "D:A:1", "d:A", "X:A", "L:B:1:0:1", "S:A:1:1:0:1", "D:A,,D:A")
-  expect_replies([("PLAN v 99 99 99 1 A:1:0:0:1 {entry}", "ERR MALFORMED")])
 }
 
 test "the first bad move is named, with the first reason that applies" {
@@ -90,19 +64,6 @@ test "the stow is checked before the moves, and stability last" {
     ("PLAN v 0 0 0 1 A:1:0:0:2 D:B", "ERR BAD_STOW 1 FLOATING"),
     ("PLAN v 0 0 0 1 A:1:0:0:1 D:B", "ERR BAD_MOVE 1 ABSENT"),
     ("PLAN v 0 0 0 1 A:1:0:0:1 D:A", "ERR UNSTABLE HEIGHT"),
-  ])
-}
-
-test "a list holds 25,000 entries, and a malformed one comes before too many" {
-  stow: Text = "A:1:0:0:1" + ",A:1:0:0:1".repeat(24_999)
-  moves: Text = "D:A" + ",D:A".repeat(24_999)
-  expect_replies([
-    ("PLAN v 0 0 0 1 {stow} {moves}", "ERR BAD_STOW 2 DUPLICATE"),
-    ("PLAN v 0 0 0 1 - -", "OK 0 0 0 0"),
-    ("PLAN v 0 0 0 1 {stow},A:1:0:0:1 -", "ERR TOO_MANY"),
-    ("PLAN v 0 0 0 1 - {moves},D:A", "ERR TOO_MANY"),
-    ("PLAN v 0 0 0 1 - {moves},D:A,D", "ERR MALFORMED"),
-    ("PLAN v 0 0 0 1 {stow},A:1:0:0:1 D", "ERR MALFORMED"),
   ])
 }
 
@@ -338,26 +299,6 @@ test "a dropped ship's name is free and its tickets are stale, and a longer name
   ])
 }
 
-test "each command has its number of fields" {
-  line = each(
-    "NEXT v q 0 0",
-    "DONE 1 1",
-    "ABORT 1",
-    "TRACE v 1 1",
-    "STATUS v",
-    "SHOW v",
-    "AMEND v 0 - -",
-    "LIMITS v 0 0 0 1",
-    "DROP v",
-  )
-  (shorter, _) = line.cut_last(' ')
-  expect_replies([
-    (shorter, "ERR MISSING"),
-    ("{shorter} ", "ERR MALFORMED"),
-    ("{line} 1", "ERR MALFORMED"),
-  ])
-}
-
 // ## SHOW
 
 test "the stow is shown by bay, then row, then tier, as numbers" {
@@ -397,28 +338,6 @@ test "a box is shown where its move began, until that move is done" {
 }
 
 // ## AMEND
-
-test "the numbers to cancel rise strictly" {
-  cancel = each("2,1", "1,1", "1,3,2", "1,", ",1", "1,,2", "1:2", "-,1", "1,25001")
-  expect_replies([("AMEND v 4 {cancel} -", "ERR MALFORMED")])
-}
-
-test "too many moves comes after a malformed list, and before the ship is looked at" {
-  all = List.filled_by(25_000, i => "{i + 1}").join(",")
-  moves: Text = "D:A" + ",D:A".repeat(24_999)
-  expect_replies([
-    ("AMEND v 25000 {all} -", "ERR NO_SHIP"),
-    ("AMEND v 25000 {all},25000 -", "ERR MALFORMED"),
-    ("AMEND v 24999 - D:A", "ERR NO_SHIP"),
-    ("AMEND v 25000 1 D:A", "ERR TOO_MANY"),
-    ("AMEND v 25000 2,1 D:A", "ERR MALFORMED"),
-    ("AMEND v 25000 - D:A,D", "ERR MALFORMED"),
-    ("AMEND v 0 - {moves}", "ERR NO_SHIP"),
-    ("AMEND v 1 - {moves}", "ERR TOO_MANY"),
-    ("AMEND v 0 - {moves},D:A", "ERR TOO_MANY"),
-    ("AMEND v 0 - {moves},D:A,D", "ERR MALFORMED"),
-  ])
-}
 
 test "only a pending move is cancelled, and a wrong last comes first" {
   expect_replies([
