@@ -166,16 +166,16 @@ slow clients, and saving and reloading.
   numbers and all over the ship with numbers up to their limits. It also plays each history with
   real boxes, none of which may be buried or floating, and sends what SHOW gives to the model
   as a new plan.
-- **P6 and P7:** src/main.tests runs the whole server under races, crashes, power failures and a bad
+- **P6 and P7:** src/scenes/ runs the whole server under races, crashes, power failures and a bad
   disk. It also compares it with the model across restarts, with four requests at a time, and with
   pauses of up to a month. test/run.stet takes the built server through the largest ship, with 50
   cranes and a kill, and checks every entry of its history. It also sends the largest AMEND and
   SHOW, and a LIMITS for that ship.
-- **Old data:** src/main.tests starts the server on test/before_amend/, which the last release
+- **Old data:** src/scenes/old_data.tests starts the server on test/before_amend/, which the last release
   without SHOW and AMEND wrote.
 - **Disk:** test/disk.stet watches DATA through bursts of LIMITS, AMEND and PLAN,
   slow/long_burst.stet after one of 130 seconds, and slow/all_moves.stet through 800,000 moves.
-  src/main.tests has requests, crashes and a bad disk in the middle of a rewrite.
+  src/scenes/ has requests, crashes and a bad disk in the middle of a rewrite.
 - **Memory:** every script runs the server under the limit that this file gives. test/memory.stet
   sends 32 of the largest ships every large request before and after a restart, and
   slow/all_moves.stet does that four times on the way through their moves.
