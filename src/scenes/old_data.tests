@@ -4,14 +4,21 @@ import ../main { send }
 
 with scenarios
 
-// The last release without SHOW and AMEND wrote this data. It was sent `example_plan`, two NEXTs
-// that gave moves 1 and 3, and `DONE 1 100`.
-const old_files: [(Str, [u8])] = embed "../../test/before_amend/"
+// `files` has the name and the contents of each file in DATA.
+fn with_server_on(files: [(Str, [u8])], scenario: fn()) {
+  scenarios.run(main.main, autostart: false, () => {
+    for (name, contents) in files { scenarios.write_file("data/{name}", contents) }
+    start([])
+    scenario()
+  })
+}
+
+// The last release without SHOW and AMEND wrote this data. It was sent `helpers.example_plan`, two
+// NEXTs that gave moves 1 and 3, and `DONE 1 100`.
+const before_amend: [(Str, [u8])] = embed "../../test/before_amend/"
 
 test "a ship from before stows were kept has no stow, and otherwise works as it did" {
-  scenarios.run(main.main, autostart: false, () => {
-    for (name, contents) in old_files { scenarios.write_file("data/{name}", contents) }
-    start([])
+  with_server_on(before_amend, () => {
     expect send("a", "SHOW v") == "ERR NO_STOW"
     expect send("a", "AMEND v 4 - -") == "ERR NO_STOW"
     expect send("a", "AMEND v 3 1 D:Z") == "ERR NO_STOW"
@@ -31,9 +38,7 @@ test "a ship from before stows were kept has no stow, and otherwise works as it 
 }
 
 test "a ship with no stow takes new limits, and still has no stow" {
-  scenarios.run(main.main, autostart: false, () => {
-    for (name, contents) in old_files { scenarios.write_file("data/{name}", contents) }
-    start([])
+  with_server_on(before_amend, () => {
     expect send("a", "LIMITS v 19 80 40 5") == "ERR UNSTABLE HEEL"
     expect send("a", "LIMITS v 20 80 40 5") == "OK"
 
@@ -47,12 +52,10 @@ test "a ship with no stow takes new limits, and still has no stow" {
 
 // The last release that dispatched after stamp 10^12 wrote this data. Its ship y was amended and
 // given new limits, move 1 was confirmed with that stamp, and move 2 then went to crane q.
-const unconfirmable_files: [(Str, [u8])] = embed "../../test/unconfirmable_move/"
+const unconfirmable_move: [(Str, [u8])] = embed "../../test/unconfirmable_move/"
 
 test "a move that an older release dispatched after the last stamp is still repeated and aborted" {
-  scenarios.run(main.main, autostart: false, () => {
-    for (name, contents) in unconfirmable_files { scenarios.write_file("data/{name}", contents) }
-    start([])
+  with_server_on(unconfirmable_move, () => {
     expect send("a", "SHOW y") == "SHOW 3 A:10:0:0:1 2:ACTIVE:L:B:10:0:0:2"
     expect send("a", "NEXT y q 0 0") == "MOVE 2 2 B 10 quay 0:0:2 1000000000000"
     expect send("a", "DONE 2 1000000000000") == "ERR EARLY 1000000000000"
