@@ -69,59 +69,77 @@ fn list_of(entries: [Text]) -> Text {
 
 fn World.any_weight(self, edit rng: Rng) -> Int { any_between(edit rng, 1, @max_weight) }
 
-// The slot at this height in a stack's pile of boxes that move.
+// A slot is a bay, a row and a tier.
+fn slot_text(slot: (Int, Int, Int)) -> Text { "{slot.0}:{slot.1}:{slot.2}" }
+
+// The slot at this height in a stack, counted from the top of any boxes that never move.
 fn World.slot(self, stack: Int, height: Int) -> (Int, Int, Int) {
   (bay, row) = @stacks[stack]
   (bay, row, if stack == 0 { min(@buried_tiers + height, 30) } else { height })
 }
 
-fn World.slot_text(self, stack: Int, height: Int) -> Text {
-  (bay, row, tier) = @slot(stack, height)
-  "{bay}:{row}:{tier}"
+data Stowed { name: Text, weight: Int, slot: (Int, Int, Int) }
+
+// The boxes in each stack, from the bottom up.
+type Piles { boxes: Map<(Int, Int), List<Text>> = Map() }
+
+fn Piles.new(aboard: [Stowed]) -> Piles {
+  var piles = Piles {}
+  for box in aboard.sorted_by(box => box.slot.2) {
+    piles.set_down(box.name, (box.slot.0, box.slot.1))
+  }
+
+  piles
 }
 
-data Stowed { name: Text, weight: Int, slot: (Int, Int, Int) }
+fn Piles.top(self, stack: (Int, Int)) -> Text? { @boxes.get(stack)?.last() }
+
+fn Piles.lift(edit self, box: Str) {
+  for _, edit pile in @boxes { pile.retain(other => other != box) }
+}
+
+// Returns the slot where the box lands. On a full stack that's the top one, which is taken.
+fn Piles.set_down(edit self, box: Str, stack: (Int, Int)) -> ignorable (Int, Int, Int) {
+  edit pile = @boxes.get_or_insert(stack, [])
+  pile.push(box)
+  (stack.0, stack.1, min(pile.size, 30))
+}
 
 // Most plans are valid, and the rest have one entry that's made up blindly, or overfill a stack.
 fn World.random_plan(self, edit rng: Rng, ship: Str) -> Text {
-  var piles = List.filled(@stacks.size, List<Int>()), moves = List<Text>()
-  var on_quay = List.filled_by(12, box => box)
+  var on_quay: List<Text> = List.filled_by(12, i => "b{i}"), moves = List<Text>()
   var aboard = List.filled_by(@buried_tiers, i => Stowed {
     name: "deep{i}",
     weight: @max_weight,
     slot: @slot(0, -i),
   })
 
+  var piles = Piles(aboard)
   for _ in 0..rng.below(9) {
-    (box, to) = (on_quay.remove(0), rng.below(@stacks.size))
-    piles[to].push(box)
-    aboard.push(Stowed {
-      name: "b{box}",
-      weight: @any_weight(edit rng),
-      slot: @slot(to, piles[to].size),
-    })
+    name = on_quay.remove(0)
+    slot = piles.set_down(name, pick(edit rng, @stacks))
+    aboard.push(Stowed { name, weight: @any_weight(edit rng), slot })
   }
 
   for _ in 0..rng.below(24) {
-    (from, to) = (rng.below(@stacks.size), rng.below(@stacks.size))
-    if rng.below(3) > 0 and piles[from].pop() is some(box) {
+    (from, to) = (pick(edit rng, @stacks), pick(edit rng, @stacks))
+    if rng.below(3) > 0 and piles.top(from) is some(box) and not box.starts_with("deep") {
+      piles.lift(box)
       if from == to or rng.below(2) == 0 {
         on_quay.push(box)
-        moves.push("D:b{box}")
+        moves.push("D:{box}")
       } else {
-        piles[to].push(box)
-        moves.push("S:b{box}:{@slot_text(to, piles[to].size)}")
+        moves.push("S:{box}:{slot_text(piles.set_down(box, to))}")
       }
     } else if on_quay.pop() is some(box) {
-      piles[to].push(box)
-      moves.push("L:b{box}:{@any_weight(edit rng)}:{@slot_text(to, piles[to].size)}")
+      moves.push("L:{box}:{@any_weight(edit rng)}:{slot_text(piles.set_down(box, to))}")
     }
   }
 
-  var stow = aboard.map(box => "{box.name}:{box.weight}:{box.slot.0}:{box.slot.1}:{box.slot.2}")
+  var stow = aboard.map(box => "{box.name}:{box.weight}:{slot_text(box.slot)}")
   rng.shuffle(edit stow)
   (box, at) = (rng.below(12), rng.below(moves.size + 1))
-  slot = @slot_text(rng.below(3), 1 + rng.below(3))
+  slot = slot_text(@slot(rng.below(3), 1 + rng.below(3)))
   match rng.below(12) {
     0 => stow.insert(rng.below(stow.size + 1), "b{box}:1:{slot}")
     1 => moves.insert(at, "D:b{box}")
@@ -152,18 +170,12 @@ fn parts_of_entries(list: Str) -> List<List<Str>> {
   if list == "-" { [] } else { list.split(',').map(entry => entry.split(':').list()) }
 }
 
-// The boxes in each stack, from the bottom up.
-type Piles { boxes: Map<(Int, Int), List<Text>> = Map() }
-
-fn Piles.lift(edit self, box: Str) {
-  for _, edit pile in @boxes { pile.retain(other => other != box) }
-}
-
-// Returns the slot where the box lands.
-fn Piles.set_down(edit self, box: Str, stack: (Int, Int)) -> ignorable Text {
-  edit pile = @boxes.get_or_insert(stack, [])
-  pile.push(box)
-  "{stack.0}:{stack.1}:{min(pile.size, 30)}"
+fn boxes_in(stow: Str) -> List<Stowed> {
+  parts_of_entries(stow).map(parts => Stowed {
+    name: parts[0],
+    weight: int(parts[1]),
+    slot: (int(parts[2]), int(parts[3]), int(parts[4])),
+  })
 }
 
 // `parts` ends with a slot.
@@ -182,8 +194,7 @@ fn World.random_amendment(self, edit rng: Rng, ship: Str, shown: Str) -> Text {
     else => copy pending[rng.below(pending.size + 1)..].first_items(1 + rng.below(2))
   }
 
-  var piles = Piles {}
-  for parts in parts_of_entries(stow) { piles.set_down(parts[0], stack_in(parts)) }
+  var piles = Piles(boxes_in(stow))
   for parts in open.filter(parts => not cancel.has(int(parts[0]))) {
     piles.lift(parts[3])
     if parts[2] != "D" { piles.set_down(parts[3], stack_in(parts)) }
@@ -192,14 +203,15 @@ fn World.random_amendment(self, edit rng: Rng, ship: Str, shown: Str) -> Text {
   var moves = List<Text>()
   for _ in 0..rng.below(6) {
     (from, to) = (pick(edit rng, @stacks), pick(edit rng, @stacks))
-    top: Text? = piles.boxes.get(from)?.last()
-    if top is some(box) {
+    if piles.top(from) is some(box) {
       piles.lift(box)
       is_discharge = rng.below(2) == 0
-      moves.push(if is_discharge { "D:{box}" } else { "S:{box}:{piles.set_down(box, to)}" })
+      moves.push(
+        if is_discharge { "D:{box}" } else { "S:{box}:{slot_text(piles.set_down(box, to))}" }
+      )
     } else {
       box: Text = "b{rng.below(24)}"
-      moves.push("L:{box}:{@any_weight(edit rng)}:{piles.set_down(box, to)}")
+      moves.push("L:{box}:{@any_weight(edit rng)}:{slot_text(piles.set_down(box, to))}")
     }
   }
 
@@ -211,13 +223,8 @@ fn World.random_amendment(self, edit rng: Rng, ship: Str, shown: Str) -> Text {
 // moves, so some are refused.
 fn World.random_new_limits(self, edit rng: Rng, ship: Str, shown: Str) -> Text {
   ["SHOW", _, stow, _] = shown.words().list() else return "LIMITS {ship} 0 0 0 1"
-  aboard = parts_of_entries(stow).map(parts => Stowed {
-    name: parts[0],
-    weight: int(parts[1]),
-    slot: (int(parts[2]), int(parts[3]), int(parts[4])),
-  })
-
-  "LIMITS {ship} {@random_limits(edit rng, aboard)} {any_between(edit rng, 1, @max_gap)}"
+  limits = @random_limits(edit rng, boxes_in(stow))
+  "LIMITS {ship} {limits} {any_between(edit rng, 1, @max_gap)}"
 }
 
 // `show` gives SHOW's reply for a ship.
