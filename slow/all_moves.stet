@@ -3,19 +3,20 @@
 import net
 import settings
 import tasks
-import /test/driver { ask, boxes, expect_reply, number_at, ship_name, with_connection }
+import /test/driver { ask, expect_reply, number_at, with_connection }
+import /test/largest_ship { after_loads, move_count, ship_name }
 
 const ships = 32
-const shifts = 4
+const restarts = 4  // An equal share of the moves is done before each.
 
 fn main() {
   port = settings.port("PORT") else panic("PORT isn't set")
   var server = driver.start_server(port)
   driver.plan_ships(port, 0, ships)
-  for _ in 0..shifts {
+  for _ in 0..restarts {
     driver.expect_space_back(30s, after: "the planner's requests")
     driver.expect_data_under(driver.usual_megabytes, () => {
-      _ = tasks.map_index(ships, ship => work(port, ship, boxes / shifts))
+      _ = tasks.map_index(ships, ship => work(port, ship, move_count / restarts))
     })
 
     driver.expect_planners_answered(port, ships)
@@ -26,10 +27,10 @@ fn main() {
 
   with_connection(port, connection => {
     for ship in 0..ships {
-      status = "STATUS COMPLETE 0 25000 0 -2500000000 65000000000 -"
+      status = "STATUS COMPLETE 0 {move_count} {after_loads.fields()} -"
       expect_reply(edit connection, "STATUS {ship_name(ship)}", status)
       expect_reply(edit connection, "DROP {ship_name(ship)}", "OK")
-      driver.plan_ship(edit connection, ship)
+      driver.plan_ship(edit connection, ship_name(ship))
     }
   })
 

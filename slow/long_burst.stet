@@ -1,7 +1,8 @@
 // Checks that the disk is given back after a burst that goes on for minutes.
 import settings
 import tasks
-import /test/driver { expect_reply, limits, ship_name, with_connection }
+import /test/driver { expect_reply, with_connection }
+import /test/largest_ship { limits, ship_name }
 
 fn main() {
   port = settings.port("PORT") else panic("PORT isn't set")

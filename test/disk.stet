@@ -4,7 +4,8 @@ import net
 import settings
 import tasks
 import server/listener
-import ./driver { boxes, expect_reply, limits, ship_name, with_connection }
+import ./driver { expect_reply, with_connection }
+import ./largest_ship { last, limits, move_count, ship_name }
 
 type Burst = limits | amend | replan
 
@@ -39,12 +40,12 @@ fn send_one(edit connection: listener.Connection, burst: Burst, ship: Int, round
     :limits => expect_reply(edit connection, "LIMITS {name} {limits} {1 + round % 2}", "OK")
     :amend => expect_reply(
       edit connection,
-      "AMEND {name} {boxes} {boxes - round} -",
-      "OK {boxes} {boxes - round - 1}",
+      "AMEND {name} {last} {last - round} -",
+      "OK {last} {move_count - round - 1}",
     )
     :replan => {
       expect_reply(edit connection, "DROP {name}", "OK")
-      driver.plan_ship(edit connection, ship)
+      driver.plan_ship(edit connection, name)
     }
   }
 }

@@ -1,13 +1,12 @@
-// What the scripts share: starting the built server, talking to it, and the largest ship.
+// What the scripts share: starting the built server, talking to it, and watching its disk.
 import exec
 import io
 import net
 import tasks
 import server/listener
+import ./largest_ship { last, limits, move_count, ship_name }
 
 pub const max_line_size = 2_097_152
-pub const boxes = 25_000
-pub const weight = 100_000
 
 const readme: Str = embed "../README.md"
 
@@ -66,40 +65,16 @@ pub fn number_at(reply: Str, index: Int) -> Int {
   reply.split(' ').get(index)?.to_int() else panic("there's no number at {index} in {reply}")
 }
 
-// ## The largest ship
+// ## Planning the largest ships
 
-// The boxes fill 100 bays and 10 rows to 25 tiers, and are discharged from the top down.
-pub fn slot_of(box: Int) -> (Int, Int, Int) {
-  (box % 100 - 50, box / 100 % 10 - 15, box / 1000 + 1)
-}
-
-pub fn stow_entry(box: Int) -> Text {
-  (bay, row, tier) = slot_of(box)
-  "{box.zero_pad(16)}:{weight}:{bay}:{row}:{tier}"
-}
-
-// The loads mirror the stow, on the other side of the ship.
-pub fn load_entry(index: Int) -> Text {
-  (bay, row, tier) = slot_of(index)
-  "L:new{index.zero_pad(13)}:{weight}:{bay}:{-row}:{tier}"
-}
-
-pub const limits = "1000000000000 1000000000000 1000000000000"
-
-// The names are as long as they can be, since each entry of a history is saved with its ship's.
-pub fn ship_name(index: Int) -> Text { "ship{index.zero_pad(12)}" }
-
-const largest_stow: Text = List.filled_by(boxes, stow_entry).join(",")
-const most_loads: Text = List.filled_by(boxes, load_entry).join(",")
-
-pub fn plan_ship(edit connection: listener.Connection, index: Int) {
-  plan = "PLAN {ship_name(index)} {limits} 1 {largest_stow} {most_loads}"
-  expect_reply(edit connection, plan, "OK 25000 -26250000000 -1250000000 32500000000")
+pub fn plan_ship(edit connection: listener.Connection, name: Str, moves: Str = largest_ship.loads) {
+  planned = "OK {move_count} {largest_ship.start.fields()}"
+  expect_reply(edit connection, largest_ship.plan(name, moves), planned)
 }
 
 pub fn plan_ships(port: net.Port, first: Int, count: Int) {
   with_connection(port, connection => {
-    for index in first..first + count { plan_ship(edit connection, index) }
+    for index in first..first + count { plan_ship(edit connection, ship_name(index)) }
   })
 }
 
@@ -109,10 +84,10 @@ pub fn expect_planners_answered(port: net.Port, ships: Int) {
     name = ship_name(index)
     pending = number_at(ask(edit connection, "STATUS {name}"), 2)
     expect_reply(edit connection, "LIMITS {name} {limits} 2", "OK")
-    expect_reply(edit connection, "AMEND {name} {boxes} - -", "OK {boxes} {pending}")
-    if number_at(ask(edit connection, "SHOW {name}"), 1) != boxes { panic("SHOW is wrong") }
+    expect_reply(edit connection, "AMEND {name} {last} - -", "OK {last} {pending}")
+    if number_at(ask(edit connection, "SHOW {name}"), 1) != last { panic("SHOW is wrong") }
     done = number_at(ask(edit connection, "TRACE {name} 1 1000"), 1)
-    if done != boxes - pending { panic("TRACE is wrong") }
+    if done != move_count - pending { panic("TRACE is wrong") }
   }))
 }
 

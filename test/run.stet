@@ -7,10 +7,8 @@ import net
 import settings
 import tasks
 import server/listener
-import ./driver {
-  ask, boxes, expect_reply, limits, load_entry, max_line_size, number_at, slot_of, start_server,
-  stow_entry, weight, with_connection,
-}
+import ./driver { ask, expect_reply, max_line_size, number_at, start_server, with_connection }
+import ./largest_ship { box_count, last, limits, move_count, slot_of, start, weight }
 
 const cranes = 50
 
@@ -19,7 +17,10 @@ fn main() {
   first_run = start_server(port)
   check_line_limit(port)
   check_largest_amendments(port)
-  plan_largest_ship(port)
+  with_connection(
+    port,
+    connection => driver.plan_ship(edit connection, "v", largest_ship.discharges),
+  )
 
   // A LIMITS and the kill come while the cranes are at work, and they carry on after the restart.
   (before, _) = tasks.all(
@@ -54,48 +55,28 @@ fn check_line_limit(port: net.Port) {
 // Adds the most moves that a ship can have to the largest stow, changes its limits, and then
 // cancels them all.
 fn check_largest_amendments(port: net.Port) {
-  all = List.filled_by(boxes, i => i)
-  stow = all.sorted_by(box => slot_of(box)).map(stow_entry).join(",")
-  loads = all.map(load_entry)
-  pending = all.map(i => "{i + 1}:PENDING:{loads[i]}").join(",")
+  shown_stow =
+    List.filled_by(box_count, box => box).sorted_by(slot_of).map(largest_ship.stow_entry).join(",")
+  shown_moves =
+    List.filled_by(move_count, i => "{i + 1}:PENDING:{largest_ship.load_entry(i)}").join(",")
+  all_numbers = List.filled_by(move_count, i => "{i + 1}").join(",")
+  exact_heel_and_trim: Text = "{start.heel.abs()} {start.trim.abs()}"
   with_connection(port, connection => {
-    plan = "PLAN w {limits} 1 {all.map(stow_entry).join(",")} -"
-    expect_reply(edit connection, plan, "OK 0 -26250000000 -1250000000 32500000000")
-    expect_reply(edit connection, "AMEND w 0 - {loads.join(",")}", "OK 25000 25000")
+    expect_reply(edit connection, largest_ship.plan("w", "-"), "OK 0 {start.fields()}")
+    expect_reply(edit connection, "AMEND w 0 - {largest_ship.loads}", "OK {last} {move_count}")
     expect_reply(
       edit connection,
-      "LIMITS w 26250000000 1250000000 32499999999 1",
+      "LIMITS w {exact_heel_and_trim} {start.height - 1} 1",
       "ERR UNSTABLE HEIGHT",
     )
-    expect_reply(edit connection, "LIMITS w 26250000000 1250000000 32500000000 101", "OK")
-    expect_reply(
-      edit connection,
-      "STATUS w",
-      "STATUS STUCK 25000 0 -26250000000 -1250000000 32500000000 -",
-    )
-    expect_reply(edit connection, "SHOW w", "SHOW 25000 {stow} {pending}")
-    expect_reply(edit connection, "AMEND w 25000 1 -", "ERR BAD_MOVE 1001 FLOATING")
-    expect_reply(edit connection, "AMEND w 25000 - -", "OK 25000 25000")
-    expect_reply(
-      edit connection,
-      "AMEND w 25000 {all.map(i => "{i + 1}").join(",")} -",
-      "OK 25000 0",
-    )
-    expect_reply(edit connection, "SHOW w", "SHOW 25000 {stow} -")
+    expect_reply(edit connection, "LIMITS w {exact_heel_and_trim} {start.height} 101", "OK")
+    expect_reply(edit connection, "STATUS w", "STATUS STUCK {move_count} 0 {start.fields()} -")
+    expect_reply(edit connection, "SHOW w", "SHOW {last} {shown_stow} {shown_moves}")
+    expect_reply(edit connection, "AMEND w {last} 1 -", "ERR BAD_MOVE 1001 FLOATING")
+    expect_reply(edit connection, "AMEND w {last} - -", "OK {last} {move_count}")
+    expect_reply(edit connection, "AMEND w {last} {all_numbers} -", "OK {last} 0")
+    expect_reply(edit connection, "SHOW w", "SHOW {last} {shown_stow} -")
   })
-}
-
-fn plan_largest_ship(port: net.Port) {
-  stow = List.filled_by(boxes, stow_entry)
-  moves = List.filled_by(boxes, i => "D:{(boxes - 1 - i).zero_pad(16)}")
-  with_connection(
-    port,
-    connection => expect_reply(
-      edit connection,
-      "PLAN v {limits} 1 {stow.join(",")} {moves.join(",")}",
-      "OK 25000 -26250000000 -1250000000 32500000000",
-    ),
-  )
 }
 
 fn wait_for_done_moves(port: net.Port, count: Int) {
@@ -132,22 +113,22 @@ fn work(port: net.Port, crane: Int) -> List<Job> {
 // A job that the kill interrupted is given twice, and has to be the same both times.
 fn check_all_done_once(port: net.Port, given: [Job]) {
   jobs = Set.of(given).keys().sorted_by(job => (job.stamp, job.move))
-  all_numbers = List.filled_by(boxes, i => i + 1)
+  all_numbers = List.filled_by(move_count, i => i + 1)
   if jobs.map(job => job.ticket).sorted() != all_numbers { panic("a ticket was lost or reused") }
   if jobs.map(job => job.move).sorted() != all_numbers { panic("a move was lost or given twice") }
 
   with_connection(port, connection => {
-    expect_reply(edit connection, "STATUS v", "STATUS COMPLETE 0 25000 0 0 0 -")
-    expect_reply(edit connection, "SHOW v", "SHOW 25000 - -")
-    expect_reply(edit connection, "AMEND v 25000 - -", "OK 25000 0")
-    var heel = -26_250_000_000, trim = -1_250_000_000, height = 32_500_000_000
-    for first in 0..boxes by 1_000 {
+    expect_reply(edit connection, "STATUS v", "STATUS COMPLETE 0 {move_count} 0 0 0 -")
+    expect_reply(edit connection, "SHOW v", "SHOW {last} - -")
+    expect_reply(edit connection, "AMEND v {last} - -", "OK {last} 0")
+    var heel = start.heel, trim = start.trim, height = start.height
+    for first in 0..move_count by 1_000 {
       page = ask(edit connection, "TRACE v {first + 1} 1000")
-        .trim_prefix("TRACE 25000 ")
+        .trim_prefix("TRACE {move_count} ")
         .split(',')
         .list()
       for i, job in jobs[first..first + 1_000] {
-        (bay, row, tier) = slot_of(boxes - job.move)
+        (bay, row, tier) = slot_of(largest_ship.box_discharged_by(job.move))
         heel -= weight * row
         trim -= weight * bay
         height -= weight * tier
