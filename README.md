@@ -29,6 +29,8 @@ two. That release won't start on the data once this one has planned a ship, so t
 you may need to go back.
 
 ### Memory
+<!-- test/driver.stet reads the figure from the next sentence, and runs every script under it. Keep
+the words around both numbers, and don't use those words elsewhere in this file. -->
 **A memory limit of 384 MB is enough** (`STET_MEMORY=384M`) for 32 of the largest ships, through all
 800,000 moves and any restarts. They take about 220 MB, and the server keeps a quarter of its limit
 in reserve. The figure leaves room for the cranes and a few large requests at a time. Dozens of the

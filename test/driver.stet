@@ -10,10 +10,20 @@ pub const max_line_size = 2_097_152
 
 const readme: Str = embed "../README.md"
 
-// It's read from README.md, so that the figure there is the one that's tested.
+// It's read from README.md, so that the figure there is the one that's tested. A second figure
+// would go untested, so it's refused.
 fn memory_megabytes() -> Int {
-  (_, rest) = readme.cut_text("memory limit of ")
-  rest?.cut_text(" MB").0.to_int() else panic("README.md gives no memory limit")
+  megabytes = number_in_readme("memory limit of ", " MB")
+  if number_in_readme("STET_MEMORY=", "M") != megabytes {
+    panic("README.md's STET_MEMORY isn't the memory limit that it gives")
+  }
+
+  megabytes
+}
+
+fn number_in_readme(lead: Str, unit: Str) -> Int {
+  [_, rest] = readme.split_text(lead).list() else panic("README.md has to say \"{lead}\" just once")
+  rest.cut_text(unit).0.to_int() else panic("README.md has no number after \"{lead}\"")
 }
 
 pub fn start_server(port: net.Port) -> exec.Child {
