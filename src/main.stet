@@ -24,6 +24,8 @@ fn run_listener(port: net.Port, folder: Path, max_log_size: Int) {
   if not has_listened { tasks.quit(1) }
 }
 
+// `max_log_size` is a parameter only for the tests, which can't fill a log of the real size and so
+// pass a small one.
 fn run_server(max_log_size: Int) {
   system.private_file_modes()  // so that this machine's other users can't read what it saves
   port = settings.port("PORT") else fail config.exit_error(2, "PORT isn't set")
