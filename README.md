@@ -45,6 +45,10 @@ log once it passes 140 MB, and goes on answering meanwhile.
   From 900 connections at once, it reached 1 GB.
 - Within 30 seconds of a burst's end it's under 300 MB again, with no restart or further request.
 
+**Don't move or replace DATA while the server runs.** It may go on to acknowledge a change or two
+that are saved only in the folder that you moved. A restart then loses those, and can issue their
+tickets again. Stop the server first.
+
 ## What a planner has to know
 **A wrong stamp can't be corrected.** DONE takes any stamp past its floor, and every move that's
 dispatched on that ship afterwards needs a greater one. After a stamp of 10^12 there is none, so a
