@@ -1,32 +1,98 @@
 # Crane move dependency server
 
-A planner uploads a ship's stow and its container moves, and quay cranes ask for work. The server
-holds each move back until the boxes in its way are clear, the cranes have room, and the ship stays
-stable however the moves under way finish. The planner can see a working ship with SHOW, cancel or
-add moves with AMEND, and change its limits and gap with LIMITS, which refuses values that the ship
-or its active moves already break. SPEC.md has the protocol, and NOTES.md has what it left open.
+This server tells the cranes on a quay which container to move next, as they load and unload ships.
+A planner sends it a ship and a numbered list of moves, and each crane asks for a move whenever it's
+free. The server holds a move back while another container is in its way, while another crane is
+working too close, or if the move could make the ship unstable. It also keeps a history of the
+finished moves, in the order that they really happened.
 
-## Running it
+## The words it uses
+- A **box** is a container. Its place on a ship is a **slot**, written `bay:row:tier`. Bays are
+  counted along the ship from its middle, rows across it from its centre line, and tiers upward
+  from 1. The slots with one bay and row make a **stack**.
+- A ship's **stow** is the list of boxes aboard, each with its weight and slot.
+- A **move** discharges a box to the quay, loads one from the quay, or shifts one to another stack.
+  It's **pending** until a crane is given it, then **active**, and then **done**.
+- A ship's three **moments** measure its balance. **Heel** is the sum of each box's weight times its
+  row, **trim** is the same with its bay, and **height** is the same with its tier. The planner
+  gives each a **limit**, which for heel and trim applies in both directions.
+- The **gap** is the least distance, in bays, between two active moves on one ship.
+- A crane gets a **ticket** with each move, and uses that number to report on it.
+- A **stamp** is the time at which a move finished, on a clock that the cranes share. A move's
+  **floor** is the ship's greatest stamp when the crane got it, and its own stamp has to be greater.
+
+## Trying it
+Build the server, and start it with an empty folder for its data:
 
     stet build
-    PORT=7000 DATA=data tmp/main
+    PORT=7000 DATA=$(mktemp -d) tmp/main
 
-It listens on 127.0.0.1 at the port in PORT, and won't start without one. It keeps its state in the
-folder that DATA names, or else in `data`. To try it from bash:
+Each request is one line of text, and gets one line back. Paste this into bash in a second terminal:
 
     exec 3<>/dev/tcp/127.0.0.1/7000
-    printf 'PLAN v 30 100 100 2 A:20:0:1:1 D:A\nNEXT v q1 -50 50\nDONE 1 100\n' >&3
-    head -n 3 <&3
+    ask() { echo "$*" >&3; read -r reply <&3; echo "$reply"; }
+    ask PLAN v 30 1000 1000 2 A:20:0:1:1,B:10:0:1:2,C:20:4:-1:1 D:B,D:A,D:C,L:E:30:8:1:1
+    ask NEXT v q1 -50 50
+    ask NEXT v q2 0 0
+    ask NEXT v q2 0 8
+    ask NEXT v q3 8 8
+    ask DONE 2 200
+    ask DONE 1 100
+    ask TRACE v 1 10
+    ask NEXT v q1 -50 50
 
-That prints:
+The first request plans a ship named v. Its limits are 30 for heel and 1000 for trim and height, and
+its gap is 2. Its stow has three boxes, each written as a name, a weight and a slot: B lies on A in
+bay 0, and C is in bay 4. Its four moves discharge B, A and C, and load a box E into bay 8. Each
+NEXT then names a crane, and the first and last bay that it can reach. The replies are:
 
-    OK 1 20 0 20
-    MOVE 1 1 A 20 0:1:1 quay 0
-    OK 1 0 0 0 0
+    OK 4 10 80 60
+    MOVE 1 1 B 10 0:1:2 quay 0
+    WAIT 2 BLOCKED 1
+    MOVE 2 3 C 20 4:-1:1 quay 0
+    WAIT 4 UNSTABLE HEEL
+    OK 1 0 30 0 40
+    OK 1 1 20 0 20
+    TRACE 2 1:100:0:80:40,3:200:20:0:20
+    MOVE 3 2 A 20 0:1:1 quay 200
 
-It opens the data of a release from before SHOW and AMEND, whose ships get `ERR NO_STOW` from those
-two. That release won't start on the data once this one has planned a ship, so take a copy first if
-you may need to go back.
+1. The plan is accepted. It has 4 moves, and the ship starts with heel 10, trim 80 and height 60.
+2. Crane q1 gets ticket 1 for move 1. It's to take box B, which weighs 10 kg, from slot 0:1:2 to the
+   quay. The floor is 0, since no move is done yet.
+3. Crane q2 asks for bay 0 alone, and is told to wait. Move 2 is blocked by move 1, because B still
+   lies on A.
+4. It asks again for bays 0 to 8, and gets ticket 2 for move 3. Lifting C takes heel to 30, which is
+   just within the limit.
+5. Crane q3 has to wait too. If move 4 loaded E now, heel could reach 60.
+6. Crane q2 reports that ticket 2 was done at time 200. That move is number 1 in the history, with 0
+   moves after it, and the ship now has heel 30, trim 0 and height 40.
+7. Crane q1 reports late that ticket 1 was done at time 100. So its move becomes number 1 in the
+   history, with 1 move after it. The ship now has heel 20, trim 0 and height 20.
+8. TRACE reads up to 10 entries of the history, starting at the first. There are 2, and each has a
+   move, its stamp, and the three moments just after it.
+9. B is gone, so move 2 can now go, and crane q1 gets it under ticket 3. Its floor is 200.
+
+A crane can also be told that a move is `NEAR` another crane's, or that it's `IDLE` because no move
+is pending in its bays. It asks again later. A request that's refused gets a line that begins with
+`ERR`, and changes nothing. There are six more requests, and SPEC.md describes all ten in full:
+- **ABORT** gives a move back, when its box is again where it began.
+- **STATUS** says whether a ship is COMPLETE, WORKING, READY for a crane, or STUCK because none of
+  its pending moves can go.
+- **SHOW** lists a ship's present stow and its remaining moves.
+- **AMEND** cancels pending moves and adds new ones, even while cranes work. It has to give `last`,
+  the ship's greatest move number, so that a resend can't add the moves twice.
+- **LIMITS** changes a ship's limits and gap, unless the ship or its active moves already break the
+  new ones.
+- **DROP** deletes a ship, with its moves and its history.
+
+## Running it for real
+The server listens on 127.0.0.1 at the port in PORT, and won't start without one. It has no login.
+It keeps its state in the folder that DATA names, or else in `data`, and saves each change there
+before it replies.
+
+**Don't move or replace DATA while the server runs.** It may go on to acknowledge a change or two
+that are saved only in the folder that you moved. A restart then loses those, and can issue their
+tickets again. Stop the server first.
 
 ### Memory
 <!-- test/driver.stet reads the figure from the next sentence, and runs every script under it. Keep
@@ -45,10 +111,6 @@ log once it passes 140 MB, and goes on answering meanwhile.
   From 900 connections at once, it reached 1 GB.
 - Within 30 seconds of a burst's end it's under 300 MB again, with no restart or further request.
 
-**Don't move or replace DATA while the server runs.** It may go on to acknowledge a change or two
-that are saved only in the folder that you moved. A restart then loses those, and can issue their
-tickets again. Stop the server first.
-
 ## What a planner has to know
 **A wrong stamp can't be corrected.** DONE takes any stamp past its floor, and every move that's
 dispatched on that ship afterwards needs a greater one. After a stamp of 10^12 there is none, so a
@@ -58,10 +120,8 @@ NEXT that would dispatch gets `ERR FULL`, and STATUS says STUCK in place of READ
 3. DROP it, and PLAN it again with SHOW's stow and moves, leaving off each `number:PENDING:`. The
    moves are numbered from 1 again, and the floor is 0.
 
-The limits and gap have to come from your own records, and so does the plan if SHOW gives
-`ERR NO_STOW`. PLAN takes at most 25,000 boxes, so enter any more as the first loads, and confirm
-those yourself. A move that an older release dispatched with a floor of 10^12 can only be aborted,
-so if its box did move, correct the new plan for that.
+The limits and gap have to come from your own records. PLAN takes at most 25,000 boxes, so enter any
+more as the first loads, and confirm those yourself.
 
 **A refused LIMITS holds back no work.** After `ERR NEAR` or `ERR UNSTABLE`, the cranes go on under
 the old limits and gap until new ones are accepted, so they may take the ship further from the
@@ -154,8 +214,6 @@ These hold of each request:
   (R19).
 - **Other failures.** The proofs don't rule out a panic, and a request that they accept is still
   refused if it can't be saved.
-- **Old ships.** For a ship whose stow wasn't kept, moves are proved to wait for their blockers, but
-  "Real boxes" isn't proved.
 - **Finishing.** A plan that's accepted may still get STUCK.
 
 ## What's checked at run time
@@ -177,8 +235,8 @@ slow clients, and saving and reloading.
   pauses of up to a month. test/run.stet takes the built server through the largest ship, with 50
   cranes and a kill, and checks every entry of its history. It also sends the largest AMEND and
   SHOW, and a LIMITS for that ship.
-- **Old data:** src/scenes/old_data.tests starts the server on test/before_amend/, which the last release
-  without SHOW and AMEND wrote.
+- **Old data:** src/scenes/old_data.tests starts the server on test/before_amend/, which the last
+  release without SHOW and AMEND wrote.
 - **Disk:** test/disk.stet watches DATA through bursts of LIMITS, AMEND and PLAN,
   slow/long_burst.stet after one of 130 seconds, and slow/all_moves.stet through 800,000 moves.
   src/scenes/ has requests, crashes and a bad disk in the middle of a rewrite.
@@ -209,3 +267,13 @@ NEXT or a DONE on that ship took about 0.1 ms, a TRACE of its full history 4 ms,
 The limits, the gap, the stow and the cancelled moves are saved with the plan, so NEXT and DONE
 don't write them. Each AMEND or LIMITS writes the whole plan again, so a LIMITS on the largest ship
 takes about half as long as its PLAN. Rewriting the log of 32 such ships takes a second or two.
+
+## Data from older releases
+This matters only if your DATA was written by an earlier release. The server opens all such data.
+- **A ship that was planned before there was SHOW or AMEND** had no stow saved. Those two requests
+  give it `ERR NO_STOW`, so to plan it again you need your own records. It otherwise works as any
+  other ship does. Its moves are proved to wait for their blockers, but "Real boxes" isn't proved.
+- **Going back.** A release from before SHOW and AMEND won't start on the data once this one has
+  planned a ship, so take a copy first if you may need to go back.
+- **A move that was dispatched with a floor of 10^12** can only be aborted. If its box did move,
+  correct the ship's new plan for that.
