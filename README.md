@@ -17,7 +17,8 @@ finished moves, in the order that they really happened.
   row, **trim** is the same with its bay, and **height** is the same with its tier. The planner
   gives each a **limit**, which for heel and trim applies in both directions.
 - The **gap** is the least distance, in bays, between two active moves on one ship.
-- A crane gets a **ticket** with each move, and uses that number to report on it.
+- To **dispatch** a move is to give it to a crane, which also gets a **ticket**, the number that it
+  uses to report on that move.
 - A **stamp** is the time at which a move finished, on a clock that the cranes share. A move's
   **floor** is the ship's greatest stamp when the crane got it, and its own stamp has to be greater.
 
@@ -129,9 +130,9 @@ values that you asked for. If that's unsafe, stop the cranes yourself, and send 
 the ship and its active moves keep the new values.
 
 **A late resend can undo newer work.** A request doesn't show its age, so requests apply in the
-order that they arrive. If you set maxheel to 90, then to 10, and resend the first LIMITS, it's 90
-again. An AMEND that's resent after its ship was dropped and planned again can cancel the new plan's
-moves. A resend is safe in these cases:
+order that they arrive. If you set the limit for heel to 90, then to 10, and resend the first
+LIMITS, it's 90 again. An AMEND that's resent after its ship was dropped and planned again can
+cancel the new plan's moves. A resend is safe in these cases:
 - **STATUS, SHOW, TRACE, DONE and ABORT:** always, since a ticket is never reused.
 - **NEXT:** until the crane confirms or aborts the move that it got. After that it takes a new move.
 - **LIMITS:** until anyone sends that ship another LIMITS, or drops it.
@@ -147,22 +148,24 @@ long as that's open. A new name for each new plan keeps old requests away from i
 `ERR NOT_PENDING`, and another planner's AMEND gets no `ERR CONFLICT` because of it.
 
 ## What's proved
-R and P numbers are SPEC.md's rules and promises. A ship's moments are its heel, trim and height,
-and a move's blockers are the earlier moves, not cancelled, that share a stack or its box. The gaps
-that these rules share are under "Where the proofs stop".
+Stet's compiler proves the rules below for every input, where a test tries only some. What the
+proofs leave out is under "Where the proofs stop". A move's **blockers** are the earlier moves, not
+cancelled, that share a stack or its box. A move is **safe** if the ship stays within its limits
+whether that move and each active one is not begun, has lifted its box or has set it down. To
+**play** a plan is to make its moves in order, on a copy of the stow.
 
 These hold on a new server, and after every change that the program can make, including any command
 that's added later:
-- **Stability (P2).** A ship's moments are those of its starting stow with the done moves applied.
-  They stay within its present limits, whether each active move is not begun, lifted or set down.
+- **Stability.** A ship's moments are those of its starting stow with the done moves applied. They
+  stay within its present limits, whether each active move is not begun, lifted or set down.
 - **Room to work.** No two active moves on a ship are closer than its present gap. No active move is
   done or cancelled, or has an unfinished blocker.
-- **Real boxes (P9).** However a ship was amended, its plan can be played from its starting stow. No
+- **Real boxes.** However a ship was amended, its plan can be played from its starting stow. No
   crane holds a move whose box is absent or buried, or whose target is filled or in mid-air.
 - **Cranes and tickets.** No crane holds two moves, and no move is held twice. Tickets start at 1,
   and each dispatch gets a new one. There are at most 32 ships.
-- **Moves can be confirmed (P13).** No move is dispatched unless there's a stamp that DONE would
-  accept for it.
+- **Moves can be confirmed.** No move is dispatched unless there's a stamp that DONE would accept
+  for it.
 - **The history** has each done move once and no others, and puts every move after its blockers. A
   move gets there only from being active, with a stamp past its floor. The floor is the ship's
   greatest stamp when the move was dispatched.
@@ -172,37 +175,42 @@ that's added later:
 
 These hold of each request:
 - **PLAN** is accepted exactly if its name is free, there's room, its stow and moves are possible,
-  and it starts within its limits (R2 to R4). Otherwise it names the first fault. The ship gets the
-  stow, limits and gap that were sent, and each move gets the box, weight, source and target that
-  playing the list gives.
-- **NEXT (P1 to P3)** gives a free crane the lowest-numbered pending move in its range that isn't
-  blocked, is near no active move and is safe, or `ERR FULL` in its place exactly if the tickets or
-  the ship's stamps have run out. If there's no such move, it changes nothing, and is idle or gives
-  the right reason to wait (R10). A crane that holds a move gets that one again, or is refused as
-  busy if it asks about another ship.
-- **DONE** finishes the move that has its ticket exactly if the stamp is past the floor, and reports
-  the moments that the ship then has. **ABORT** makes that move pending again. Neither touches
-  another move or ship. Repeats and refusals are as R13, R15 and R16 say.
-- **AMEND (P8)** is accepted exactly if the ship's stow was kept, `last` is right, the moves to
-  cancel are pending, and the amended plan can be played with no kept move changed (R21). Otherwise
-  it names the first fault. It cancels just the moves that it lists, and adds the ones that it sent,
-  numbered from `last` + 1. It alters no active move, ticket, history, moment or other ship.
-- **LIMITS (P11 and P12)** is accepted exactly if the ship and its active moves already keep the new
-  values (R23), so the values that it has are always accepted. Otherwise it names the first fault.
-  It changes those four values and nothing else. NEXT and STATUS go by them until the next accepted
+  and it starts within its limits. Otherwise it names the first fault. The ship gets the stow,
+  limits and gap that were sent, and each move gets the box, weight, source and target that playing
+  the list gives.
+- **NEXT** gives a free crane the lowest-numbered pending move in its range that has no unfinished
+  blocker, is no closer than the gap to an active move, and is safe. It gives `ERR FULL` in that
+  move's place exactly if the tickets or the ship's stamps have run out. If there's no such move, it
+  changes nothing. The crane is then idle if no move is pending in its range, and otherwise is told
+  the first of those three conditions that the lowest-numbered one fails. A crane that holds a move
+  gets that one again, or is refused as busy if it asks about another ship.
+- **DONE** finishes the active move that has its ticket exactly if the stamp is past the floor, and
+  reports the moments that the ship then has. It touches no other move or ship. A repeat changes
+  nothing, and is refused exactly if its stamp is different. A ticket that was aborted, was dropped
+  with its ship or was never issued is refused.
+- **ABORT** makes the active move that has its ticket pending again, and touches no other move or
+  ship. It refuses a ticket that's done or was never issued, and changes nothing for any other.
+- **AMEND** is accepted exactly if `last` is right, the moves to cancel are pending, and the amended
+  plan can be played with no kept move changed. Otherwise it names the first fault. It cancels just
+  the moves that it lists, and adds the ones that it sent, numbered from `last` + 1. It alters no
+  active move, ticket, history, moment or other ship.
+- **LIMITS** is accepted exactly if the ship and its active moves already keep the new values, so
+  the values that it has are always accepted. Otherwise it names the first fault. It changes the
+  three limits and the gap, and nothing else. NEXT and STATUS go by them until the next accepted
   LIMITS. That they survive a restart is only tested.
 - **DROP** removes all of one ship, exactly if it has no active move.
-- **TRACE (P4)** works out the done moves by stamp and then move number, each with the right
-  moments. The last has the ship's current moments.
-- **Past limits (part of P5).** Each history entry is within the limits that the ship had when it
-  first accepted a DONE with that stamp or a later one. So an entry may be outside newer limits,
-  even if its own DONE arrived after they were set.
-- **STATUS** works out the right one of COMPLETE, WORKING, READY and STUCK (R17 and R25). The rest
-  of its reply is only tested.
-- **SHOW (P10)** has just the boxes that are aboard, by bay, row and tier, and they add up to the
-  ship's current moments. It has just the active and pending moves, by rising number and each with
-  its state. They can be played on that stow, with the same weights, sources and targets. It gives
-  `ERR NO_STOW` exactly if the ship's stow wasn't kept.
+- **TRACE** works out the done moves by stamp and then move number, each with the right moments. The
+  last has the ship's current moments.
+- **Past limits.** Each history entry is within the limits that the ship had when it first accepted
+  a DONE with that stamp or a later one. So an entry may be outside newer limits, even if its own
+  DONE arrived after they were set.
+- **STATUS** says COMPLETE exactly if every move is done or cancelled, WORKING exactly if one is
+  active, and READY exactly if none is active, one could go and the ship's stamps haven't run out.
+  Otherwise it says STUCK. The rest of its reply is only tested.
+- **SHOW** has just the boxes that are aboard, by bay, row and tier, and they add up to the ship's
+  current moments. It has just the active and pending moves, by rising number and each with its
+  state. They can be played on that stow, with the same weights, sources and targets. It's never
+  refused for a ship that this release planned.
 - A request other than PLAN that names a ship that isn't held gets `ERR NO_SHIP`.
 
 ### Where the proofs stop
@@ -210,42 +218,44 @@ These hold of each request:
   are only tested. That includes putting the right box, weight and slots in a MOVE reply.
 - **Saving.** The proofs trust the store to keep its tables and indexes right, to make one change at
   a time, to discard a refused one, and to read back what it saved. Nothing checks at startup that
-  the data keeps the rules above. So an old or cut-off copy of DATA can lose work and repeat tickets
-  (R19).
+  the data keeps the rules above. So an old or cut-off copy of DATA can lose work and repeat
+  tickets.
 - **Other failures.** The proofs don't rule out a panic, and a request that they accept is still
   refused if it can't be saved.
 - **Finishing.** A plan that's accepted may still get STUCK.
+- **Older releases.** Ships that they planned have the exceptions under "Data from older releases".
 
 ## What's checked at run time
 The store also refuses a change that would give one crane or one ticket to active moves on two
 ships, put a ticket in the history twice, turn the ticket counter back, or leave more than 32 ships.
 
 ## What's only tested
-Everything else: framing, parsing, the text of replies, DONE's `position` and `later`, STATUS's
-counts, moments and list of active moves, AMEND's count of pending moves, TRACE's choice of a page,
-slow clients, and saving and reloading.
-- **Parsing:** src/protocol.tests tries every field at both ends of its range and past them, and
+Everything else is only tested. That includes splitting a connection into lines, parsing them,
+writing replies, serving slow clients, and saving and reloading. It also includes the place in the
+history that DONE reports, the counts, moments and active moves in STATUS's reply, AMEND's count of
+pending moves, and TRACE's choice of a page.
+- **Parsing.** src/protocol.tests tries every field at both ends of its range and past them, and
   each byte in every name.
-- **P5:** src/traffic.tests compares random traffic with a plain model of the spec, both with small
-  numbers and all over the ship with numbers up to their limits. It also plays each history with
-  real boxes, none of which may be buried or floating, and sends what SHOW gives to the model
-  as a new plan.
-- **P6 and P7:** src/scenes/ runs the whole server under races, crashes, power failures and a bad
-  disk. It also compares it with the model across restarts, with four requests at a time, and with
-  pauses of up to a month. test/run.stet takes the built server through the largest ship, with 50
-  cranes and a kill, and checks every entry of its history. It also sends the largest AMEND and
-  SHOW, and a LIMITS for that ship.
-- **Old data:** src/scenes/old_data.tests starts the server on test/before_amend/, which the last
-  release without SHOW and AMEND wrote.
-- **Disk:** test/disk.stet watches DATA through bursts of LIMITS, AMEND and PLAN,
+- **Replies.** src/commands.tests has worked examples of each request. src/traffic.tests compares
+  the replies to random requests with a plain model of SPEC.md, both with small numbers and all over
+  the ship with numbers up to their limits. It also plays each history with real boxes, none of
+  which may be buried or floating, and sends what SHOW gives to the model as a new plan.
+- **Many clients, and crashes.** The tests in src/scenes/ run the whole server under races, crashes,
+  power failures and a bad disk, and check that no move or ticket is given twice and that nothing
+  acknowledged is lost. They also compare it with the model across restarts, with four requests at a
+  time, and with pauses of up to a month.
+- **The largest ship.** test/run.stet takes the built server through it, with 50 cranes and a kill,
+  and checks every entry of its history. It also sends the largest AMEND and SHOW, and a LIMITS.
+- **Disk.** test/disk.stet watches DATA through bursts of LIMITS, AMEND and PLAN,
   slow/long_burst.stet after one of 130 seconds, and slow/all_moves.stet through 800,000 moves.
   src/scenes/ has requests, crashes and a bad disk in the middle of a rewrite.
-- **Memory:** every script runs the server under the limit that this file gives. test/memory.stet
+- **Memory.** Every script runs the server under the limit that this file gives. test/memory.stet
   sends 32 of the largest ships every large request before and after a restart, and
   slow/all_moves.stet does that four times on the way through their moves.
+- **Old data.** src/scenes/old_data.tests starts the server on what two earlier releases wrote.
 
-The scripts in slow/ take minutes, so the gate leaves them out. Run them with
-`PORT=7000 slow/run slow/*.stet`.
+To check all of this, run `stet prove --thorough` and `stet test --thorough --scripts`. Those leave
+out the scripts in slow/, which take minutes, so run them with `PORT=7000 slow/run slow/*.stet`.
 
 ## How it's built
 - **talk.stet** handles a connection. It makes each command one change to the store, and replies
@@ -271,8 +281,9 @@ takes about half as long as its PLAN. Rewriting the log of 32 such ships takes a
 ## Data from older releases
 This matters only if your DATA was written by an earlier release. The server opens all such data.
 - **A ship that was planned before there was SHOW or AMEND** had no stow saved. Those two requests
-  give it `ERR NO_STOW`, so to plan it again you need your own records. It otherwise works as any
-  other ship does. Its moves are proved to wait for their blockers, but "Real boxes" isn't proved.
+  are proved to give it `ERR NO_STOW`, so to plan it again you need your own records. It otherwise
+  works as any other ship does. Its moves are proved to wait for their blockers, but "Real boxes"
+  isn't proved for it.
 - **Going back.** A release from before SHOW and AMEND won't start on the data once this one has
   planned a ship, so take a copy first if you may need to go back.
 - **A move that was dispatched with a floor of 10^12** can only be aborted. If its box did move,
