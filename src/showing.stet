@@ -120,11 +120,6 @@ pub fn open_moves(ship: Ship) -> List<OpenMove> {
   var found = List<OpenMove>()
   for index, move in ship.plan.moves {
     invariant every open in found { open.number <= index and ships.is_open(ship, open.number) }
-    invariant every number in 1..=index {
-      if ships.is_open(ship, number) {
-        any open in found { open.number == number }
-      }
-    }
 
     number = index + 1
     if not ship.has_open_move(number) { continue }

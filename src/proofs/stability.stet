@@ -28,8 +28,10 @@ proof fn extremes_decide(axis: Axis, current: Moments, limits: Limits, transfers
     == (is_within(current.on(axis) + furthest_total(transfers, axis, :low), limits, axis)
       and is_within(current.on(axis) + furthest_total(transfers, axis, :high), limits, axis))
 
-  furthest_is_within(current, limits, transfers, axis, :low)
-  furthest_is_within(current, limits, transfers, axis, :high)
+  furthest_is_within(current, limits, transfers, axis, :low)   // The lowest value can be reached,
+  furthest_is_within(current, limits, transfers, axis, :high)  // and so can the highest.
+
+  // Every other choice of phases lies between them.
   prove every phases: List<Phase> {
     if phases.size == transfers.size {
       furthest_total(transfers, axis, :low)

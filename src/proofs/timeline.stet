@@ -214,10 +214,9 @@ pub proof fn replay_gives_history(
       entry.moments.on(axis) == moment_at(point_of(entry), plan, stamps, axis)
     }
   } by {
-    // The same argument serves for each axis.
     prefix_adds_up(entries, plan, stamps, i, :heel)
     prefix_adds_up(entries, plan, stamps, i, :trim)
-    prefix_adds_up(entries, plan, stamps, i, :height)
+    prefix_adds_up(entries, plan, stamps, i, :height)  // One argument serves for each axis.
   }
 }
 

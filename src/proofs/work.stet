@@ -314,7 +314,6 @@ pub proof fn box_follows_done_move(ship: Ship, index: Int) {
         == move.target().map(slot => Stowed { weight: move.weight, slot })
   }
 
-  split_is_valid(ship)
   if script.entry(index) is some(entry) {
     done_move_is_as_planned(split_of(ship), index, entry.box)
   }
